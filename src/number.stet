@@ -1,0 +1,43 @@
+// Reading, rounding and writing the numbers that a laboratory works with.
+
+// Within this range, no square or weight in a fit can overflow a float or vanish.
+const smallest = 1e-30
+const largest = 1e30
+
+// Returns none unless the text is a decimal number that's 0, or from 1e-30 to 1e30 in size.
+pub fn read(text: Str) -> F64? {
+  value = try text.to_float()
+  if value == 0.0 { return 0.0 }
+  if smallest <= value.abs() <= largest { value } else { none }
+}
+
+// Rounds away the last digits of a result that was worked out from numbers as large as `scale`.
+// Floats make 0.15000000000000002 of the mean of 0.1 and 0.2, and this turns it back into 0.15.
+pub fn without_noise(value: F64, scale: F64) -> F64 {
+  if scale == 0.0 { return value }
+  round(value, places_for(scale, 14), scaled => scaled.round())
+}
+
+// Returns how many decimal places show `digits` significant digits of a value that isn't 0.
+// It's negative if they end before the decimal point.
+pub fn places_for(value: F64, digits: Int) -> Int {
+  exponent = value.abs().log10().floor().to_int() else panic("the value is finite and isn't 0")
+  digits - 1 - exponent
+}
+
+// Rounds to a number of decimal places, in the direction that `to_whole` chooses. The result is
+// the very float that reading its digits would give.
+pub fn round(value: F64, places: Int, to_whole: fn(F64) -> F64) -> F64 {
+  // A value that's too large for an Int has no digits left at that place.
+  digits = to_whole(value * F64.from_decimal(1, places)).to_int() else return value
+  F64.from_decimal(digits, -places)
+}
+
+expect read("5.25") == 5.25
+expect read("-1.5E3") == -1500.0
+expect read(each("", "1,5", "NaN", "inf", "5 mg", "1e31", "1e-31")) is none
+expect without_noise((0.1 + 0.2) / 2.0, 0.2) == 0.15
+expect without_noise(0.1 + 0.2 - 0.3, 0.3) == 0.0
+expect places_for(0.0123, 3) == 4
+expect places_for(-12_300.0, 3) == -2
+expect round(F64.infinity(), 2, scaled => scaled.ceil()) == F64.infinity()

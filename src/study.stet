@@ -1,0 +1,76 @@
+// Gathers readings by material, and turns each material into at most one pair.
+import math
+import unicode
+import ./number
+
+pub type Reading = value(F64) | beyond_range | blank
+
+// One material's mean reading on each analyzer.
+pub data Pair { on_old: F64, on_new: F64 }
+
+// One material's readings on one analyzer.
+pub type Repeats { pub readonly values: List<F64> = [], pub readonly beyond_range: Int = 0 }
+
+pub data Material { name: Text, on_old: Repeats = Repeats {}, on_new: Repeats = Repeats {} }
+
+// The materials are keyed by `unicode.name_key`, so that "Pool A" and "pool a " are one.
+pub type Study { pub readonly materials: Map<Text, Material> = Map() }
+
+fn Repeats.add(edit self, reading: Reading) {
+  // Only a number is ever kept for the fits, and each reading beyond range is counted.
+  claim identical(
+    @values,
+    if reading is :value(value) { old @values + [value] } else { old @values },
+  )
+  claim @beyond_range == old @beyond_range + if reading is :beyond_range { 1 } else { 0 }
+
+  match reading {
+    :value(value) => @values.push(value)
+    :beyond_range => @beyond_range += 1
+    :blank => {}
+  }
+}
+
+fn Repeats.mean(self) -> F64? {
+  claim (result is none) == @values.is_empty()
+
+  largest = try @values.map(value => value.abs()).max()
+
+  // An exact sum doesn't depend on the order of the rows.
+  number.without_noise(math.exact_sum(@values) / F64(@values.size), largest)
+}
+
+pub fn Material.has_pair(self) -> Bool {
+  not @on_old.values.is_empty() and not @on_new.values.is_empty()
+}
+
+fn Material.pair(self) -> Pair? {
+  claim (result is not none) == @has_pair()
+
+  Pair { on_old: try @on_old.mean(), on_new: try @on_new.mean() }
+}
+
+pub fn Study.add(edit self, name: Str, on_old: Reading, on_new: Reading) {
+  key = unicode.name_key(name)
+  @add_by_key(key, name, on_old, on_new)
+}
+
+fn Study.add_by_key(edit self, key: Str, name: Str, on_old: Reading, on_new: Reading) {
+  // A repeat never adds a material.
+  claim @materials.size == old @materials.size + if (old @materials).has(key) { 0 } else { 1 }
+  claim @materials.has(key)
+
+  edit material = @materials.get_or_insert(key, Material { name })
+  material.on_old.add(on_old)
+  material.on_new.add(on_new)
+}
+
+// The pairs are sorted, so that nothing that's worked out from them depends on the order of rows.
+pub fn Study.pairs(self) -> List<Pair> {
+  // There's one pair for each material that has a number from both analyzers.
+  claim result.size == @materials.values().count(material => material.has_pair())
+
+  var pairs = @materials.values().filter_map(material => material.pair())
+  pairs.sort_by(pair => (pair.on_old, pair.on_new))
+  pairs
+}

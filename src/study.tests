@@ -1,0 +1,56 @@
+test "repeats of a material make one pair of means, however its name is typed" {
+  var study = Study {}
+  study.add("Pool A", :value(0.1), :value(1.0))
+  study.add("Pool B", :value(0.0), :value(-4.0))
+  study.add("pool a ", :value(0.2), :blank)
+  study.add("POOL A", :blank, :value(2.0))
+  expect study.pairs() == [Pair { on_old: 0.0, on_new: -4.0 }, Pair { on_old: 0.15, on_new: 1.5 }]
+}
+
+test "a reading beyond range is counted, and the material's other readings are kept" {
+  var study = Study {}
+  study.add("a", :value(490.0), :beyond_range)
+  study.add("a", :value(480.0), :value(495.0))
+  study.add("b", :value(600.0), :beyond_range)
+  expect study.pairs() == [Pair { on_old: 485.0, on_new: 495.0 }]
+  expect study.materials.values().map(material => material.on_new.beyond_range) == [1, 1]
+}
+
+type Name = a | b | c
+type Cell = number(u8) | marked | empty
+
+fn Cell.reading(self) -> Reading {
+  match self {
+    :number(n) => :value(F64(n))
+    :marked => :beyond_range
+    :empty => :blank
+  }
+}
+
+fn plain_mean(cells: [Cell]) -> F64? {
+  numbers = cells.filter_map(cell => if cell is :number(n) { some(Int(n)) } else { none })
+  if numbers.is_empty() { none } else { F64(numbers.sum()) / F64(numbers.size) }
+}
+
+test "the pairs and the counts match a plain model" (rows: List<(Name, Cell, Cell)>) {
+  var study = Study {}
+  for (name, on_old, on_new) in rows { study.add(name.name, on_old.reading(), on_new.reading()) }
+
+  var expected = List<(F64, F64)>()
+  for name in Name.all {
+    own = rows.filter(row => row.0 == name)
+    on_old = plain_mean(own.map(row => row.1)) else continue
+    on_new = plain_mean(own.map(row => row.2)) else continue
+    expected.push((on_old, on_new))
+  }
+
+  pairs = study.pairs()
+  expect pairs.size == expected.size
+  for at, (on_old, on_new) in expected.sorted() {
+    expect pairs[at].on_old.is_near(on_old, 1e-10) and pairs[at].on_new.is_near(on_new, 1e-10)
+  }
+
+  materials = study.materials.values()
+  expect materials.sum(each => each.on_old.beyond_range) == rows.count(row => row.1 is :marked)
+  expect materials.sum(each => each.on_new.beyond_range) == rows.count(row => row.2 is :marked)
+}
