@@ -16,6 +16,8 @@ pub data Material { name: Text, on_old: Repeats = Repeats {}, on_new: Repeats = 
 // The materials are keyed by `unicode.name_key`, so that "Pool A" and "pool a " are one.
 pub type Study { pub readonly materials: Map<Text, Material> = Map() }
 
+pub fn Study.new() -> Study { Study {} }
+
 fn Repeats.add(edit self, reading: Reading) {
   // Only a number is ever kept for the fits, and each reading beyond range is counted.
   claim identical(

@@ -1,0 +1,43 @@
+import tasks
+import ./study { Pair }
+
+expect parse_reading("5.2") == :value(5.2)
+expect parse_reading("-3") == :value(-3.0)
+expect parse_reading("") == :blank
+expect parse_reading(each("<0.5", "> 500", ">=500", "≤1", "≥9", "<LoQ", ">")) == :beyond_range
+expect parse_reading(each("5,2", "5.2 H", "500>", "n/a", "-", "NaN", "1e999")) is none
+
+test "columns are found by name, whatever the separator" {
+  separator = each(",", ";", "\t")
+  text = "\u{feff}New,Day, Material ,OLD\r\n 2.5 ,Monday,a,2\r\n,,,\r\n".replace(",", separator)
+  contents = parse(text)
+  expect contents.study.pairs() == [Pair { on_old: 2.0, on_new: 2.5 }]
+  expect contents.unused_columns == ["day"]
+}
+
+fn refusal(bytes: [u8]) -> Text {
+  _ = parse(bytes) catch problem { return problem.message }
+  "accepted"
+}
+
+test "what can't be understood is refused, with its line" {
+  expect refusal("material,old,new\na,1,2\n\nb,3,high\n")
+    == "line 4: the new reading \"high\" isn't a number such as 5.2, or a mark such as <0.5 or >500"
+  expect refusal("material,old,new\n ,1,2\n") == "line 2: the material has no name"
+  expect refusal("material,old,new\na,1,5,2,5\n").starts_with("line 2: ")
+  expect refusal("material,old,new\na,1\n").starts_with("line 2: ")
+  expect refusal("material,old,new,Old\na,1,2,3\n").starts_with("line 1: ")
+  expect refusal("material,old\na,1\n").ends_with("but has no \"new\"")
+  expect refusal("").ends_with("but has no \"material\"")
+  expect refusal([0xff, 0xfe]) == "it isn't UTF-8 text. Save it as CSV UTF-8"
+}
+
+test "a damaged file is read or refused, and never hangs or panics" (position: u16, new_byte: u8?) {
+  var input = copy "material,old,new\n\"a\",1.5,<2\nb,,-3e2\r\nb,≥4,5\n".bytes
+  index = Int(position) % input.size
+  if new_byte is some(byte) { input[index] = byte } else { input.truncate(index) }
+  _ = tasks.isolated(
+    limits: tasks.Limits { cpu: :total(1s), memory: 1 << 28 },
+    () => refusal(input),
+  )
+}
