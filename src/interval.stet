@@ -1,0 +1,10 @@
+// Every interval in the program is a two-sided 95% confidence interval, which leaves this much
+// chance on each side.
+pub const tail = 0.025
+
+// An end is infinite if the data doesn't bound it.
+pub data Interval { low: F64, high: F64 }
+
+pub fn Interval.has(self, value: F64) -> Bool { @low <= value <= @high }
+
+pub data Estimate { value: F64, interval: Interval }
