@@ -18,6 +18,10 @@ pub fn without_noise(value: F64, scale: F64) -> F64 {
   round(value, places_for(scale, 14), scaled => scaled.round())
 }
 
+// Says whether a difference between numbers as large as `scale` is only the error of floats. No
+// analyzer measures to 11 digits, and floats keep more than that through a fit.
+pub fn is_noise(difference: F64, scale: F64) -> Bool { difference.abs() <= 1e-11 * scale }
+
 // Returns how many decimal places show `digits` significant digits of a value that isn't 0.
 // It's negative if they end before the decimal point.
 pub fn places_for(value: F64, digits: Int) -> Int {
@@ -41,3 +45,5 @@ expect without_noise(0.1 + 0.2 - 0.3, 0.3) == 0.0
 expect places_for(0.0123, 3) == 4
 expect places_for(-12_300.0, 3) == -2
 expect round(F64.infinity(), 2, scaled => scaled.ceil()) == F64.infinity()
+expect is_noise(0.1 + 0.2 - 0.3, 0.3)
+expect not is_noise(0.000001, 0.3)

@@ -8,6 +8,8 @@ pub type Reading = value(F64) | beyond_range | blank
 // One material's mean reading on each analyzer.
 pub data Pair { on_old: F64, on_new: F64 }
 
+pub fn Pair.magnitude(self) -> F64 { max(@on_old.abs(), @on_new.abs()) }
+
 // One material's readings on one analyzer.
 pub type Repeats { pub readonly values: List<F64> = [], pub readonly beyond_range: Int = 0 }
 

@@ -1,0 +1,54 @@
+import ./helpers { pairs_of }
+
+test "one wild pair doesn't move the line" {
+  pairs = pairs_of([(1.0, 3.0), (2.0, 5.0), (3.0, 70.0), (4.0, 9.0), (5.0, 11.0), (6.0, 13.0)])
+  expect fit_line(pairs) == Line { intercept: 1.0, slope: 2.0 }
+}
+
+test "pairs that don't determine a line get none" {
+  expect fit_line([]) is none
+  expect fit_line(pairs_of([(1.0, 1.0), (1.0, 1.0)])) is none
+  expect fit_line(pairs_of([(1.0, 1.0), (1.0, 2.0), (1.0, 3.0)])) is none
+  expect fit_line(pairs_of([(1.0, 9.0), (2.0, 6.0), (3.0, 3.0)])) is none
+}
+
+fn plain_median(values: [F64], shift: Int) -> F64? {
+  if values.is_empty() { return none }
+  ordered = values.sorted()
+  lower = try ordered.get((ordered.size - 1) / 2 + shift)
+  upper = try ordered.get(ordered.size / 2 + shift)
+  (lower + upper) / 2.0
+}
+
+// The method as the paper gives it, on whole numbers, where ties are exact.
+fn plain_line(points: [(Int, Int)]) -> Line? {
+  var slopes = List<F64>()
+  for at, (x1, y1) in points {
+    for (x2, y2) in points[at + 1..] {
+      if y2 - y1 != x1 - x2 { slopes.push(F64(y2 - y1) / F64(x2 - x1)) }
+    }
+  }
+
+  slope = try plain_median(slopes, shift: slopes.count(each => each < -1.0))
+  if not slope.is_finite() { return none }
+  intercept = try plain_median(points.map(((x, y)) => F64(y) - slope * F64(x)), shift: 0)
+  Line { intercept, slope }
+}
+
+// These are few, so that there are many ties, vertical slopes and slopes of -1.
+type Tenths = Int where -3 <= it <= 12
+type Copies = Int where 0 <= it <= 3
+
+test "a sample in tenths gets the paper's line" (sample: List<(Tenths, Tenths, Copies)>) {
+  var points = List<(Int, Int)>()
+  for (x, y, copies) in sample { points.grow_by(copies, (x, y)) }
+
+  pairs = sample.map(((x, y, _)) => Pair { on_old: F64(x) / 10.0, on_new: F64(y) / 10.0 })
+  found = line_through(pairs, ordered_slopes(pairs), sample.map(each => Int(each.2)))
+  expected = plain_line(points)
+  expect (found is none) == (expected is none)
+  if found is some(line) and expected is some(plain) {
+    expect line.slope.is_near(plain.slope, 1e-9)
+    expect line.intercept.is_near(plain.intercept / 10.0, 1e-9)
+  }
+}
