@@ -1,6 +1,33 @@
 // What the tests of several modules share.
+import random
 import ./study { Pair }
 
 pub fn pairs_of(points: [(F64, F64)]) -> List<Pair> {
   points.map(((on_old, on_new)) => Pair { on_old, on_new })
+}
+
+// How simulated analyzers behave. Each one's standard deviation is `noise`, plus `relative_noise`
+// times the concentration. The new one reads `bend` lower at both ends than in the middle.
+pub data Analyzers {
+  intercept: F64 = 0.0,
+  slope: F64 = 1.0,
+  bend: F64 = 0.0,
+  noise: F64 = 0.0,
+  relative_noise: F64 = 0.0,
+}
+
+// Measures materials whose concentrations are evenly spread from 20 to 420.
+pub fn Analyzers.measure(self, count: Int, seed: Int) -> List<Pair> {
+  var rng = random.new(seed), pairs = List<Pair>()
+  for at in 0..count {
+    truth = 20.0 + 400.0 * F64(at) / F64(count - 1)
+    deviation = @noise + @relative_noise * truth
+    response = @intercept + @slope * truth - @bend * ((truth - 220.0) / 200.0).powi(2)
+    pairs.push(Pair {
+      on_old: truth + deviation * rng.normal(),
+      on_new: response + deviation * rng.normal(),
+    })
+  }
+
+  pairs
 }
