@@ -1,5 +1,6 @@
 // Deming's line, which allows for error in both analyzers.
 import math
+import ./fit { Fit }
 import ./line { Line }
 import ./number
 import ./study { Pair }
@@ -7,16 +8,36 @@ import ./study { Pair }
 // The variance of the old analyzer's errors, divided by that of the new one's.
 pub type ErrorRatio = F64 where 1e-6 <= it <= 1e6, "has to be from 0.000001 to 1000000"
 
+pub type Weighting = ordinary | weighted
+
+// Returns none unless there's a line through all the pairs, and still one with any pair left out.
+pub fn fit(pairs: [Pair], ratio: ErrorRatio, weighting: Weighting) -> Fit? {
+  line = try fit_line(pairs, ratio, weighting)
+  var lines = List<Line>()
+  for left_out in 0..pairs.size {
+    lines.push(try fit_line(pairs[..left_out] + pairs[left_out + 1..], ratio, weighting))
+  }
+
+  Fit { line, refits: :jackknife(lines) }
+}
+
+fn fit_line(pairs: [Pair], ratio: ErrorRatio, weighting: Weighting) -> Line? {
+  match weighting {
+    :ordinary => ordinary_line(pairs, ratio)
+    :weighted => weighted_line(pairs, ratio)
+  }
+}
+
 // For scatter that's the same at every concentration. Returns none if the pairs don't determine a
 // line.
-pub fn ordinary_line(pairs: [Pair], ratio: ErrorRatio) -> Line? {
+fn ordinary_line(pairs: [Pair], ratio: ErrorRatio) -> Line? {
   line_with_weights(pairs, List.filled(pairs.size, 1.0), ratio)
 }
 
 // For scatter that's proportional to concentration (Linnet, 1990). Each pair is weighted by its
 // true concentration, which is estimated from the line, so this refits until the line settles.
 // Returns none if it doesn't, or if a reading or an estimate isn't above 0.
-pub fn weighted_line(pairs: [Pair], ratio: ErrorRatio) -> Line? {
+fn weighted_line(pairs: [Pair], ratio: ErrorRatio) -> Line? {
   if pairs.any(pair => pair.on_old <= 0.0 or pair.on_new <= 0.0) { return none }
   var concentrations = pairs.map(pair => blend(pair, ratio))
   for _ in 0..max_refits {

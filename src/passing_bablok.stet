@@ -1,4 +1,6 @@
 // The line of Passing and Bablok (1983): a shifted median of the slopes between all the pairs.
+import random
+import ./fit { Fit }
 import ./line { Line }
 import ./number
 import ./study { Pair }
@@ -6,9 +8,26 @@ import ./study { Pair }
 // The slope between two pairs, which are named by their positions. It's infinite if it's vertical.
 data Slope { value: F64, first: u32, second: u32 }
 
+const resamples = 1999  // With this many, the 50th from each end bounds a 95% interval.
+const seed = 1983       // It's fixed, so that the same readings always get the same verdict.
+
 // Returns none if the pairs don't determine a line.
-pub fn fit_line(pairs: [Pair]) -> Line? {
-  line_through(pairs, ordered_slopes(pairs), List.filled(pairs.size, 1))
+//
+// The paper has no interval for the bias at a level, so this bootstraps, as CLSI EP09 does.
+pub fn fit(pairs: [Pair]) -> Fit? {
+  slopes = ordered_slopes(pairs)
+  line = try line_through(pairs, slopes, List.filled(pairs.size, 1))
+
+  // A resample has the same slopes in different numbers, so they're only sorted once.
+  var rng = random.new(seed), lines = List<Line?>()
+  for _ in 0..resamples {
+    var copies = List.filled(pairs.size, 0)
+    for _ in 0..pairs.size { copies[rng.below(pairs.size)] += 1 }
+
+    lines.push(line_through(pairs, slopes, copies))
+  }
+
+  Fit { line, refits: :bootstrap(lines) }
 }
 
 // The paper shifts the median by the number of slopes below -1. Moving those slopes to the end of

@@ -2,14 +2,14 @@ import ./helpers { pairs_of }
 
 test "one wild pair doesn't move the line" {
   pairs = pairs_of([(1.0, 3.0), (2.0, 5.0), (3.0, 70.0), (4.0, 9.0), (5.0, 11.0), (6.0, 13.0)])
-  expect fit_line(pairs) == Line { intercept: 1.0, slope: 2.0 }
+  expect fit(pairs)?.line == Line { intercept: 1.0, slope: 2.0 }
 }
 
 test "pairs that don't determine a line get none" {
-  expect fit_line([]) is none
-  expect fit_line(pairs_of([(1.0, 1.0), (1.0, 1.0)])) is none
-  expect fit_line(pairs_of([(1.0, 1.0), (1.0, 2.0), (1.0, 3.0)])) is none
-  expect fit_line(pairs_of([(1.0, 9.0), (2.0, 6.0), (3.0, 3.0)])) is none
+  expect fit([]) is none
+  expect fit(pairs_of([(1.0, 1.0), (1.0, 1.0)])) is none
+  expect fit(pairs_of([(1.0, 1.0), (1.0, 2.0), (1.0, 3.0)])) is none
+  expect fit(pairs_of([(1.0, 9.0), (2.0, 6.0), (3.0, 3.0)])) is none
 }
 
 fn plain_median(values: [F64], shift: Int) -> F64? {
