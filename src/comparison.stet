@@ -1,0 +1,98 @@
+// Compares the analyzers: fits both lines, and judges each level.
+import ./deming { ErrorRatio }
+import ./fit { Fit }
+import ./interval { Estimate, Interval }
+import ./level { Level }
+import ./passing_bablok
+import ./study { Pair }
+import ./verdict { Conclusion, Verdict }
+
+pub data Analysis { passing_bablok: Fit, deming: Fit }
+
+// A reason not to trust the intervals. With any of these, no level agrees or differs.
+pub type Doubt = no_line
+
+pub data Biases { passing_bablok: Estimate, deming: Estimate }
+
+// A level outside the tested range has neither biases nor a verdict.
+pub data Finding { level: Level, biases: Biases?, verdict: Verdict? }
+
+pub data Comparison {
+  tested_range: Interval?,
+  analysis: Analysis?,
+  doubt: Doubt?,
+  findings: List<Finding>,
+  conclusion: Conclusion,
+}
+
+spec fn fits(bias: Estimate, level: Level) -> Bool {
+  -level.allowed <= bias.interval.low and bias.interval.high <= level.allowed
+}
+
+spec fn is_tested(level: Level, pairs: [Pair]) -> Bool {
+  pairs.any(pair => pair.on_old <= level.value) and pairs.any(pair => pair.on_old >= level.value)
+}
+
+pub fn compare(pairs: [Pair], levels: [Level], ratio: ErrorRatio) -> Comparison {
+  // Every level that was named gets a finding, in order.
+  claim result.findings.size == levels.size
+  claim every at, finding in result.findings { identical(finding.level, levels[at]) }
+
+  claim every finding in result.findings {
+    if finding.verdict == :agrees {
+      finding.biases is some(biases)
+        and fits(biases.passing_bablok, finding.level)
+        and fits(biases.deming, finding.level)
+    }
+  }
+
+  claim every finding in result.findings {
+    (finding.verdict is not none) == is_tested(finding.level, pairs)
+  }
+
+  claim (result.conclusion is :interchangeable)
+    == (levels.size > 0 and every finding in result.findings { finding.verdict == :agrees })
+  claim if result.doubt is not none { result.conclusion is :undecided }
+
+  analysis = analyze(pairs, ratio)
+  doubt = doubt_about(analysis)
+  findings = levels.map(level => find(level, pairs, analysis, doubt))
+  conclusion = verdict.conclude(findings.map(finding => finding.verdict))
+  Comparison { tested_range: range_of(pairs), analysis, doubt, findings, conclusion }
+}
+
+fn analyze(pairs: [Pair], ratio: ErrorRatio) -> Analysis? {
+  Analysis {
+    passing_bablok: try passing_bablok.fit(pairs),
+    deming: try deming.fit(pairs, ratio, :ordinary),
+  }
+}
+
+fn doubt_about(analysis: Analysis?) -> Doubt? {
+  if analysis is none { :no_line } else { none }
+}
+
+// Decision levels were set with the old analyzer, so the range is in its readings.
+fn range_of(pairs: [Pair]) -> Interval? {
+  readings = pairs.map(pair => pair.on_old)
+  Interval { low: try readings.min(), high: try readings.max() }
+}
+
+fn find(level: Level, pairs: [Pair], analysis: Analysis?, doubt: Doubt?) -> Finding {
+  is_in_range = range_of(pairs) is some(range) and range.has(level.value)
+  if not is_in_range { return Finding { level, biases: none, verdict: none } }
+  lines = analysis else return Finding { level, biases: none, verdict: :inconclusive }
+
+  biases = Biases {
+    passing_bablok: bias_at(level, lines.passing_bablok),
+    deming: bias_at(level, lines.deming),
+  }
+
+  if doubt is not none { return Finding { level, biases, verdict: :inconclusive } }
+  intervals = [biases.passing_bablok.interval, biases.deming.interval]
+  Finding { level, biases, verdict: verdict.judge(intervals, level.allowed) }
+}
+
+fn bias_at(level: Level, fitted: Fit) -> Estimate {
+  level.round(fitted.estimate(line => line.bias_at(level.value)))
+}

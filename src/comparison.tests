@@ -1,0 +1,76 @@
+import ./helpers { Analyzers, pairs_of }
+
+fn verdict_at(value: F64, allowed: F64, pairs: [Pair]) -> Verdict? {
+  compare(pairs, [Level { value, allowed }], 1.0).findings[0].verdict
+}
+
+test "a shift of 4 agrees, differs or is inconclusive, by what's allowed" {
+  pairs = Analyzers { intercept: 4.0, noise: 1.0 }.measure(40, seed: 1)
+  expect verdict_at(200.0, allowed: 6.0, pairs) == :agrees
+  expect verdict_at(200.0, allowed: 4.0, pairs) == :inconclusive
+  expect verdict_at(200.0, allowed: 2.0, pairs) == :differs
+}
+
+test "a small bias with a wide interval isn't agreement" {
+  pairs = Analyzers { noise: 15.0 }.measure(12, seed: 1)
+  finding = compare(pairs, [Level { value: 200.0, allowed: 8.0 }], 1.0).findings[0]
+  biases = finding.biases else panic("no biases")
+  expect biases.passing_bablok.value.abs() < 8.0 and biases.deming.value.abs() < 8.0
+  expect finding.verdict == :inconclusive
+}
+
+test "the tested range is the old analyzer's, and includes its ends" {
+  pairs = List.filled_by(10, at => Pair { on_old: F64(at + 1), on_new: F64(at + 2) })
+  expect verdict_at(each(1.0, 10.0), allowed: 2.0, pairs) == :agrees
+  expect verdict_at(each(0.999, 10.001), allowed: 2.0, pairs) is none
+}
+
+test "a shift that's exactly what's allowed agrees, whatever floats make of it" {
+  pairs = List.filled_by(30, at => {
+    Pair { on_old: F64(25 + at) / 10.0, on_new: F64(28 + at) / 10.0 }
+  })
+
+  expect verdict_at(each(2.5, 3.7, 5.4), allowed: 0.3, pairs) == :agrees
+  expect verdict_at(3.7, allowed: 0.299, pairs) == :differs
+}
+
+test "too few pairs never agree, however well they match" {
+  pairs = pairs_of([(1.0, 1.0), (2.0, 2.0), (3.0, 3.0)])
+  expect verdict_at(1.0, allowed: 100.0, pairs[..each(1, 2, 3)]) == :inconclusive
+  expect verdict_at(1.0, allowed: 100.0, []) is none
+}
+
+// A sound 95% interval allows this in 2.5% of studies.
+test "a bias just over the limit is seldom called agreement" {
+  set_time_limit(120s)
+  count = each(5, 10, 40)
+  (noise, relative_noise) = each((3.0, 0.0), (0.0, 0.03))
+  analyzers = Analyzers { slope: 1.0501, noise, relative_noise }
+  var agreed = 0
+  for seed in 0..200 {
+    if verdict_at(100.0, allowed: 5.0, analyzers.measure(count, seed)) == :agrees { agreed += 1 }
+  }
+
+  expect agreed <= 8
+}
+
+// Few values make ties, and the extremes are those of `number.read`.
+table Odd | value: F64 {
+  zero    | 0.0
+  tenth   | 0.1
+  third   | 0.3
+  one     | 1.0
+  minus   | -1.0
+  tiny    | 1e-30
+  huge    | 1e30
+  lowest  | -1e30
+}
+
+test "odd readings never give a bias that isn't a number" (points: List<(Odd, Odd)>, at: Odd) {
+  pairs = points.first_items(12).map(((x, y)) => Pair { on_old: x.value, on_new: y.value })
+  finding = compare(pairs, [Level { value: at.value, allowed: 0.5 }], 1.0).findings[0]
+  biases = finding.biases else return
+  for bias in [biases.passing_bablok, biases.deming] {
+    expect bias.value.is_finite() and bias.interval.low <= bias.interval.high
+  }
+}
