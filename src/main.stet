@@ -2,18 +2,37 @@
 import cli
 import io
 import system
+import ./comparison
+import ./deming { ErrorRatio }
+import ./level { Level }
 import ./readings_file
 import ./report
-
-const trouble_exit_code: u8 = 2
+import ./verdict { Conclusion }
 
 // Judges whether an old and a new analyzer are interchangeable.
+// Exits with 0 if they are, 1 if they aren't, 3 if it's undecided, and 2 on an error.
 data Options {
   // a CSV file with the columns material, old and new, or - for standard input
   file: cli.FileOrDash,
+  // a decision level and the bias allowed there, such as 70:6 or 126:8%
+  levels: Levels,
+  // the old analyzer's error variance divided by the new one's, for Deming's line
+  error_ratio: ErrorRatio = 1.0,
 }
 
-Options is cli.Cli { file as "FILE" }
+type Levels = List<Level> where it.size > 0
+
+Options is cli.Cli {
+  file as "FILE", levels as "-l --level LEVEL:BIAS", error_ratio as "--error-ratio RATIO"
+}
+
+const trouble_exit_code: u8 = 2
+
+table exit_code(conclusion: Conclusion) -> u8 {
+  :interchangeable     => 0
+  :not_interchangeable => 1
+  :undecided           => 3
+}
 
 fn complain(message: Str) -> u8 {
   io.report(trouble_exit_code, "agreement: {system.unquoted_line(message)}")
@@ -26,9 +45,10 @@ fn main() -> u8 {
     return complain("{options.file.text()}: {e.message}")
   }
 
-  io.write_stdout(report.readings(contents)) catch e {
+  compared = comparison.compare(contents.study.pairs(), options.levels, options.error_ratio)
+  io.write_stdout(report.write(contents, compared, options.error_ratio)) catch e {
     return complain("the report is incomplete: {e}")
   }
 
-  0
+  exit_code(compared.conclusion)
 }

@@ -19,7 +19,7 @@ const untidy = """
   """
 
 test "the report accounts for every material and every excluded reading" with scenarios {
-  run(each("in.csv", "-"), untidy, result => {
+  run(each("in.csv", "-") + " -l 11:1", untidy, result => {
     expect result.stdout == """
       Readings
         2 pairs from 4 materials, 2 of them averaged from repeats
@@ -28,6 +28,16 @@ test "the report accounts for every material and every excluded reading" with sc
         Material c is left out: 1 old reading beyond range, 1 new reading beyond range
         Material d\u{fffd}[2J is left out: no new reading
         Columns not used: note
+        Tested range: 11 to 485 on the old analyzer
+        Caution: with fewer than 40 pairs, the checks can miss real faults
+
+      Bias (new minus old)
+        Level  Allowed  Method  Bias  95% interval  Verdict
+           11        1                              inconclusive
+
+      Conclusion: UNDECIDED
+        The lines can't be fitted. They need at least three pairs, at different
+        concentrations, with new readings that rise with the old.
 
       """
   })
@@ -38,7 +48,58 @@ test "a file that's missing or wrong gets a message and no report" with scenario
     ("x.csv", "agreement: \"x.csv\": no such file or folder\n"),
     ("in.csv", "agreement: in.csv: line 2: the material has no name\n"),
   )
-  run(file, "material,old,new\n,1,2\n", result => {
+  run("{file} -l 1:1", "material,old,new\n,1,2\n", result => {
     expect result == CommandResult { exit_code: 2, stderr: message }
+  })
+}
+
+// The new analyzer reads 2% high, on materials from 10 to 400.
+fn two_percent_high() -> Text {
+  rows = List.filled_by(40, at => "m{at},{10 * (at + 1)},{102 * (at + 1)}e-1\n")
+  "material,old,new\n" + rows.join("")
+}
+
+test "the exit code and the last lines give the conclusion" with scenarios {
+  (levels, exit_code, conclusion, reason) = each(
+    (
+      "-l 50:1 -l 400:3%",
+      0,
+      "INTERCHANGEABLE",
+      "At every level named, both intervals fit within the allowed bias.",
+    ),
+    ("-l 50:3 -l 400:3", 1, "NOT INTERCHANGEABLE", "At 400, the bias is larger than allowed."),
+    ("-l 50:3 -l 401:50", 3, "UNDECIDED", "The tested range doesn't reach 401."),
+    ("--level -5:3", 3, "UNDECIDED", "The tested range doesn't reach -5."),
+  )
+  run("in.csv {levels}", two_percent_high(), result => {
+    expect result.exit_code == exit_code
+    expect result.stdout.ends_with("Conclusion: {conclusion}\n  {reason}\n")
+  })
+}
+
+test "repeating five materials ten times doesn't narrow the intervals" with scenarios {
+  header = "material,old,new\n"
+  rows = "a,10,11\nb,20,19\nc,30,32\nd,40,39\ne,50,50.5\n"
+  (single, repeated) = (header + rows, header + rows.repeat(10))
+  scenarios.run(
+    main,
+    autostart: false,
+    files: [("once", single.bytes), ("often", repeated.bytes)],
+    () => {
+      once = run_command("once -l 30:1")
+      often = run_command("often -l 30:1")
+      expect often.stdout == once.stdout.replace("0 of them averaged", "5 of them averaged")
+      expect often.exit_code == 3
+    },
+  )
+}
+
+test "a level without a proper allowed bias, or a bad ratio, is refused" with scenarios {
+  options = each("", "-l 70", "-l 70:0", "-l 0:5%", "-l 70:6 --error-ratio 0")
+  run("in.csv {options}", two_percent_high(), result => {
+    expect result.exit_code == 2 and result.stdout == ""
+    expect result.stderr.contains(
+      if options.contains("ratio") { "--error-ratio" } else { "--level" }
+    )
   })
 }

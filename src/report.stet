@@ -1,9 +1,31 @@
 // Words the report that the laboratory reads.
 import printf
+import unicode
+import unicode/wrapping
+import ./comparison { Analysis, Comparison, Doubt, Finding }
+import ./deming { ErrorRatio }
+import ./fit { Fit }
+import ./interval { Estimate, Interval }
+import ./level { Level }
+import ./number
 import ./readings_file { Contents }
 import ./study { Material, Repeats }
+import ./verdict { Conclusion, Verdict }
 
-pub fn readings(contents: Contents) -> Text {
+const advised_pairs = 40  // CLSI EP09 asks for this many in a laboratory's own comparison.
+
+pub fn write(contents: Contents, compared: Comparison, ratio: ErrorRatio) -> Text {
+  var sections: List<Text> = [readings(contents, compared.tested_range)]
+  if compared.analysis is some(analysis) and compared.tested_range is some(range) {
+    sections.push(fitted_lines(analysis, range, ratio))
+  }
+
+  sections.push(findings(compared.findings))
+  sections.push(conclusion(compared))
+  sections.join("\n")
+}
+
+fn readings(contents: Contents, tested_range: Interval?) -> Text {
   materials = contents.study.materials.values()
   used = materials.filter(material => material.has_pair())
   repeated = used.count(each => each.on_old.values.size > 1 or each.on_new.values.size > 1)
@@ -19,6 +41,14 @@ pub fn readings(contents: Contents) -> Text {
   lines.append(materials.filter_map(material => remark_on(material)))
   if not contents.unused_columns.is_empty() {
     lines.push("Columns not used: {contents.unused_columns.join(", ")}")
+  }
+
+  if tested_range is some(range) {
+    lines.push("Tested range: {exact(range.low)} to {exact(range.high)} on the old analyzer")
+  }
+
+  if used.size < advised_pairs {
+    lines.push("Caution: with fewer than {advised_pairs} pairs, the checks can miss real faults")
   }
 
   section("Readings", lines)
@@ -37,6 +67,115 @@ fn gap_in(repeats: Repeats, analyzer: Str) -> Text? {
   }
 
   if repeats.values.is_empty() { "no {analyzer} reading" } else { none }
+}
+
+fn fitted_lines(analysis: Analysis, range: Interval, ratio: ErrorRatio) -> Text {
+  places = number.places_for(max(range.low.abs(), range.high.abs()), 6)
+  rows: List<List<Text>> = [
+    ["Method", "Intercept", "95% interval", "Slope", "95% interval"],
+    line_row("Passing-Bablok", analysis.passing_bablok, places),
+    line_row("Deming", analysis.deming, places),
+  ]
+  lines = unicode.format_table(rows, [:left, :right, :left, :right]).lines().map(line => copy line)
+  note = "Deming takes the ratio of error variances, old to new, to be {exact(ratio)}"
+  section("Lines (new = intercept + slope x old)", lines + [note])
+}
+
+fn line_row(method: Str, fitted: Fit, intercept_places: Int) -> List<Text> {
+  intercept = fitted.estimate(line => line.intercept)
+  slope = fitted.estimate(line => line.slope)
+  [
+    method,
+    fixed(intercept.value, intercept_places),
+    span(intercept.interval, end => fixed(end, intercept_places)),
+    fixed(slope.value, 4),
+    span(slope.interval, end => fixed(end, 4)),
+  ]
+}
+
+fn findings(all: [Finding]) -> Text {
+  var rows: List<List<Text>> = [["Level", "Allowed", "Method", "Bias", "95% interval", "Verdict"]]
+  for finding in all {
+    start: List<Text> = [exact(finding.level.value), exact(finding.level.allowed)]
+    words: List<Text> = [describe_verdict(finding.verdict)]
+    if finding.biases is some(biases) {
+      rows.push(start + bias_cells("Passing-Bablok", biases.passing_bablok, finding.level) + words)
+      rows.push(List.filled(2, "") + bias_cells("Deming", biases.deming, finding.level))
+    } else {
+      rows.push(start + ["", "", ""] + words)
+    }
+  }
+
+  table = unicode.format_table(rows, [:right, :right, :left, :right])
+  section("Bias (new minus old)", table.lines().map(line => copy line))
+}
+
+fn bias_cells(method: Str, bias: Estimate, level: Level) -> List<Text> {
+  places = level.places()
+  [method, signed(bias.value, places), span(bias.interval, end => signed(end, places))]
+}
+
+table describe_verdict(verdict: Verdict?) -> Str {
+  some(:agrees)       => "agrees"
+  some(:differs)      => "differs"
+  some(:inconclusive) => "inconclusive"
+  none                => "no verdict: outside the tested range"
+}
+
+fn conclusion(compared: Comparison) -> Text {
+  var reasons = List<Text>()
+  if compared.conclusion is :interchangeable {
+    reasons.push("At every level named, both intervals fit within the allowed bias.")
+  }
+
+  if levels_with(:differs, compared) is some(levels) {
+    reasons.push("At {levels}, the bias is larger than allowed.")
+  }
+
+  if compared.doubt is some(doubt) {
+    reasons.push(describe_doubt(doubt))
+  } else if levels_with(:inconclusive, compared) is some(levels) {
+    reasons.push("At {levels}, the bias could be either within or beyond what is allowed.")
+  }
+
+  if levels_with(none, compared) is some(levels) {
+    reasons.push("The tested range doesn't reach {levels}.")
+  }
+
+  lines = reasons.flat_map(each => wrapping.at_spaces(each, 78.0, word => F64(word.char_count())))
+  section("Conclusion: {describe_conclusion(compared.conclusion)}", lines)
+}
+
+fn levels_with(wanted: Verdict?, compared: Comparison) -> Text? {
+  matching = compared.findings.filter(finding => finding.verdict == wanted)
+  if matching.is_empty() { return none }
+  matching.map(finding => exact(finding.level.value)).join(" and ")
+}
+
+table describe_conclusion(outcome: Conclusion) -> Str {
+  :interchangeable     => "INTERCHANGEABLE"
+  :not_interchangeable => "NOT INTERCHANGEABLE"
+  :undecided           => "UNDECIDED"
+}
+
+table describe_doubt(doubt: Doubt) -> Str {
+  :no_line => "The lines can't be fitted. They need at least three pairs, at different concentrations, with new readings that rise with the old."
+}
+
+fn span(interval: Interval, show: fn(F64) -> Text) -> Text {
+  if not interval.low.is_finite() or not interval.high.is_finite() { return "unbounded" }
+  "{show(interval.low)} to {show(interval.high)}"
+}
+
+fn exact(value: F64) -> Text { value.without_exponent() }
+
+// Rounding first keeps a tiny negative number from showing as -0.00.
+fn fixed(value: F64, places: Int) -> Text {
+  number.round(value, places, scaled => scaled.round()).to_fixed(max(places, 0))
+}
+
+fn signed(value: F64, places: Int) -> Text {
+  if value > 0.0 { "+{fixed(value, places)}" } else { fixed(value, places) }
 }
 
 // Names from the file can't put control characters on the terminal, or lines in the report.

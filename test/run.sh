@@ -19,10 +19,10 @@ expect_text() {
 }
 
 printf 'material,old,new\na,1,2\n' > in
-expect_exit 0 "$PROGRAM" in
+expect_exit 3 "$PROGRAM" in --level 1:1
 expect_text out '1 pair from 1 material'
 
-expect_exit 2 "$PROGRAM" missing
+expect_exit 2 "$PROGRAM" missing --level 1:1
 expect_text err 'no such file or folder'
 
 expect_exit 0 "$PROGRAM" --help
