@@ -1,5 +1,6 @@
 // Compares the analyzers: fits both lines, and judges each level.
-import ./deming { ErrorRatio }
+import ./checks { Check }
+import ./deming { ErrorRatio, Weighting }
 import ./fit { Fit }
 import ./interval { Estimate, Interval }
 import ./level { Level }
@@ -7,10 +8,16 @@ import ./passing_bablok
 import ./study { Pair }
 import ./verdict { Conclusion, Verdict }
 
-pub data Analysis { passing_bablok: Fit, deming: Fit }
+pub data Analysis {
+  passing_bablok: Fit,
+  deming: Fit,
+  weighting: Weighting,
+  relation: Check,
+  growing_scatter: Check,
+}
 
 // A reason not to trust the intervals. With any of these, no level agrees or differs.
-pub type Doubt = no_line
+pub type Doubt = no_line | unrelated
 
 pub data Biases { passing_bablok: Estimate, deming: Estimate }
 
@@ -62,14 +69,31 @@ pub fn compare(pairs: [Pair], levels: [Level], ratio: ErrorRatio) -> Comparison 
 }
 
 fn analyze(pairs: [Pair], ratio: ErrorRatio) -> Analysis? {
+  robust = try passing_bablok.fit(pairs)
+  growing_scatter = checks.growing_scatter(pairs, robust.line)
+  (weighting, deming_fit) = try fit_deming(pairs, ratio, growing_scatter)
   Analysis {
-    passing_bablok: try passing_bablok.fit(pairs),
-    deming: try deming.fit(pairs, ratio, :ordinary),
+    passing_bablok: robust,
+    deming: deming_fit,
+    weighting,
+    relation: checks.relation(pairs),
+    growing_scatter,
   }
 }
 
+// Where weights can't be used, the ordinary line is less precise, but its jackknife still holds.
+fn fit_deming(pairs: [Pair], ratio: ErrorRatio, growing_scatter: Check) -> (Weighting, Fit)? {
+  if growing_scatter.is_found() and deming.fit(pairs, ratio, :weighted) is some(weighted) {
+    return (:weighted, weighted)
+  }
+
+  (:ordinary, try deming.fit(pairs, ratio, :ordinary))
+}
+
 fn doubt_about(analysis: Analysis?) -> Doubt? {
-  if analysis is none { :no_line } else { none }
+  checked = analysis else return :no_line
+  if not checked.relation.is_found() { return :unrelated }
+  none
 }
 
 // Decision levels were set with the old analyzer, so the range is in its readings.

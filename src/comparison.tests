@@ -40,6 +40,20 @@ test "too few pairs never agree, however well they match" {
   expect verdict_at(1.0, allowed: 100.0, []) is none
 }
 
+test "an analyzer that's stuck on one number doesn't agree at that number" {
+  pairs = Analyzers { intercept: 200.0, slope: 0.0 }.measure(40, seed: 1)
+  expect compare(pairs, [], 1.0).doubt == :unrelated
+  expect verdict_at(200.0, allowed: 5.0, pairs) == :inconclusive
+}
+
+test "Deming's line is weighted if scatter grows and every reading is above 0" {
+  even = Analyzers { noise: 3.0 }.measure(40, seed: 1)
+  growing = Analyzers { relative_noise: 0.03 }.measure(40, seed: 1)
+  expect analyze(even, 1.0)?.weighting == :ordinary
+  expect analyze(growing, 1.0)?.weighting == :weighted
+  expect analyze(pairs_of([(0.0, 0.0)]) + growing, 1.0)?.weighting == :ordinary
+}
+
 // A sound 95% interval allows this in 2.5% of studies.
 test "a bias just over the limit is seldom called agreement" {
   set_time_limit(120s)

@@ -2,6 +2,7 @@
 import printf
 import unicode
 import unicode/wrapping
+import ./checks { Check }
 import ./comparison { Analysis, Comparison, Doubt, Finding }
 import ./deming { ErrorRatio }
 import ./fit { Fit }
@@ -18,6 +19,7 @@ pub fn write(contents: Contents, compared: Comparison, ratio: ErrorRatio) -> Tex
   var sections: List<Text> = [readings(contents, compared.tested_range)]
   if compared.analysis is some(analysis) and compared.tested_range is some(range) {
     sections.push(fitted_lines(analysis, range, ratio))
+    sections.push(checks_made(analysis))
   }
 
   sections.push(findings(compared.findings))
@@ -74,9 +76,13 @@ fn fitted_lines(analysis: Analysis, range: Interval, ratio: ErrorRatio) -> Text 
   rows: List<List<Text>> = [
     ["Method", "Intercept", "95% interval", "Slope", "95% interval"],
     line_row("Passing-Bablok", analysis.passing_bablok, places),
-    line_row("Deming", analysis.deming, places),
+    line_row(
+      if analysis.weighting is :weighted { "Weighted Deming" } else { "Deming" },
+      analysis.deming,
+      places,
+    ),
   ]
-  lines = unicode.format_table(rows, [:left, :right, :left, :right]).lines().map(line => copy line)
+  lines = table_lines(rows, [:left, :right, :left, :right])
   note = "Deming takes the ratio of error variances, old to new, to be {exact(ratio)}"
   section("Lines (new = intercept + slope x old)", lines + [note])
 }
@@ -93,6 +99,33 @@ fn line_row(method: Str, fitted: Fit, intercept_places: Int) -> List<Text> {
   ]
 }
 
+fn checks_made(analysis: Analysis) -> Text {
+  var lines = table_lines(
+    [
+      check_row("New readings rise with old", analysis.relation),
+      check_row("Scatter grows with concentration", analysis.growing_scatter),
+    ],
+    [],
+  )
+  if analysis.growing_scatter.is_found() {
+    lines.push(match analysis.weighting {
+      :weighted => "Because scatter grows, Deming's line is weighted"
+      :ordinary => "Deming's line couldn't be weighted, which needs readings well above 0"
+    })
+  }
+
+  section("Checks", lines)
+}
+
+fn check_row(title: Str, check: Check) -> List<Text> {
+  p = check.p_value else return [title, "can't tell"]
+  [
+    title,
+    if check.is_found() { "yes" } else { "not found" },
+    if p < 0.001 { "p < 0.001" } else { "p = {fixed(p, 3)}" },
+  ]
+}
+
 fn findings(all: [Finding]) -> Text {
   var rows: List<List<Text>> = [["Level", "Allowed", "Method", "Bias", "95% interval", "Verdict"]]
   for finding in all {
@@ -106,8 +139,7 @@ fn findings(all: [Finding]) -> Text {
     }
   }
 
-  table = unicode.format_table(rows, [:right, :right, :left, :right])
-  section("Bias (new minus old)", table.lines().map(line => copy line))
+  section("Bias (new minus old)", table_lines(rows, [:right, :right, :left, :right]))
 }
 
 fn bias_cells(method: Str, bias: Estimate, level: Level) -> List<Text> {
@@ -158,8 +190,13 @@ table describe_conclusion(outcome: Conclusion) -> Str {
   :undecided           => "UNDECIDED"
 }
 
-table describe_doubt(doubt: Doubt) -> Str {
-  :no_line => "The lines can't be fitted. They need at least three pairs, at different concentrations, with new readings that rise with the old."
+fn describe_doubt(doubt: Doubt) -> Text {
+  match doubt {
+    :no_line => "The lines can't be fitted. They need at least three pairs, at different "
+      + "concentrations, with new readings that rise with the old."
+    :unrelated => "The new readings don't clearly rise with the old, so no line can be trusted. "
+      + "Check the pairing, or test a wider range."
+  }
 }
 
 fn span(interval: Interval, show: fn(F64) -> Text) -> Text {
@@ -176,6 +213,10 @@ fn fixed(value: F64, places: Int) -> Text {
 
 fn signed(value: F64, places: Int) -> Text {
   if value > 0.0 { "+{fixed(value, places)}" } else { fixed(value, places) }
+}
+
+fn table_lines(rows: [List<Text>], alignments: [unicode.Align]) -> List<Text> {
+  unicode.format_table(rows, alignments).lines().map(line => copy line)
 }
 
 // Names from the file can't put control characters on the terminal, or lines in the report.

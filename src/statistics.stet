@@ -30,3 +30,29 @@ pub fn student_quantile(tail: F64, freedom: Int) -> F64 {
 
   high
 }
+
+// Returns the chance that unrelated values would rise together as strongly as these, by Spearman's
+// rank correlation. Returns none if there are fewer than three, or if one side never varies.
+pub fn chance_of_rise(xs: [F64], ys: [F64]) -> F64? {
+  require xs.size == ys.size
+
+  if xs.size < 3 { return none }
+  (x_ranks, y_ranks) = (centered_ranks(xs), centered_ranks(ys))
+  spread = math.dot(x_ranks, x_ranks) * math.dot(y_ranks, y_ranks)
+  if spread == 0.0 { return none }
+
+  // A perfect correlation gives an infinite t.
+  together = math.dot(x_ranks, y_ranks)
+  freedom = xs.size - 2
+  student_tail(together * (F64(freedom) / (spread - together * together).abs()).sqrt(), freedom)
+}
+
+// Ranks around 0, where equal values share the mean of their ranks.
+fn centered_ranks(values: [F64]) -> List<F64> {
+  ordered = values.sorted()
+  values.map(value => {
+    below = ordered.partition_point(each => each < value)
+    above = values.size - ordered.partition_point(each => each <= value)
+    F64(below - above) / 2.0
+  })
+}

@@ -7,3 +7,15 @@ test "Student's t matches the printed tables" {
 
 expect student_tail(0.0, each(1, 2, 7)) == 0.5
 expect student_tail(F64.infinity(), each(1, 2, 7)).is_near(0.0, 1e-15)
+
+expect centered_ranks([5.0, 1.0, 5.0, 9.0]) == [0.0, -1.5, 0.0, 1.5]
+
+test "the chance of a rise goes by ranks" {
+  xs = [1.0, 2.0, 3.0, 4.0, 5.0]
+
+  // The correlation is 0.8, so t is 2.309 with 3 degrees of freedom.
+  expect (chance_of_rise(xs, [2.0, 1.0, 4.0, 3.0, 500.0]) else panic("none")).is_near(0.052, 1e-3)
+  expect (chance_of_rise(xs, xs) else panic("none")).is_near(0.0, 1e-12)
+  expect (chance_of_rise(xs, xs.reversed()) else panic("none")).is_near(1.0, 1e-12)
+  expect chance_of_rise(xs, [7.0; 5]) is none
+}
