@@ -2,9 +2,9 @@ import ./helpers { Analyzers, pairs_of }
 
 const identity = Line { intercept: 0.0, slope: 1.0 }
 
-// Returns in how many of 200 simulated studies a check finds something.
+// Returns in how many of 1,000 simulated studies a check finds something.
 fn times_found(analyzers: Analyzers, count: Int, check: fn([Pair]) -> Check) -> Int {
-  List.filled_by(200, seed => check(analyzers.measure(count, seed))).count(each => each.is_found())
+  List.filled_by(1000, seed => check(analyzers.measure(count, seed))).count(each => each.is_found())
 }
 
 test "scatter that grows is usually found, and even scatter seldom is" {
@@ -12,8 +12,8 @@ test "scatter that grows is usually found, and even scatter seldom is" {
     Analyzers { relative_noise: 0.03 },
     40,
     pairs => growing_scatter(pairs, identity),
-  ) >= 180
-  expect times_found(Analyzers { noise: 3.0 }, 40, pairs => growing_scatter(pairs, identity)) <= 18
+  ) >= 900
+  expect times_found(Analyzers { noise: 3.0 }, 40, pairs => growing_scatter(pairs, identity)) <= 90
 }
 
 test "scatter that shrinks isn't scatter that grows" {
@@ -27,7 +27,42 @@ test "the error of floats isn't scatter" {
 }
 
 test "only readings that rise together are related" {
-  expect times_found(Analyzers { noise: 30.0 }, 20, pairs => relation(pairs)) == 200
-  expect times_found(Analyzers { slope: 0.0, noise: 3.0 }, 20, pairs => relation(pairs)) <= 18
+  expect times_found(Analyzers { noise: 30.0 }, 20, pairs => relation(pairs)) == 1000
+  expect times_found(Analyzers { slope: 0.0, noise: 3.0 }, 20, pairs => relation(pairs)) <= 90
   expect times_found(Analyzers { slope: -0.5, noise: 3.0 }, 20, pairs => relation(pairs)) == 0
+}
+
+test "the cusum of a worked example" {
+  // Ten pairs below the line, twenty above and ten below: the sum reaches 10, and 10 / √40 is
+  // 1.581.
+  pairs = List.filled_by(40, at => {
+    Pair { on_old: F64(at), on_new: F64(at) + if 10 <= at < 30 { 0.45 } else { -0.45 } }
+  })
+
+  expect cusum(pairs, identity).p_value is some(p) and p.is_near(0.0135, 1e-4)
+}
+
+test "pairs at the same place along the line don't add up to a curve" {
+  pairs = List.filled(50, Pair { on_old: 1.0, on_new: 3.0 })
+    + List.filled(50, Pair { on_old: 3.0, on_new: 1.0 })
+    + [Pair { on_old: 3.1, on_new: 3.1 }]
+  expect cusum(pairs, identity).p_value == 1.0
+}
+
+test "readings in whole numbers don't make a straight line look curved" {
+  // As sodium does: the difference steps from -1 to 0 to 1 across a narrow range.
+  pairs = List.filled_by(120, at => {
+    Pair { on_old: F64(120 + at / 3), on_new: F64(119 + at / 3 + at / 40) }
+  })
+
+  expect not cusum(pairs, identity).is_found()
+}
+
+test "a bend is usually found even in a small study, and seldom where there's none" {
+  weighting = each(Weighting.all)
+  count = each(12, 40)
+  curved = Analyzers { bend: 15.0, noise: 1.0 }
+  straight = each(Analyzers { noise: 3.0 }, Analyzers { relative_noise: 0.03 })
+  expect times_found(curved, count, pairs => quadratic_term(pairs, identity, :ordinary)) >= 950
+  expect times_found(straight, count, pairs => quadratic_term(pairs, identity, weighting)) <= 90
 }

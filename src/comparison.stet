@@ -14,10 +14,12 @@ pub data Analysis {
   weighting: Weighting,
   relation: Check,
   growing_scatter: Check,
+  cusum: Check,
+  quadratic_term: Check,
 }
 
 // A reason not to trust the intervals. With any of these, no level agrees or differs.
-pub type Doubt = no_line | unrelated
+pub type Doubt = no_line | unrelated | curved
 
 pub data Biases { passing_bablok: Estimate, deming: Estimate }
 
@@ -60,6 +62,9 @@ pub fn compare(pairs: [Pair], levels: [Level], ratio: ErrorRatio) -> Comparison 
   claim (result.conclusion is :interchangeable)
     == (levels.size > 0 and every finding in result.findings { finding.verdict == :agrees })
   claim if result.doubt is not none { result.conclusion is :undecided }
+  claim if result.analysis is some(checked) {
+    if checked.cusum.is_found() or checked.quadratic_term.is_found() { result.doubt is not none }
+  }
 
   analysis = analyze(pairs, ratio)
   doubt = doubt_about(analysis)
@@ -78,6 +83,8 @@ fn analyze(pairs: [Pair], ratio: ErrorRatio) -> Analysis? {
     weighting,
     relation: checks.relation(pairs),
     growing_scatter,
+    cusum: checks.cusum(pairs, robust.line),
+    quadratic_term: checks.quadratic_term(pairs, robust.line, weighting),
   }
 }
 
@@ -93,6 +100,7 @@ fn fit_deming(pairs: [Pair], ratio: ErrorRatio, growing_scatter: Check) -> (Weig
 fn doubt_about(analysis: Analysis?) -> Doubt? {
   checked = analysis else return :no_line
   if not checked.relation.is_found() { return :unrelated }
+  if checked.cusum.is_found() or checked.quadratic_term.is_found() { return :curved }
   none
 }
 

@@ -5,7 +5,7 @@ fn verdict_at(value: F64, allowed: F64, pairs: [Pair]) -> Verdict? {
 }
 
 test "a shift of 4 agrees, differs or is inconclusive, by what's allowed" {
-  pairs = Analyzers { intercept: 4.0, noise: 1.0 }.measure(40, seed: 1)
+  pairs = Analyzers { intercept: 4.0, noise: 1.0 }.measure(40, seed: 2)
   expect verdict_at(200.0, allowed: 6.0, pairs) == :agrees
   expect verdict_at(200.0, allowed: 4.0, pairs) == :inconclusive
   expect verdict_at(200.0, allowed: 2.0, pairs) == :differs
@@ -52,6 +52,29 @@ test "Deming's line is weighted if scatter grows and every reading is above 0" {
   expect analyze(even, 1.0)?.weighting == :ordinary
   expect analyze(growing, 1.0)?.weighting == :weighted
   expect analyze(pairs_of([(0.0, 0.0)]) + growing, 1.0)?.weighting == :ordinary
+}
+
+test "a curve gets no agreement, though the straight lines' intervals fit" {
+  // The true bias at 420 is -12.
+  pairs = Analyzers { bend: 12.0, noise: 1.0 }.measure(each(20, 40), seed: 1)
+  compared = compare(pairs, [Level { value: 415.0, allowed: 11.0 }], 1.0)
+  biases = compared.findings[0].biases else panic("no biases")
+  expect verdict.judge([biases.passing_bablok.interval, biases.deming.interval], 11.0) == :agrees
+  expect compared.doubt == :curved and compared.findings[0].verdict == :inconclusive
+}
+
+test "even a slight bend that came by chance withholds the verdict" {
+  pairs = Analyzers { intercept: 4.0, noise: 1.0 }.measure(40, seed: 1)
+  expect compare(pairs, [], 1.0).doubt == :curved
+  expect verdict_at(200.0, allowed: each(2.0, 6.0), pairs) == :inconclusive
+}
+
+// The checks for curvature raise a false alarm in about 5% of studies.
+test "analyzers that match are usually found to agree" {
+  set_time_limit(120s)
+  analyzers = each(Analyzers { noise: 2.0 }, Analyzers { relative_noise: 0.02 })
+  verdicts = List.filled_by(200, seed => verdict_at(100.0, 5.0, analyzers.measure(40, seed)))
+  expect verdicts.count(each => each == :agrees) >= 182
 }
 
 // A sound 95% interval allows this in 2.5% of studies.

@@ -103,6 +103,8 @@ fn checks_made(analysis: Analysis) -> Text {
   var lines = table_lines(
     [
       check_row("New readings rise with old", analysis.relation),
+      check_row("Curvature, by cusum", analysis.cusum),
+      check_row("Curvature, by a quadratic term", analysis.quadratic_term),
       check_row("Scatter grows with concentration", analysis.growing_scatter),
     ],
     [],
@@ -196,6 +198,8 @@ fn describe_doubt(doubt: Doubt) -> Text {
       + "concentrations, with new readings that rise with the old."
     :unrelated => "The new readings don't clearly rise with the old, so no line can be trusted. "
       + "Check the pairing, or test a wider range."
+    :curved => "The relation is curved, so the straight lines may misstate the bias. "
+      + "Check the calibration, or compare a narrower range."
   }
 }
 

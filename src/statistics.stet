@@ -56,3 +56,15 @@ fn centered_ranks(values: [F64]) -> List<F64> {
     F64(below - above) / 2.0
   })
 }
+
+// Returns the chance that Kolmogorov's statistic is above `x`.
+pub fn kolmogorov_tail(x: F64) -> F64 {
+  if x < 0.2 { return 1.0 }  // That's right to 12 places, and the series is slow here.
+  var total = 0.0
+  for k in 1..=40 {
+    term = 2.0 * (-2.0 * (F64(k) * x).powi(2)).exp()
+    total += if k % 2 == 1 { term } else { -term }
+  }
+
+  total
+}

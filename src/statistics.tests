@@ -19,3 +19,8 @@ test "the chance of a rise goes by ranks" {
   expect (chance_of_rise(xs, xs.reversed()) else panic("none")).is_near(1.0, 1e-12)
   expect chance_of_rise(xs, [7.0; 5]) is none
 }
+
+test "Kolmogorov's distribution matches the printed tables" {
+  (x, chance) = each((0.0, 1.0), (0.2, 1.0), (0.5, 0.9639), (1.3581, 0.05), (1.6276, 0.01))
+  expect kolmogorov_tail(x).is_near(chance, 1e-4)
+}
