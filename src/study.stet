@@ -6,7 +6,7 @@ import ./number
 pub type Reading = value(F64) | beyond_range | blank
 
 // One material's mean reading on each analyzer.
-pub data Pair { on_old: F64, on_new: F64 }
+pub data Pair { on_old: F64, on_new: F64 } where on_old.is_finite() and on_new.is_finite()
 
 pub fn Pair.magnitude(self) -> F64 { max(@on_old.abs(), @on_new.abs()) }
 
@@ -55,16 +55,12 @@ fn Material.pair(self) -> Pair? {
 }
 
 pub fn Study.add(edit self, name: Str, on_old: Reading, on_new: Reading) {
-  key = unicode.name_key(name)
-  @add_by_key(key, name, on_old, on_new)
-}
-
-fn Study.add_by_key(edit self, key: Str, name: Str, on_old: Reading, on_new: Reading) {
   // A repeat never adds a material.
-  claim @materials.size == old @materials.size + if (old @materials).has(key) { 0 } else { 1 }
-  claim @materials.has(key)
+  claim @materials.has(unicode.name_key(name))
+  claim @materials.size
+    == old @materials.size + if (old @materials).has(unicode.name_key(name)) { 0 } else { 1 }
 
-  edit material = @materials.get_or_insert(key, Material { name })
+  edit material = @materials.get_or_insert(unicode.name_key(name), Material { name })
   material.on_old.add(on_old)
   material.on_new.add(on_new)
 }
