@@ -27,3 +27,18 @@ expect_text err 'no such file or folder'
 
 expect_exit 0 "$PROGRAM" --help
 expect_text out usage
+
+# A large study: 1,000 materials in duplicate, which the new analyzer reads 3 units higher.
+awk 'BEGIN {
+  print "material,old,new"
+  for (i = 0; i < 2000; i++) print int(i / 2) "," 20 + i "," 23 + i + (i * 7 % 5 - 2)
+}' > large
+expect_exit 0 "$PROGRAM" large --level 100:4
+expect_text out '1,000 pairs from 1,000 materials'
+expect_exit 1 "$PROGRAM" large --level 100:2
+
+# A report that's lost isn't a success.
+if [ -w /dev/full ]; then
+  expect_exit 2 sh -c '"$PROGRAM" in --level 1:1 > /dev/full'
+  expect_text err 'the report is incomplete'
+fi

@@ -1,0 +1,121 @@
+#!/usr/bin/env python3
+"""Compares the built program's report with textbook formulas, worked in exact fractions."""
+import itertools, math, os, random, re, statistics, subprocess
+from fractions import Fraction
+
+
+def passing_bablok(points):
+    slopes = sorted(
+        (y2 - y1) / (x2 - x1) if x1 != x2 else math.copysign(math.inf, y2 - y1)
+        for (x1, y1), (x2, y2) in itertools.combinations(points, 2)
+        if y2 - y1 != x1 - x2
+    )
+    shift = sum(slope < -1 for slope in slopes)
+    b = (slopes[(len(slopes) - 1) // 2 + shift] + slopes[len(slopes) // 2 + shift]) / 2
+    return statistics.median(y - b * x for x, y in points), b
+
+
+def deming(points, ratio, weighted):
+    """Linnet's formulas, which have a square root, and so use floats."""
+    points = [(float(x), float(y)) for x, y in points]
+    weights = [1] * len(points)
+    for _ in range(30 if weighted else 1):
+        total = lambda f: sum(w * f(x, y) for w, (x, y) in zip(weights, points))
+        mx, my = total(lambda x, y: x) / sum(weights), total(lambda x, y: y) / sum(weights)
+        u, q = total(lambda x, y: (x - mx) ** 2), total(lambda x, y: (y - my) ** 2)
+        p = total(lambda x, y: (x - mx) * (y - my))
+        b = (ratio * q - u + math.sqrt((u - ratio * q) ** 2 + 4 * ratio * p * p)) / (2 * ratio * p)
+        a = my - b * mx
+        true_xs = [x + ratio * b * (y - a - b * x) / (1 + ratio * b * b) for x, y in points]
+        weights = [((x + ratio * (a + b * x)) / (1 + ratio)) ** -2 for x in true_xs]
+    return a, b
+
+
+def deming_bias(points, ratio, weighted, level):
+    def bias(some):
+        a, b = deming(some, ratio, weighted)
+        return a + (b - 1) * level
+
+    n, whole = len(points), bias(points)
+    pseudo = [n * whole - (n - 1) * bias(points[:i] + points[i + 1:]) for i in range(n)]
+    margin = {10: 2.228139, 30: 2.042272}[n - 2] * statistics.stdev(pseudo) / math.sqrt(n)
+    return whole, whole - margin, whole + margin
+
+
+def student_tail(t, freedom):
+    """Integrates the density from 0 to t."""
+    scale = math.gamma((freedom + 1) / 2) / math.gamma(freedom / 2) / math.sqrt(freedom * math.pi)
+    middles = (t * (i + 0.5) / 4000 for i in range(4000))
+    return 0.5 - scale * t / 4000 * sum((1 + x * x / freedom) ** (-(freedom + 1) / 2) for x in middles)
+
+
+def scatter_p(levels, residuals):
+    ranks = lambda values: [sum((o < v) + (o <= v) for o in values) for v in values]
+    r = statistics.correlation(ranks(levels), ranks([abs(each) for each in residuals]))
+    return student_tail(r * math.sqrt((len(levels) - 2) / (1 - r * r)), len(levels) - 2)
+
+
+def quadratic_p(levels, residuals, weighted):
+    """Solves the normal equations, and takes the HC3 standard error."""
+    dot = lambda a, b: sum(x * y for x, y in zip(a, b))
+    rows = [[x**k / (x if weighted else 1) for k in range(3)] for x in levels]
+    ys = [r / (x if weighted else 1) for x, r in zip(levels, residuals)]
+    m = [[sum(row[i] * row[j] for row in rows) for j in range(3)] for i in range(3)]
+    cofactors = [
+        [m[i - 2][j - 2] * m[i - 1][j - 1] - m[i - 2][j - 1] * m[i - 1][j - 2] for j in range(3)]
+        for i in range(3)
+    ]
+    pulls = [[dot(line, row) / dot(m[0], cofactors[0]) for line in cofactors] for row in rows]
+    beta = [sum(pull[k] * y for pull, y in zip(pulls, ys)) for k in range(3)]
+    variance = sum(
+        float(pull[2] * (y - dot(row, beta)) / (1 - dot(row, pull))) ** 2
+        for row, pull, y in zip(rows, pulls, ys)
+    )
+    return 2 * student_tail(abs(beta[2]) / math.sqrt(variance), len(levels) - 3)
+
+
+def expect(report, pattern, values, tolerance):
+    shown = re.search(pattern, report).groups()
+    for text, value in zip(shown, values, strict=True):
+        assert abs(float(text) - value) <= tolerance, f"{pattern}: expected {values}\n{report}"
+
+
+weightings_seen = set()
+for seed in range(24):
+    rng = random.Random(seed)
+    ratio = rng.choice([0.25, 1, 3])
+    rows, points = [], []
+    for name in range(rng.choice([12, 32])):
+        truth = rng.uniform(2, 20)
+        deviation = 0.04 * truth if seed % 2 else 0.2
+        repeats = range(rng.randint(1, 3))
+        olds = [f"{rng.gauss(truth, deviation):.1f}" for _ in repeats]
+        news = [f"{rng.gauss(1.05 * truth, deviation):.1f}" for _ in repeats]
+        rows += [f"{name},{old},{new}\n" for old, new in zip(olds, news)]
+        points.append(tuple(statistics.mean(map(Fraction, side)) for side in (olds, news)))
+    rows += ["0,<1,>30\n", "high,25,>30\n"]
+
+    reports = set()
+    for _ in range(2):
+        rng.shuffle(rows)
+        command = [os.environ["PROGRAM"], "-", "-l", "10:0.5", "--error-ratio", str(ratio)]
+        text = "material,old,new\n" + "".join(rows)
+        report = subprocess.run(command, input=text, text=True, capture_output=True).stdout
+        reports.add(re.sub(r"  Material .*\n", "", report))  # These follow the file's order.
+    assert len(reports) == 1, f"the order of the rows changed the report: {reports}"
+
+    a, b = passing_bablok(points)
+    expect(report, r"Passing-Bablok +(\S+) +\S+ to \S+ +(\S+)", (a, b), 0.000051)
+    expect(report, r"0\.5 +Passing-Bablok +(\S+)", (a + (b - 1) * 10,), 0.00051)
+
+    levels, residuals = [(x + y) / 2 for x, y in points], [y - a - b * x for x, y in points]
+    p = scatter_p(levels, residuals)
+    weighted = p < 0.05
+    weightings_seen.add(weighted)
+    expect(report, r"Scatter.* p [=<] (\S+)", (p,), 0.001)
+    expect(report, r"quadratic.* p [=<] (\S+)", (quadratic_p(levels, residuals, weighted),), 0.001)
+    expect(report, r"Deming +(\S+) +\S+ to \S+ +(\S+)", deming(points, ratio, weighted), 0.000051)
+    bias = deming_bias(points, ratio, weighted, 10)
+    expect(report, r"\n {9,}Deming +(\S+) +(\S+) to (\S+)", bias, 0.00101)
+
+assert weightings_seen == {False, True}
