@@ -4,10 +4,13 @@
 - **Which line decides?** The spec names two lines and one verdict. Here both have to agree, so one
   wild material that widens only Deming's interval leaves a level inconclusive.
 - **What should curvature do?** Here it withholds both "agrees" and "differs", however slight it is,
-  because the intervals assume a straight line.
+  because the intervals assume a straight line. About one sound study in twenty is left undecided
+  by a false alarm, and more if it's large and its readings are coarsely rounded.
 - **What if only some repeats of a material are beyond range?** Here only those readings are
   excluded, as the spec says. The mean of the rest leans away from the limit, so the report names
   the material. Leaving out the whole material would be stricter.
+- **Should a small or patchy study be able to agree?** The spec sets no minimum, so under 40 pairs
+  only brings a caution. A level in a gap between materials counts as tested.
 
 ## Rules that must always hold
 1. I'm never told that the analyzers agree at a level unless the whole interval fits within the
@@ -18,3 +21,21 @@
 5. I'm told that the analyzers are interchangeable only if they agree at every level that I named.
 6. A cell that can't be understood stops the run. It's never skipped or guessed at.
 7. The same readings give the same numbers, on every run and in any order of rows.
+
+## Other rules
+- Names of materials and columns ignore case and the spaces around them.
+- The file is UTF-8, separated by commas, semicolons, tabs or bars. Numbers use a decimal point, and
+  are 0 or from 1e-30 to 1e30 in size.
+- Other columns are ignored, and the report names them. A flag in one of them excludes nothing.
+- A material without a number from both analyzers makes no pair, and the report names it.
+- Every pair counts the same, however many repeats it has. No outlier is removed.
+- A bias is printed to the last digit of the allowed bias, or to its third if that's finer. Intervals
+  are rounded outward, and the verdict goes by the printed ends. An end that's on the limit fits.
+- The lines need three pairs. With only three, Passing-Bablok's interval is unbounded, so no level
+  can agree or differ.
+- If the new readings don't clearly rise with the old, every tested level is inconclusive.
+- Each check finds something at p < 0.05. The cusum counts a pair that's within one rounding step of
+  the line as on it. A check for curvature or scatter that can't tell withholds nothing.
+- Deming's line stays unweighted if a mean is 0 or less, or if the weighted fit doesn't settle on
+  concentrations above 0. The report says so.
+- `--error-ratio` is from 0.000001 to 1,000,000.

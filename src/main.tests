@@ -103,3 +103,25 @@ test "a level without a proper allowed bias, or a bad ratio, is refused" with sc
     )
   })
 }
+
+const glucose_readings: [u8] = embed "../examples/glucose.csv"
+const glucose_report: [u8] = embed "../examples/glucose.txt"
+
+test "the README's example" with scenarios {
+  run(
+    "in.csv --level 70:6 --level 126:8% --level 200:2% --level 600:8%",
+    glucose_readings.utf8_lossy(),
+    result => {
+      expect result == CommandResult { exit_code: 3, stdout: glucose_report.utf8_lossy() }
+    },
+  )
+}
+
+test "the report says why the verdicts were withheld" with scenarios {
+  curved = List.filled_by(20, at => "{at},{10 * at},{10 * at + at * at / 10}\n")
+  stuck = List.filled_by(20, at => "{at},{10 * at},100\n")
+  (rows, reason) = each((curved, "The relation is curved"), (stuck, "don't clearly rise"))
+  run("in.csv -l 100:50", "material,old,new\n" + rows.join(""), result => {
+    expect result.exit_code == 3 and result.stdout.contains(reason)
+  })
+}
