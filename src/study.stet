@@ -41,7 +41,11 @@ fn Repeats.mean(self) -> F64? {
   largest = try @values.map(value => value.abs()).max()
 
   // An exact sum doesn't depend on the order of the rows.
-  number.without_noise(math.exact_sum(@values) / F64(@values.size), largest)
+  total = math.exact_sum(@values)
+  mean = number.without_noise(total, max(largest, total.abs())) / F64(@values.size)
+
+  // This goes by the mean alone, so that equal means tie whatever readings they came from.
+  number.without_noise(mean, mean)
 }
 
 pub fn Material.has_pair(self) -> Bool {

@@ -16,6 +16,15 @@ test "a reading beyond range is counted, and the material's other readings are k
   expect study.materials.values().map(material => material.on_new.beyond_range) == [1, 1]
 }
 
+test "equal means tie, though one comes from larger readings" {
+  var study = Study {}
+  for value in [2.0, 1.0, 1.0] { study.add("a", :value(value), :value(0.0)) }
+  for value in [11.0, -7.0, 0.0] { study.add("b", :value(value), :value(1.0)) }
+
+  pairs = study.pairs()
+  expect pairs[0].on_old == pairs[1].on_old
+}
+
 type Name = a | b | c
 type Cell = number(u8) | marked | empty
 
