@@ -6,6 +6,8 @@ expect Level.read("-5:10%") == Level { value: -5.0, allowed: 0.5 }
 expect Level.read(each("70", "70:", ":6", "70:0", "70:-6", "70:-6%", "0:5%", "70:6:1", "a:b"))
   is none
 
+expect Level.read("1e-400:6") is none
+
 fn rounded(low: F64, high: F64, allowed: F64) -> Interval {
   Level { value: 1.0, allowed }.round(Estimate {
     value: low,

@@ -6,9 +6,28 @@ const largest = 1e30
 
 // Returns none unless the text is a decimal number that's 0, or from 1e-30 to 1e30 in size.
 pub fn read(text: Str) -> F64? {
+  claim (result is not none)
+    == (text.to_float() is some(written)
+      and if written == 0.0 { is_written_as_zero(text) } else { 1e-30 <= written.abs() <= 1e30 })
+  claim if result is some(taken) { text.to_float() is some(written) and taken == written }
+
   value = try text.to_float()
-  if value == 0.0 { return 0.0 }
+  if value == 0.0 {
+    // A number that's too small for a float, such as 1e-400, also comes back as 0.
+    digits = text.bytes[..text.bytes.find_where(c => c is 'e' | 'E') else text.size]
+    return if digits.any(c => c is '1'..='9') { none } else { 0.0 }
+  }
+
   if smallest <= value.abs() <= largest { value } else { none }
+}
+
+// Any digit but 0 is in the exponent.
+spec fn is_written_as_zero(text: Str) -> Bool {
+  every at, byte in text.bytes {
+    if '1' <= byte <= '9' {
+      any earlier in 0..at { text[earlier] is 'e' | 'E' }
+    }
+  }
 }
 
 // Rounds away the last digits of a result that was worked out from numbers as large as `scale`.
@@ -40,6 +59,9 @@ pub fn round(value: F64, places: Int, to_whole: fn(F64) -> F64) -> F64 {
 expect read("5.25") == 5.25
 expect read("-1.5E3") == -1500.0
 expect read(each("", "1,5", "NaN", "inf", "5 mg", "1e31", "1e-31")) is none
+expect read(each("1e-400", "-1E-400", "0.001e-322", "0." + "0".repeat(400) + "1")) is none
+expect read(each("0", "-0.0", "+.0", "0e-400", "0.00E12")) == 0.0
+expect read("1e-30") == 1e-30 and read("-1e30") == -1e30
 expect without_noise((0.1 + 0.2) / 2.0, 0.2) == 0.15
 expect without_noise(0.1 + 0.2 - 0.3, 0.3) == 0.0
 expect places_for(0.0123, 3) == 4

@@ -5,7 +5,7 @@ expect parse_reading("5.2") == :value(5.2)
 expect parse_reading("-3") == :value(-3.0)
 expect parse_reading("") == :blank
 expect parse_reading(each("<0.5", "> 500", ">=500", "≤1", "≥9", "<LoQ", ">")) == :beyond_range
-expect parse_reading(each("5,2", "5.2 H", "500>", "n/a", "-", "NaN", "1e999")) is none
+expect parse_reading(each("5,2", "5.2 H", "500>", "n/a", "-", "NaN", "1e999", "1e-400")) is none
 
 test "columns are found by name, whatever the separator" {
   separator = each(",", ";", "\t")
