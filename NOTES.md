@@ -34,8 +34,9 @@
 - The lines need three pairs. With only three, Passing-Bablok's interval is unbounded, so no level
   can agree or differ.
 - If the new readings don't clearly rise with the old, every tested level is inconclusive.
-- Each check finds something at p < 0.05. The cusum counts a pair that's within one rounding step of
-  the line as on it. A check for curvature or scatter that can't tell withholds nothing.
+- Each check finds something at p < 0.05. The cusum counts a pair as on the line if it's less than
+  one and a half rounding steps away. A check for curvature or scatter that can't tell withholds
+  nothing. Values that match to 11 digits tie.
 - Deming's line stays unweighted if a mean is 0 or less, or if the weighted fit doesn't settle on
   concentrations above 0. The report says so.
 - `--error-ratio` is from 0.000001 to 1,000,000.

@@ -24,21 +24,26 @@ pub fn relation(pairs: [Pair]) -> Check {
 // Do the pairs lie farther from the line at higher concentrations?
 pub fn growing_scatter(pairs: [Pair], line: Line) -> Check {
   distances = residuals(pairs, line).map(residual => residual.abs())
-  concentrations = pairs.map(pair => concentration(pair))
-  Check { p_value: statistics.chance_of_rise(concentrations, distances) }
+  tied = number.with_ties(distances, List.filled(pairs.size, largest_magnitude(pairs)))
+  Check { p_value: statistics.chance_of_rise(concentrations(pairs), tied) }
 }
 
 // Passing and Bablok's test of linearity. Walking along the line, do the pairs stay on one side of
 // it for too long? It sees a curve of any shape, but hardly ever with fewer than 30 pairs.
 pub fn cusum(pairs: [Pair], line: Line) -> Check {
-  resolution = finest_gap(pairs)
+  places = number.with_ties(
+    pairs.map(pair => pair.on_old + line.slope * pair.on_new),
+    pairs.map(pair => pair.magnitude()),
+  )
+
+  // Rounded readings fall in rows beside a straight line, which would look like long runs. So a
+  // pair that's less than one and a half rounding steps away counts as on the line.
+  nearby = 1.5 * finest_gap(pairs)
+  scale = largest_magnitude(pairs)
   var steps = List<(F64, F64)>()
   for at, residual in residuals(pairs, line) {
-    // Rounded readings fall in rows beside a straight line, which would look like long runs. So a
-    // pair that's within one rounding step counts as on the line.
-    if residual.abs() < 1.5 * resolution { continue }
-    along = pairs[at].on_old + line.slope * pairs[at].on_new
-    steps.push((number.without_noise(along, along), residual))
+    beyond = residual.abs() - nearby
+    if beyond > 0.0 or number.is_noise(beyond, scale) { steps.push((places[at], residual)) }
   }
 
   above = F64(steps.count(step => step.1 > 0.0))
@@ -70,25 +75,26 @@ fn finest_gap(pairs: [Pair]) -> F64 {
 
 // Does a parabola fit the residuals better than a line? This sees a bend in a small study too.
 pub fn quadratic_term(pairs: [Pair], line: Line, weighting: Weighting) -> Check {
-  xs = pairs.map(pair => concentration(pair))
+  xs = concentrations(pairs)
   scales = xs.map(x => if weighting is :weighted { 1.0 / x } else { 1.0 })
   Check { p_value: parabola.chance_of_bend(xs, residuals(pairs, line), scales) }
 }
 
 // This uses both readings, since one analyzer's reading shares its error with the residual.
-fn concentration(pair: Pair) -> F64 {
-  number.without_noise((pair.on_old + pair.on_new) / 2.0, pair.magnitude())
+fn concentrations(pairs: [Pair]) -> List<F64> {
+  number.with_ties(
+    pairs.map(pair => (pair.on_old + pair.on_new) / 2.0),
+    pairs.map(pair => pair.magnitude()),
+  )
 }
 
-// Ranks and signs would make much of the error of floats, so it's rounded away.
+// A pair on the line gets exactly 0, since the checks would make much of the error of floats.
 fn residuals(pairs: [Pair], line: Line) -> List<F64> {
-  scale = pairs.map(pair => pair.magnitude()).max() else return []
-  places = number.places_for(scale, 11)
+  scale = largest_magnitude(pairs)
   pairs.map(pair => {
-    number.round(
-      pair.on_new - pair.on_old - line.bias_at(pair.on_old),
-      places,
-      each => each.round(),
-    )
+    residual = pair.on_new - pair.on_old - line.bias_at(pair.on_old)
+    if number.is_noise(residual, scale) { 0.0 } else { residual }
   })
 }
+
+fn largest_magnitude(pairs: [Pair]) -> F64 { pairs.map(pair => pair.magnitude()).max() else 0.0 }

@@ -26,6 +26,33 @@ test "the error of floats isn't scatter" {
   expect growing_scatter(pairs, Line { intercept: 0.1, slope: 1.1 }).p_value is none
 }
 
+// Gives each mean in thirds, as triplicates do, rounded as a study rounds it.
+fn in_thirds(totals: [(F64, F64)]) -> List<Pair> {
+  pairs_of(
+    totals.map(
+      ((x, y)) => (number.without_noise(x / 3.0, x / 3.0), number.without_noise(y / 3.0, y / 3.0))
+    )
+  )
+}
+
+test "means in thirds that have the same sum tie" {
+  totals = [(20.0, 21.0), (31.0, 31.0), (30.0, 32.0), (29.0, 33.0), (40.0, 43.0), (50.0, 49.0)]
+  expect growing_scatter(in_thirds(totals), identity) == growing_scatter(pairs_of(totals), identity)
+}
+
+// Sums near 60 give means on both sides of 10, which are rounded to different places.
+type Total = Int where 24 <= it <= 36
+
+test "the checks by rank and sign don't depend on the units" (points: List<(Total, Total)>) {
+  totals = points.map(((x, y)) => (F64(x), F64(y)))
+  (whole, line) = (pairs_of(totals), Line { intercept: 0.5, slope: 1.0 })
+  (divided, divisor) =
+    each((in_thirds(totals), 3.0), (pairs_of(totals.map(((x, y)) => (x / 10.0, y / 10.0))), 10.0))
+  same_line = Line { ..line, intercept: line.intercept / divisor }
+  expect growing_scatter(divided, same_line) == growing_scatter(whole, line)
+  expect cusum(divided, same_line) == cusum(whole, line)
+}
+
 test "only readings that rise together are related" {
   expect times_found(Analyzers { noise: 30.0 }, 20, pairs => relation(pairs)) == 1000
   expect times_found(Analyzers { slope: 0.0, noise: 3.0 }, 20, pairs => relation(pairs)) <= 90

@@ -41,6 +41,24 @@ pub fn without_noise(value: F64, scale: F64) -> F64 {
 // analyzer measures to 11 digits, and floats keep more than that through a fit.
 pub fn is_noise(difference: F64, scale: F64) -> Bool { difference.abs() <= 1e-11 * scale }
 
+// Makes values equal if only the error of floats sets them apart. Each was worked out from numbers
+// as large as its scale. Rounding can't do this, since two such values may lie either side of a
+// boundary, however many digits are dropped.
+pub fn with_ties(values: [F64], scales: [F64]) -> List<F64> {
+  require values.size == scales.size
+
+  order = List.filled_by(values.size, at => at).sorted_by(at => values[at])
+  var tied = copy values
+  for rank in 1..order.size {
+    (below, at) = (order[rank - 1], order[rank])
+    if is_noise(values[at] - values[below], max(scales[at], scales[below])) {
+      tied[at] = tied[below]
+    }
+  }
+
+  tied
+}
+
 // Returns how many decimal places show `digits` significant digits of a value that isn't 0.
 // It's negative if they end before the decimal point.
 pub fn places_for(value: F64, digits: Int) -> Int {
@@ -69,3 +87,5 @@ expect places_for(-12_300.0, 3) == -2
 expect round(F64.infinity(), 2, scaled => scaled.ceil()) == F64.infinity()
 expect is_noise(0.1 + 0.2 - 0.3, 0.3)
 expect not is_noise(0.000001, 0.3)
+expect with_ties([0.1 + 0.2, 0.300001, 0.3, -1.0], [1.0; 4]) == [0.3, 0.300001, 0.3, -1.0]
+expect with_ties([2e-20, 1e-20, 1e20], [2e-20, 1e-20, 1e20]) == [2e-20, 1e-20, 1e20]

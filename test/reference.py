@@ -55,6 +55,19 @@ def scatter_p(levels, residuals):
     return student_tail(r * math.sqrt((len(levels) - 2) / (1 - r * r)), len(levels) - 2)
 
 
+def cusum_p(points, a, b):
+    readings = sorted({reading for point in points for reading in point})
+    step = min(higher - lower for lower, higher in zip(readings, readings[1:]))
+    off = [(x + b * y, y > a + b * x) for x, y in points if abs(y - a - b * x) >= step * 3 / 2]
+    above = sum(is_above for _, is_above in off)
+    below = len(off) - above
+    if not above or not below:
+        return 1
+    sums = (sum(below if is_above else -above for at, is_above in off if at <= end) for end, _ in off)
+    x = max(map(abs, sums)) / math.sqrt(above * below * len(off))
+    return 2 * sum((-1) ** (k - 1) * math.exp(-2 * (k * x) ** 2) for k in range(1, 1000)) if x else 1
+
+
 def quadratic_p(levels, residuals, weighted):
     """Solves the normal equations, and takes the HC3 standard error."""
     dot = lambda a, b: sum(x * y for x, y in zip(a, b))
@@ -80,6 +93,20 @@ def expect(report, pattern, values, tolerance):
         assert abs(float(text) - value) <= tolerance, f"{pattern}: expected {values}\n{report}"
 
 
+def measure(rng, name, truth, deviation, slope, repeats, places):
+    """Returns one material's rows, and its pair of exact means."""
+    olds = [f"{rng.gauss(truth, deviation):.{places}f}" for _ in range(repeats)]
+    news = [f"{rng.gauss(slope * truth, deviation):.{places}f}" for _ in range(repeats)]
+    rows = [f"{name},{old},{new}\n" for old, new in zip(olds, news)]
+    return rows, tuple(statistics.mean(map(Fraction, side)) for side in (olds, news))
+
+
+def run(rows, *options):
+    command = [os.environ["PROGRAM"], "-", *options]
+    text = "material,old,new\n" + "".join(rows)
+    return subprocess.run(command, input=text, text=True, capture_output=True).stdout
+
+
 weightings_seen = set()
 for seed in range(24):
     rng = random.Random(seed)
@@ -88,19 +115,15 @@ for seed in range(24):
     for name in range(rng.choice([12, 32])):
         truth = rng.uniform(2, 20)
         deviation = 0.04 * truth if seed % 2 else 0.2
-        repeats = range(rng.randint(1, 3))
-        olds = [f"{rng.gauss(truth, deviation):.1f}" for _ in repeats]
-        news = [f"{rng.gauss(1.05 * truth, deviation):.1f}" for _ in repeats]
-        rows += [f"{name},{old},{new}\n" for old, new in zip(olds, news)]
-        points.append(tuple(statistics.mean(map(Fraction, side)) for side in (olds, news)))
+        own_rows, point = measure(rng, name, truth, deviation, 1.05, rng.randint(1, 3), places=1)
+        rows += own_rows
+        points.append(point)
     rows += ["0,<1,>30\n", "high,25,>30\n"]
 
     reports = set()
     for _ in range(2):
         rng.shuffle(rows)
-        command = [os.environ["PROGRAM"], "-", "-l", "10:0.5", "--error-ratio", str(ratio)]
-        text = "material,old,new\n" + "".join(rows)
-        report = subprocess.run(command, input=text, text=True, capture_output=True).stdout
+        report = run(rows, "-l", "10:0.5", "--error-ratio", str(ratio))
         reports.add(re.sub(r"  Material .*\n", "", report))  # These follow the file's order.
     assert len(reports) == 1, f"the order of the rows changed the report: {reports}"
 
@@ -113,9 +136,27 @@ for seed in range(24):
     weighted = p < 0.05
     weightings_seen.add(weighted)
     expect(report, r"Scatter.* p [=<] (\S+)", (p,), 0.001)
+    expect(report, r"cusum.* p [=<] (\S+)", (cusum_p(points, a, b),), 0.001)
     expect(report, r"quadratic.* p [=<] (\S+)", (quadratic_p(levels, residuals, weighted),), 0.001)
     expect(report, r"Deming +(\S+) +\S+ to \S+ +(\S+)", deming(points, ratio, weighted), 0.000051)
     bias = deming_bias(points, ratio, weighted, 10)
     expect(report, r"\n {9,}Deming +(\S+) +(\S+) to (\S+)", bias, 0.00101)
 
 assert weightings_seen == {False, True}
+
+# Narrow ranges are full of ties, which floats must not split, even where the means are thirds.
+for seed in range(600):
+    rng = random.Random(seed)
+    low, high, deviation, places = rng.choice([(130, 150, 1, 0), (8, 12, 0.15, 1), (0.8, 1.3, 0.02, 2)])
+    repeats = rng.choice([1, 2, 3, 3])
+    rows, points = [], []
+    for name in range(rng.choice([12, 32])):
+        own_rows, point = measure(rng, name, rng.uniform(low, high), deviation, 1, repeats, places)
+        rows += own_rows
+        points.append(point)
+
+    report = run(rows, "-l", "10:0.5")
+    a, b = passing_bablok(points)
+    p = scatter_p([(x + y) / 2 for x, y in points], [y - a - b * x for x, y in points])
+    expect(report, r"Scatter.* p [=<] (\S+)", (p,), 0.001)
+    expect(report, r"cusum.* p [=<] (\S+)", (cusum_p(points, a, b),), 0.001)
