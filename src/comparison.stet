@@ -38,8 +38,18 @@ spec fn fits(bias: Estimate, level: Level) -> Bool {
   -level.allowed <= bias.interval.low and bias.interval.high <= level.allowed
 }
 
+spec fn fits_unrounded(bias: Estimate, level: Level) -> Bool {
+  leeway = level.allowed * 1e-7
+  -level.allowed <= bias.interval.low + leeway and bias.interval.high - leeway <= level.allowed
+}
+
 spec fn is_tested(level: Level, pairs: [Pair]) -> Bool {
   pairs.any(pair => pair.on_old <= level.value) and pairs.any(pair => pair.on_old >= level.value)
+}
+
+// The bias that a fit gives at a level, before any rounding.
+fn fitted_bias(fitted: Fit, level: Level) -> Estimate {
+  fitted.estimate(line => line.intercept + (line.slope - 1.0) * level.value)
 }
 
 pub fn compare(pairs: [Pair], levels: [Level], ratio: ErrorRatio) -> Comparison {
@@ -52,6 +62,34 @@ pub fn compare(pairs: [Pair], levels: [Level], ratio: ErrorRatio) -> Comparison 
       finding.biases is some(biases)
         and fits(biases.passing_bablok, finding.level)
         and fits(biases.deming, finding.level)
+    }
+  }
+
+  // The lines are the ones that these pairs give, and every tested level has their biases.
+  claim if result.analysis is some(lines) {
+    identical(passing_bablok.fit(pairs), some(lines.passing_bablok))
+      and identical(deming.fit(pairs, ratio, lines.weighting), some(lines.deming))
+  }
+
+  claim every finding in result.findings {
+    (finding.biases is not none)
+      == (is_tested(finding.level, pairs) and result.analysis is not none)
+  }
+
+  claim every finding in result.findings {
+    if finding.biases is some(biases) and result.analysis is some(lines) {
+      identical(
+        biases.passing_bablok,
+        finding.level.round(fitted_bias(lines.passing_bablok, finding.level)),
+      ) and identical(biases.deming, finding.level.round(fitted_bias(lines.deming, finding.level)))
+    }
+  }
+
+  // The harm: agreement that only rounding brought about.
+  claim every finding in result.findings {
+    if finding.verdict == :agrees and result.analysis is some(lines) {
+      fits_unrounded(fitted_bias(lines.passing_bablok, finding.level), finding.level)
+        and fits_unrounded(fitted_bias(lines.deming, finding.level), finding.level)
     }
   }
 
@@ -111,6 +149,8 @@ fn range_of(pairs: [Pair]) -> Interval? {
 }
 
 fn find(level: Level, pairs: [Pair], analysis: Analysis?, doubt: Doubt?) -> Finding {
+  claim (result.biases is not none) == (is_tested(level, pairs) and analysis is not none)
+
   is_in_range = range_of(pairs) is some(range) and range.has(level.value)
   if not is_in_range { return Finding { level, biases: none, verdict: none } }
   lines = analysis else return Finding { level, biases: none, verdict: :inconclusive }

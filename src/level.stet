@@ -34,15 +34,29 @@ pub fn Level.places(self) -> Int {
 // Rounds a bias as it will be printed, so that the verdict can go by the very numbers that the
 // reader sees. The interval is rounded outward, so rounding can't make it fit.
 pub fn Level.round(self, bias: Estimate) -> Estimate {
+  // If a rounded end fits, so did the fitted one, to within a ten-millionth of the allowed bias.
+  claim if -@allowed <= result.interval.low { -@allowed <= bias.interval.low + @allowed * 1e-7 }
+  claim if result.interval.high <= @allowed { bias.interval.high - @allowed * 1e-7 <= @allowed }
+
+  // Neither end moves inward by more than that.
+  claim not result.interval.low > bias.interval.low + @allowed * 1e-7
+  claim not result.interval.high < bias.interval.high - @allowed * 1e-7
+
   // Readings in tenths often put an end exactly on the limit. This share of the last digit is
   // ignored, so that the error of floats doesn't decide those cases.
   slack = 1e-6
   places = @places()
+  low = number.round(bias.interval.low, places, scaled => (scaled + slack).floor())
+  high = number.round(bias.interval.high, places, scaled => (scaled - slack).ceil())
+
+  // The slack is at most a tenth of this. So it only comes into play for an end that's so large
+  // that a float has no digits to spare, or if the rounding above is wrong.
+  leeway = @allowed * 1e-7
   Estimate {
     value: number.round(bias.value, places, scaled => scaled.round()),
     interval: Interval {
-      low: number.round(bias.interval.low, places, scaled => (scaled + slack).floor()),
-      high: number.round(bias.interval.high, places, scaled => (scaled - slack).ceil()),
+      low: min(low, bias.interval.low + leeway),
+      high: max(high, bias.interval.high - leeway),
     },
   }
 }

@@ -35,3 +35,16 @@ test "rounding never moves an end across the limit" (digits: Digits, exponent: E
   under = rounded(-allowed * 0.999999, allowed, allowed)
   expect under.low >= -allowed and under.high == allowed
 }
+
+type Millionths = Int where -30_000_000 <= it <= 30_000_000
+
+test "each end goes to the next printed digit outward" (digits: Digits, at: Millionths) {
+  level = Level { value: 1.0, allowed: F64.from_decimal(digits, -4) }
+  end = F64.from_decimal(at, -6)
+  interval = rounded(end, end, level.allowed)
+
+  // The same in whole numbers, where the ends are counted in trillionths.
+  digit = 10.pow(12 - level.places())
+  expect interval.low == F64.from_decimal((at * 1_000_000).floor_div(digit), -level.places())
+  expect interval.high == F64.from_decimal((at * 1_000_000).ceil_div(digit), -level.places())
+}
