@@ -35,8 +35,16 @@ pub data Comparison {
 }
 
 spec fn fits(bias: Estimate, level: Level) -> Bool {
-  -level.allowed <= bias.interval.low and bias.interval.high <= level.allowed
+  -level.allowed <= bias.interval.low <= bias.interval.high <= level.allowed
 }
+
+spec fn are_beyond(biases: Biases, level: Level) -> Bool {
+  (first, second) = (biases.passing_bablok.interval, biases.deming.interval)
+  (first.low > level.allowed and second.low > level.allowed)
+    or (first.high < -level.allowed and second.high < -level.allowed)
+}
+
+spec fn is_significant(check: Check) -> Bool { check.p_value is some(p) and p < 0.05 }
 
 spec fn fits_unrounded(bias: Estimate, level: Level) -> Bool {
   leeway = level.allowed * 1e-7
@@ -45,6 +53,14 @@ spec fn fits_unrounded(bias: Estimate, level: Level) -> Bool {
 
 spec fn is_tested(level: Level, pairs: [Pair]) -> Bool {
   pairs.any(pair => pair.on_old <= level.value) and pairs.any(pair => pair.on_old >= level.value)
+}
+
+spec fn has_checks_of(pairs: [Pair], lines: Analysis) -> Bool {
+  line = lines.passing_bablok.line
+  identical(lines.relation, checks.relation(pairs))
+    and identical(lines.growing_scatter, checks.growing_scatter(pairs, line))
+    and identical(lines.cusum, checks.cusum(pairs, line))
+    and identical(lines.quadratic_term, checks.quadratic_term(pairs, line, lines.weighting))
 }
 
 // The bias that a fit gives at a level, before any rounding.
@@ -57,12 +73,20 @@ pub fn compare(pairs: [Pair], levels: [Level], ratio: ErrorRatio) -> Comparison 
   claim result.findings.size == levels.size
   claim every at, finding in result.findings { identical(finding.level, levels[at]) }
 
+  // Exactly when a level agrees, and exactly when it differs.
   claim every finding in result.findings {
-    if finding.verdict == :agrees {
-      finding.biases is some(biases)
+    (finding.verdict == :agrees)
+      == (result.doubt is none
+        and finding.biases is some(biases)
         and fits(biases.passing_bablok, finding.level)
-        and fits(biases.deming, finding.level)
-    }
+        and fits(biases.deming, finding.level))
+  }
+
+  claim every finding in result.findings {
+    (finding.verdict == :differs)
+      == (result.doubt is none
+        and finding.biases is some(biases)
+        and are_beyond(biases, finding.level))
   }
 
   // The lines are the ones that these pairs give, and every tested level has their biases.
@@ -93,15 +117,38 @@ pub fn compare(pairs: [Pair], levels: [Level], ratio: ErrorRatio) -> Comparison 
     }
   }
 
+  // A level gets a verdict exactly when it was tested.
   claim every finding in result.findings {
     (finding.verdict is not none) == is_tested(finding.level, pairs)
   }
 
   claim (result.conclusion is :interchangeable)
     == (levels.size > 0 and every finding in result.findings { finding.verdict == :agrees })
+  claim (result.conclusion is :not_interchangeable)
+    == any finding in result.findings { finding.verdict == :differs }
   claim if result.doubt is not none { result.conclusion is :undecided }
   claim if result.analysis is some(checked) {
     if checked.cusum.is_found() or checked.quadratic_term.is_found() { result.doubt is not none }
+  }
+
+  // Verdicts are withheld only for want of a line, or for what the checks find in these pairs.
+  claim if passing_bablok.fit(pairs) is not none
+      and deming.fit(pairs, ratio, :ordinary) is not none {
+    result.analysis is not none
+  }
+
+  claim (result.doubt is none)
+    == (result.analysis is some(lines)
+      and is_significant(lines.relation)
+      and not is_significant(lines.cusum)
+      and not is_significant(lines.quadratic_term))
+
+  claim if result.analysis is some(lines) { has_checks_of(pairs, lines) }
+
+  // Deming's line is weighted exactly when scatter grows and weights can be used.
+  claim if result.analysis is some(lines) {
+    (lines.weighting is :weighted)
+      == (is_significant(lines.growing_scatter) and deming.fit(pairs, ratio, :weighted) is not none)
   }
 
   analysis = analyze(pairs, ratio)

@@ -46,6 +46,14 @@ test "an analyzer that's stuck on one number doesn't agree at that number" {
   expect verdict_at(200.0, allowed: 5.0, pairs) == :inconclusive
 }
 
+test "an analyzer whose readings fall as the old one's rise doesn't agree where they cross" {
+  pairs = Analyzers { intercept: 300.0, slope: -0.5, noise: 1.0 }.measure(40, seed: 2)
+  compared = compare(pairs, [Level { value: 200.0, allowed: 5.0 }], 1.0)
+  biases = compared.findings[0].biases else panic("no biases")
+  expect verdict.judge([biases.passing_bablok.interval, biases.deming.interval], 5.0) == :agrees
+  expect compared.doubt == :unrelated and compared.findings[0].verdict == :inconclusive
+}
+
 test "Deming's line is weighted if scatter grows and every reading is above 0" {
   even = Analyzers { noise: 3.0 }.measure(40, seed: 1)
   growing = Analyzers { relative_noise: 0.03 }.measure(40, seed: 1)
