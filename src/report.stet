@@ -31,14 +31,13 @@ fn readings(contents: Contents, tested_range: Interval?) -> Text {
   materials = contents.study.materials.values()
   used = materials.filter(material => material.has_pair())
   repeated = used.count(each => each.on_old.values.size > 1 or each.on_new.values.size > 1)
-  old_excluded = materials.sum(material => material.on_old.beyond_range)
-  new_excluded = materials.sum(material => material.on_new.beyond_range)
+  excluded = contents.study.excluded()
 
   var lines: List<Text> = [
     "{used.size.with_noun("pair")} from {materials.size.with_noun("material")}, "
       + "{repeated} of them averaged from repeats",
-    "{(old_excluded + new_excluded).with_noun("reading")} excluded as beyond range: "
-      + "{old_excluded} old, {new_excluded} new",
+    "{(excluded.on_old + excluded.on_new).with_noun("reading")} excluded as beyond range: "
+      + "{excluded.on_old} old, {excluded.on_new} new",
   ]
   lines.append(materials.filter_map(material => remark_on(material)))
   if not contents.unused_columns.is_empty() {

@@ -15,8 +15,52 @@ pub type Repeats { pub readonly values: List<F64> = [], pub readonly beyond_rang
 
 pub data Material { name: Text, on_old: Repeats = Repeats {}, on_new: Repeats = Repeats {} }
 
+// A row as it was added, with the key of its material.
+pub data Row { key: Text, on_old: Reading, on_new: Reading }
+
 // The materials are keyed by `unicode.name_key`, so that "Pool A" and "pool a " are one.
-pub type Study { pub readonly materials: Map<Text, Material> = Map() }
+pub type Study {
+  pub readonly materials: Map<Text, Material> = Map(),
+  pub readonly rows: ProofOnly<List<Row>> = proof_only([]),
+}
+  // There's one material for each name in the rows.
+  claim every key: Text { @materials.has(key) == @rows.any(row => row.key == key) }
+
+  // Each holds its own rows' readings and no others, with old as old and new as new.
+  claim every key, material in @materials {
+    identical(material.on_old.values[..], old_numbers(@rows, key))
+  }
+  claim every key, material in @materials {
+    identical(material.on_new.values[..], new_numbers(@rows, key))
+  }
+  claim every key, material in @materials {
+    material.on_old.beyond_range
+        == @rows.count(row => row.key == key and row.on_old is :beyond_range)
+      and material.on_new.beyond_range
+        == @rows.count(row => row.key == key and row.on_new is :beyond_range)
+  }
+
+  // Every marked reading is in the totals.
+  claim @materials.values().sum(material => material.on_old.beyond_range)
+    == @rows.count(row => row.on_old is :beyond_range)
+  claim @materials.values().sum(material => material.on_new.beyond_range)
+    == @rows.count(row => row.on_new is :beyond_range)
+
+spec fn old_numbers(rows: [Row], key: Str) -> [F64] {
+  rows.filter_map(row => if row.key == key and row.on_old is :value(value) {
+    some(value)
+  } else {
+    none
+  })
+}
+
+spec fn new_numbers(rows: [Row], key: Str) -> [F64] {
+  rows.filter_map(row => if row.key == key and row.on_new is :value(value) {
+    some(value)
+  } else {
+    none
+  })
+}
 
 pub fn Study.new() -> Study { Study {} }
 
@@ -64,7 +108,15 @@ pub fn Study.add(edit self, name: Str, on_old: Reading, on_new: Reading) {
   claim @materials.size
     == old @materials.size + if (old @materials).has(unicode.name_key(name)) { 0 } else { 1 }
 
-  edit material = @materials.get_or_insert(unicode.name_key(name), Material { name })
+  // The row is recorded as it was given, and changes no other material.
+  claim identical(@rows, old @rows + [Row { key: unicode.name_key(name), on_old, on_new }])
+  claim every other: Text {
+    other == unicode.name_key(name) or identical(@materials.get(other), (old @materials).get(other))
+  }
+
+  key = unicode.name_key(name)
+  @rows = proof_only(@rows + [Row { key, on_old, on_new }])
+  edit material = @materials.get_or_insert(key, Material { name })
   material.on_old.add(on_old)
   material.on_new.add(on_new)
 }
@@ -77,4 +129,19 @@ pub fn Study.pairs(self) -> List<Pair> {
   var pairs = @materials.values().filter_map(material => material.pair())
   pairs.sort_by(pair => (pair.on_old, pair.on_new))
   pairs
+}
+
+// How many readings of each analyzer were beyond its range.
+pub data Excluded { on_old: Int, on_new: Int }
+
+pub fn Study.excluded(self) -> Excluded {
+  // Every marked reading is counted, whether or not its material makes a pair.
+  claim result.on_old == @rows.count(row => row.on_old is :beyond_range)
+  claim result.on_new == @rows.count(row => row.on_new is :beyond_range)
+
+  materials = @materials.values()
+  Excluded {
+    on_old: materials.sum(material => material.on_old.beyond_range),
+    on_new: materials.sum(material => material.on_new.beyond_range),
+  }
 }

@@ -62,4 +62,8 @@ test "the pairs and the counts match a plain model" (rows: List<(Name, Cell, Cel
   materials = study.materials.values()
   expect materials.sum(each => each.on_old.beyond_range) == rows.count(row => row.1 is :marked)
   expect materials.sum(each => each.on_new.beyond_range) == rows.count(row => row.2 is :marked)
+  expect study.excluded() == Excluded {
+    on_old: rows.count(row => row.1 is :marked),
+    on_new: rows.count(row => row.2 is :marked),
+  }
 }
