@@ -79,14 +79,14 @@ fn Repeats.add(edit self, reading: Reading) {
   }
 }
 
-fn Repeats.mean(self) -> F64? {
-  claim (result is none) == @values.is_empty()
+fn mean_of(values: [F64]) -> F64? {
+  claim (result is none) == values.is_empty()
 
-  largest = try @values.map(value => value.abs()).max()
+  largest = try values.map(value => value.abs()).max()
 
   // An exact sum doesn't depend on the order of the rows.
-  total = math.exact_sum(@values)
-  mean = number.without_noise(total, max(largest, total.abs())) / F64(@values.size)
+  total = math.exact_sum(values)
+  mean = number.without_noise(total, max(largest, total.abs())) / F64(values.size)
 
   // This goes by the mean alone, so that equal means tie whatever readings they came from.
   number.without_noise(mean, mean)
@@ -99,7 +99,7 @@ pub fn Material.has_pair(self) -> Bool {
 fn Material.pair(self) -> Pair? {
   claim (result is not none) == @has_pair()
 
-  Pair { on_old: try @on_old.mean(), on_new: try @on_new.mean() }
+  Pair { on_old: try mean_of(@on_old.values), on_new: try mean_of(@on_new.values) }
 }
 
 pub fn Study.add(edit self, name: Str, on_old: Reading, on_new: Reading) {
@@ -121,10 +121,33 @@ pub fn Study.add(edit self, name: Str, on_old: Reading, on_new: Reading) {
   material.on_new.add(on_new)
 }
 
+spec fn is_pair_of(pair: Pair, rows: [Row], key: Str) -> Bool {
+  identical(mean_of(old_numbers(rows, key)), some(pair.on_old))
+    and identical(mean_of(new_numbers(rows, key)), some(pair.on_new))
+}
+
 // The pairs are sorted, so that nothing that's worked out from them depends on the order of rows.
 pub fn Study.pairs(self) -> List<Pair> {
   // There's one pair for each material that has a number from both analyzers.
   claim result.size == @materials.values().count(material => material.has_pair())
+
+  // It's the mean of the numbers in that material's rows, with old as old and new as new.
+  claim every pair in result {
+    any key, _ in @materials { is_pair_of(pair, @rows, key) }
+  }
+
+  claim every key, _ in @materials {
+    if old_numbers(@rows, key).size > 0 and new_numbers(@rows, key).size > 0 {
+      any pair in result { is_pair_of(pair, @rows, key) }
+    }
+  }
+
+  // No material's pair stands in for another's.
+  claim is_permutation(result, @materials.values().filter_map(material => material.pair()))
+
+  claim every at in 1..result.size {
+    (result[at - 1].on_old, result[at - 1].on_new) <= (result[at].on_old, result[at].on_new)
+  }
 
   var pairs = @materials.values().filter_map(material => material.pair())
   pairs.sort_by(pair => (pair.on_old, pair.on_new))

@@ -1,3 +1,5 @@
+import random
+
 test "repeats of a material make one pair of means, however its name is typed" {
   var study = Study {}
   study.add("Pool A", :value(0.1), :value(1.0))
@@ -66,4 +68,30 @@ test "the pairs and the counts match a plain model" (rows: List<(Name, Cell, Cel
     on_old: rows.count(row => row.1 is :marked),
     on_new: rows.count(row => row.2 is :marked),
   }
+}
+
+// Sums of these depend on their order, unless they're exact.
+table Awkward  | value: F64 {
+  tenth        | 0.1
+  seven_tenths | 0.7
+  long         | 1.00000000000005
+  minus        | -1.0
+  minus_zero   | -0.0
+  huge         | 1e30
+  lowest       | -1e30
+}
+
+fn bits_of_pairs(rows: [(Name, Awkward, Awkward)]) -> List<(u64, u64)> {
+  var study = Study {}
+  for (name, x, y) in rows { study.add(name.name, :value(x.value), :value(y.value)) }
+  study.pairs().map(pair => (pair.on_old.bits(), pair.on_new.bits()))
+}
+
+test "the order of the rows doesn't change a bit of the pairs" (
+  rows: List<(Name, Awkward, Awkward)>,
+  seed: u16,
+) {
+  var shuffled = copy rows, rng = random.new(seed)
+  rng.shuffle(edit shuffled)
+  expect bits_of_pairs(shuffled) == bits_of_pairs(rows)
 }
