@@ -2,7 +2,7 @@
 import csv
 import unicode
 import ./number
-import ./study { Reading, Study }
+import ./study { Reading, Row, Study }
 
 const columns: List<Text> = ["material", "old", "new"]
 const range_marks: List<Text> = ["<", ">", "≤", "≥"]
@@ -14,6 +14,11 @@ pub data Contents { study: Study, unused_columns: List<Text> }
 pub data Invalid { message: Text }
 
 pub fn parse(bytes: [u8]) -> Contents {
+  // The study is the one that the rows gave, so a row that's refused stops the run.
+  claim if succeeds {
+    last gather returned gathered and identical(result.study, gathered)
+  }
+
   text = bytes.utf8() else fail Invalid { message: "it isn't UTF-8 text. Save it as CSV UTF-8" }
   parse_rows(text) catch csv.ParseError(problem) {
     fail Invalid { message: "line {problem.line}: {problem.kind.message()}" }
@@ -31,22 +36,59 @@ fn parse_rows(text: Str) -> Contents {
     }
   }
 
-  var gathered = Study()
-  while rows.next() {
-    // Spreadsheets write rows of empty cells below a table.
-    if rows.row.all(each => unicode.trim(each).is_empty()) { continue }
-    name = cell(rows, "material")
-    if name.is_empty() {
-      fail Invalid { message: "line {rows.line}: the material has no name" }
-    }
-
-    gathered.add(name, reading_in(rows, "old"), reading_in(rows, "new"))
-  }
-
+  gathered = gather(edit rows)
   unused_columns = rows.names
     .filter(name => not columns.has(name))
     .map(name => if name.is_empty() { "(unnamed)" } else { copy name })
   Contents { study: gathered, unused_columns }
+}
+
+fn gather(edit rows: csv.Reader) -> Study {
+  // The file is read to its end, and no row is passed over or added twice.
+  claim if succeeds { last csv.Reader.next returned false }
+  claim if succeeds { add_row.calls.size == csv.Reader.next.calls.size - 1 }
+  claim before csv.Reader.next(_) { add_row.calls.size == csv.Reader.next.calls.size }
+  claim if succeeds { add_row never failed and csv.Reader.next never failed }
+
+  var gathered = Study()
+  while rows.next() { add_row(edit gathered, rows) }
+
+  gathered
+}
+
+spec fn is_empty_row(rows: csv.Reader) -> Bool {
+  every each in rows.row { unicode.trim(each).is_empty() }
+}
+
+// Adds the reader's current row to the study.
+fn add_row(edit gathered: Study, rows: csv.Reader) {
+  // A row is refused exactly when it has something in it, but no name or a cell that isn't
+  // understood.
+  claim fails
+    == (not is_empty_row(rows)
+      and (cell(rows, "material").is_empty()
+        or parse_reading(cell(rows, "old")) is none
+        or parse_reading(cell(rows, "new")) is none))
+
+  // Otherwise it's added once, with each cell under its own analyzer.
+  claim if is_empty_row(rows) { identical(gathered.rows, old gathered.rows) }
+  claim if succeeds and not is_empty_row(rows) {
+    parse_reading(cell(rows, "old")) is some(on_old)
+      and parse_reading(cell(rows, "new")) is some(on_new)
+      and identical(
+        gathered.rows,
+        old gathered.rows + [Row { key: unicode.name_key(cell(rows, "material")), on_old, on_new }],
+      )
+  }
+
+  // Spreadsheets write rows of empty cells below a table.
+  if rows.row.all(each => unicode.trim(each).is_empty()) { return }
+  name = cell(rows, "material")
+  if name.is_empty() {
+    fail Invalid { message: "line {rows.line}: the material has no name" }
+  }
+
+  gathered.add(name, reading_in(rows, "old"), reading_in(rows, "new"))
 }
 
 fn cell(rows: csv.Reader, column: Str) -> Str {
@@ -65,6 +107,15 @@ fn reading_in(rows: csv.Reader, column: Str) -> Reading {
 
 // What follows a mark doesn't matter, since analyzers write "<LoQ" as well as "<0.5".
 fn parse_reading(text: Str) -> Reading? {
+  claim (result is some(:blank)) == text.is_empty()
+  claim (result is some(:beyond_range))
+    == (text.starts_with("<")
+      or text.starts_with(">")
+      or text.starts_with("≤")
+      or text.starts_with("≥"))
+  claim if result is some(:value(value)) { identical(number.read(text), some(value)) }
+  claim if result is none { number.read(text) is none }
+
   if text.is_empty() { return :blank }
   if range_marks.any(mark => text.starts_with(mark)) { return :beyond_range }
   :value(try number.read(text))

@@ -41,3 +41,41 @@ test "a damaged file is read or refused, and never hangs or panics" (position: u
     () => refusal(input),
   )
 }
+
+table Cell  | written: Str | value: F64? {
+  two       | "2"          | 2.0
+  quoted    | "\" 5.5 \""  | 5.5
+  zero      | "0"          | 0.0
+  empty     | ""           | none
+  low       | "<0.5"       | none
+  high      | "≥500"       | none
+  flagged   | "5.2 H"      | none
+  underflow | "1e-400"     | none
+}
+
+fn Cell.is_marked(self) -> Bool { self is :low | :high }
+
+fn Cell.is_bad(self) -> Bool { self is :flagged | :underflow }
+
+type Rows = List<(Cell, Cell)> where it.size <= 5
+
+test "a file is refused at its first bad cell, or else every cell is accounted for" (rows: Rows) {
+  is_new_first = each(false, true)
+  var text: Text = if is_new_first { "new,material,old\n" } else { "old,material,new\n" }
+  for at, (on_old, on_new) in rows {
+    (left, right) = if is_new_first { (on_new, on_old) } else { (on_old, on_new) }
+    text.add("{left.written},m{at},{right.written}\n")
+  }
+
+  if rows.find_where(((x, y)) => x.is_bad() or y.is_bad()) is some(at) {
+    expect refusal(text).starts_with("line {at + 2}: ")
+    return
+  }
+
+  gathered = parse(text).study
+  expect gathered.materials.size == rows.size
+  expect gathered.excluded().on_old == rows.count(row => row.0.is_marked())
+  expect gathered.excluded().on_new == rows.count(row => row.1.is_marked())
+  expect gathered.pairs().map(pair => (pair.on_old, pair.on_new))
+    == rows.filter_map(((x, y)) => some((try x.value, try y.value))).sorted()
+}
