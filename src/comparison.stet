@@ -68,7 +68,7 @@ fn fitted_bias(fitted: Fit, level: Level) -> Estimate {
   fitted.estimate(line => line.intercept + (line.slope - 1.0) * level.value)
 }
 
-pub fn compare(pairs: [Pair], levels: [Level], ratio: ErrorRatio) -> Comparison {
+pub fn compare(pairs: [Pair], levels: [Level], ratio: ErrorRatio) -> Comparison uses nothing {
   // Every level that was named gets a finding, in order.
   claim result.findings.size == levels.size
   claim every at, finding in result.findings { identical(finding.level, levels[at]) }

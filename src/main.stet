@@ -39,6 +39,32 @@ fn complain(message: Str) -> u8 {
 }
 
 fn main() -> u8 {
+  // What's compared is the file's pairs, at the levels and the ratio that were asked for.
+  claim before comparison.compare(pairs, levels, ratio) {
+    last readings_file.parse returned parsed
+      and identical(pairs, parsed.study.pairs()[..])
+      and last cli.read<Options> returned asked
+      and identical(levels, asked.levels[..])
+      and identical(ratio, asked.error_ratio)
+  }
+
+  // Nothing is reported on but that file and that comparison.
+  claim before report.write(described, reported, _) {
+    last readings_file.parse returned parsed
+      and identical(described, parsed)
+      and last comparison.compare returned outcome
+      and identical(reported, outcome)
+  }
+
+  // Apart from a request for help, the exit code is 0 or 1 only if the comparison says so.
+  claim if result == 0 and cli.report never called {
+    last comparison.compare returned outcome and outcome.conclusion is :interchangeable
+  }
+
+  claim if result == 1 and cli.report never called {
+    last comparison.compare returned outcome and outcome.conclusion is :not_interchangeable
+  }
+
   options = cli.read<Options>("agreement") catch e { return cli.report(e) }
   bytes = io.reader_or_stdin(options.file.path()).read_all() catch e { return complain("{e}") }
   contents = readings_file.parse(bytes) catch e {

@@ -13,7 +13,7 @@ pub data Contents { study: Study, unused_columns: List<Text> }
 
 pub data Invalid { message: Text }
 
-pub fn parse(bytes: [u8]) -> Contents {
+pub fn parse(bytes: [u8]) -> Contents uses nothing {
   // The study is the one that the rows gave, so a row that's refused stops the run.
   claim if succeeds {
     last gather returned gathered and identical(result.study, gathered)

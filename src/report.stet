@@ -15,7 +15,7 @@ import ./verdict { Conclusion, Verdict }
 
 const advised_pairs = 40  // CLSI EP09 asks for this many in a laboratory's own comparison.
 
-pub fn write(contents: Contents, compared: Comparison, ratio: ErrorRatio) -> Text {
+pub fn write(contents: Contents, compared: Comparison, ratio: ErrorRatio) -> Text uses nothing {
   var sections: List<Text> = [readings(contents, compared.tested_range)]
   if compared.analysis is some(analysis) and compared.tested_range is some(range) {
     sections.push(fitted_lines(analysis, range, ratio))
