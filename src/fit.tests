@@ -49,3 +49,22 @@ test "about 95% of intervals hold the true bias" {
 
   expect 182 <= held <= 198
 }
+
+// Each end is counted by itself, since only the end nearer the limit decides a verdict. In 4,000 of
+// each kind of study, an end missed in 1.2% to 3.6%. The bound here is 5%.
+test "each end of Passing-Bablok's interval seldom misses, in any part of the range" {
+  set_time_limit(120s)
+  count = each(12, 40)
+  (noise, relative_noise) = each((3.0, 0.0), (0.0, 0.03))
+  analyzers = Analyzers { intercept: 3.0, slope: 0.9, noise, relative_noise }
+  fits = List.filled_by(
+    600,
+    seed => passing_bablok.fit(analyzers.measure(count, seed)) else panic("no fit"),
+  )
+  for level in [30.0, 220.0, 410.0] {
+    intervals = fits.map(fitted => fitted.estimate(line => line.bias_at(level)).interval)
+    truth = 3.0 - 0.1 * level
+    expect intervals.count(each => each.low > truth) <= 30
+    expect intervals.count(each => each.high < truth) <= 30
+  }
+}

@@ -52,3 +52,28 @@ test "a sample in tenths gets the paper's line" (sample: List<(Tenths, Tenths, C
     expect line.intercept.is_near(plain.intercept / 10.0, 1e-9)
   }
 }
+
+type Sample = List<(Tenths, Tenths)> where it.size <= 10
+
+// This draws what `fit` draws, but builds each resample and fits it from the start.
+test "the interval is that of a plain bootstrap" (scatter: Sample) {
+  points = List.filled_by(scatter.size, at => (8 * at + scatter[at].0, 8 * at + scatter[at].1))
+  pairs = pairs_of(points.map(((x, y)) => (F64(x), F64(y))))
+  fitted = fit(pairs) else return
+
+  // A resample with no line is put beyond whichever end is being found.
+  var rng = random.new(seed), lows = List<F64>(), highs = List<F64>()
+  for _ in 0..1999 {
+    var resample = List<(Int, Int)>()
+    for _ in 0..points.size { resample.push(points[rng.below(points.size)]) }
+
+    bias = plain_line(resample).map(line => line.intercept + line.slope * 20.0 - 20.0)
+    lows.push(bias else -F64.infinity())
+    highs.push(bias else F64.infinity())
+  }
+
+  found = fitted.estimate(line => line.bias_at(20.0)).interval
+  for (end, plain) in [(found.low, lows.sorted()[49]), (found.high, highs.sorted()[1949])] {
+    expect end == plain or end.is_near(plain, 1e-9)
+  }
+}
