@@ -1,4 +1,4 @@
-import ./helpers { Analyzers, pairs_of }
+import ./helpers { Analyzers, pairs_of, sodium }
 
 fn verdict_at(value: F64, allowed: F64, pairs: [Pair]) -> Verdict? {
   compare(pairs, [Level { value, allowed }], 1.0).findings[0].verdict
@@ -97,6 +97,66 @@ test "a bias just over the limit is seldom called agreement" {
   }
 
   expect agreed <= 8
+}
+
+fn findings_at(level: Level, studies: Int, measure: fn(Int) -> List<Pair>) -> List<Finding> {
+  List.filled_by(studies, seed => compare(measure(seed), [level], 1.0).findings[0])
+}
+
+// Passing-Bablok's interval sticks to whole numbers here, so this rests on Deming's.
+test "in whole-number sodium, a bias just over the limit is seldom called agreement" {
+  set_time_limit(120s)
+  (count, studies) = each((10, 400), (40, 200))
+  noise = each(0.5, 1.2)
+  (slope, value, bias) = each((1.0, 140.0, 2.02), (1.0, 140.0, -2.02), (1.05, 146.0, 1.72))
+  findings = findings_at(
+    Level { value, allowed: 2.0 },
+    studies,
+    seed => sodium(count, seed, bias, noise, slope),
+  )
+  expect findings.count(each => each.verdict == :agrees) <= studies * 4 / 100
+}
+
+test "in whole-number sodium, a bias just under the limit is seldom called a difference" {
+  set_time_limit(120s)
+  (count, studies) = each((10, 400), (40, 200))
+  findings = findings_at(
+    Level { value: 140.0, allowed: 1.8 },
+    studies,
+    seed => sodium(count, seed, 1.79, noise: 0.5),
+  )
+  expect findings.count(each => each.verdict == :differs) <= studies * 4 / 100
+}
+
+test "in whole-number sodium, analyzers that match usually agree" {
+  set_time_limit(120s)
+  noise = each(0.5, 1.2)
+  findings =
+    findings_at(Level { value: 140.0, allowed: 2.0 }, 200, seed => sodium(40, seed, 0.0, noise))
+  expect findings.count(each => each.verdict == :agrees) >= 180
+}
+
+fn has_no_width(bias: Estimate) -> Bool { bias.interval.low == bias.interval.high }
+
+// An open question in NOTES.md. If every pair differs by the same whole number, neither interval
+// has any width, and the fraction that the rounding hid can't be seen.
+test "where rounding hides the scatter, false agreement is common only with no width to the intervals" {
+  set_time_limit(120s)
+  count = each(5, 10, 20)
+  noise = each(0.02, 0.1, 0.3)
+  findings =
+    findings_at(Level { value: 140.0, allowed: 2.0 }, 300, seed => sodium(count, seed, 2.02, noise))
+  agreed = findings.filter(each => each.verdict == :agrees).filter_map(each => each.biases)
+  expect agreed.count(each => not has_no_width(each.deming)) <= 12
+}
+
+test "rounding seldom hides a bias that's half a step over the limit" {
+  set_time_limit(120s)
+  count = each(5, 10, 20)
+  noise = each(0.02, 0.1, 0.3)
+  findings =
+    findings_at(Level { value: 140.0, allowed: 2.0 }, 300, seed => sodium(count, seed, 2.5, noise))
+  expect findings.count(each => each.verdict == :agrees) <= 12
 }
 
 // Few values make ties, and the extremes are those of `number.read`.

@@ -31,3 +31,19 @@ pub fn Analyzers.measure(self, count: Int, seed: Int) -> List<Pair> {
 
   pairs
 }
+
+// Measures sodium from 130 to 150, on analyzers that report whole numbers. The new one reads `bias`
+// higher at 140, and each one's standard deviation is `noise` before the rounding.
+pub fn sodium(count: Int, seed: Int, bias: F64, noise: F64, slope: F64 = 1.0) -> List<Pair> {
+  var rng = random.new(seed), pairs = List<Pair>()
+  for _ in 0..count {
+    truth = 130.0 + 20.0 * rng.float()
+    response = 140.0 + bias + slope * (truth - 140.0)
+    pairs.push(Pair {
+      on_old: (truth + noise * rng.normal()).round(),
+      on_new: (response + noise * rng.normal()).round(),
+    })
+  }
+
+  pairs
+}
