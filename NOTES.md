@@ -1,6 +1,14 @@
 # Notes
 
 ## Open questions for the owner
+- **Should the intervals allow for coarse rounding?** Here they don't, and the report only cautions
+  about an interval with no width. On sodium in whole numbers, Passing-Bablok's interval sticks to a
+  whole number: with 120 pairs that scatter by 0.7, it held a true bias of 2.02 in 5% of simulated
+  studies. Deming's still held it, so the verdicts were sound. But if every pair differs by the same
+  number, neither has any width. A true bias of 2.1 against 2 allowed then agreed in 11% of studies
+  of 5 pairs that scatter by 0.3, in 23% of 10 pairs that scatter by 0.1, and in up to 1.1% of 40
+  pairs. Widening the intervals by half a step would stop that, but then a shift that's exactly
+  what's allowed could never agree, and coarse analytes would be undecided more often.
 - **Which line decides?** The spec names two lines and one verdict. Here both have to agree, so one
   wild material that widens only Deming's interval leaves a level inconclusive.
 - **What should curvature do?** Here it withholds both "agrees" and "differs", however slight it is,

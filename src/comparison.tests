@@ -136,8 +136,6 @@ test "in whole-number sodium, analyzers that match usually agree" {
   expect findings.count(each => each.verdict == :agrees) >= 180
 }
 
-fn has_no_width(bias: Estimate) -> Bool { bias.interval.low == bias.interval.high }
-
 // An open question in NOTES.md. If every pair differs by the same whole number, neither interval
 // has any width, and the fraction that the rounding hid can't be seen.
 test "where rounding hides the scatter, false agreement is common only with no width to the intervals" {
@@ -147,7 +145,7 @@ test "where rounding hides the scatter, false agreement is common only with no w
   findings =
     findings_at(Level { value: 140.0, allowed: 2.0 }, 300, seed => sodium(count, seed, 2.02, noise))
   agreed = findings.filter(each => each.verdict == :agrees).filter_map(each => each.biases)
-  expect agreed.count(each => not has_no_width(each.deming)) <= 12
+  expect agreed.count(each => not each.deming.has_no_width()) <= 12
 }
 
 test "rounding seldom hides a bias that's half a step over the limit" {

@@ -8,3 +8,6 @@ pub data Interval { low: F64, high: F64 }
 pub fn Interval.has(self, value: F64) -> Bool { @low <= value <= @high }
 
 pub data Estimate { value: F64, interval: Interval }
+
+// This happens when the readings are rounded so coarsely that most pairs lie exactly on one line.
+pub fn Estimate.has_no_width(self) -> Bool { @interval.low == @interval.high }

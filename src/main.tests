@@ -125,3 +125,13 @@ test "the report says why the verdicts were withheld" with scenarios {
     expect result.exit_code == 3 and result.stdout.contains(reason)
   })
 }
+
+test "an interval with no width brings a caution" with scenarios {
+  // The new analyzer reads 2 higher, except on every `unusual`th material.
+  (unusual, is_cautioned) = each((100, true), (10, true), (2, false))
+  rows = List.filled_by(20, at => "{at},{130 + at},{132 + at + Int((at + 1) % unusual == 0)}\n")
+  run("in.csv -l 140:3", "material,old,new\n" + rows.join(""), result => {
+    expect result.exit_code == 0
+    expect result.stdout.contains("Caution: an interval with no width") == is_cautioned
+  })
+}

@@ -140,7 +140,14 @@ fn findings(all: [Finding]) -> Text {
     }
   }
 
-  section("Bias (new minus old)", table_lines(rows, [:right, :right, :left, :right]))
+  var lines = table_lines(rows, [:right, :right, :left, :right])
+  biases = all.filter_map(finding => finding.biases)
+  if biases.any(each => each.passing_bablok.has_no_width() or each.deming.has_no_width()) {
+    lines.push("Caution: an interval with no width is too narrow. Rounded readings can hide")
+    lines.push("a bias of part of their last digit.")
+  }
+
+  section("Bias (new minus old)", lines)
 }
 
 fn bias_cells(method: Str, bias: Estimate, level: Level) -> List<Text> {
