@@ -135,3 +135,47 @@ test "an interval with no width brings a caution" with scenarios {
     expect result.stdout.contains("Caution: an interval with no width") == is_cautioned
   })
 }
+
+// Returns the ends of the interval in a row of the table of biases.
+fn printed_ends(row: Str) -> (F64, F64) {
+  words = row.words().list()
+  at = words.find("to") else panic("no interval")
+  (
+    words[at - 1].to_float() else panic("no low end"),
+    words[at + 1].to_float() else panic("no high end"),
+  )
+}
+
+// The proofs stop at the comparison, so this checks the report by nothing but its own numbers.
+test "the printed verdict follows from the printed intervals" with scenarios {
+  set_time_limit(120s)
+  sign = each(1, -1)
+  rows = List.filled_by(
+    30,
+    at => "{at},{100 + 10 * at},{1000 + 100 * at + sign * (30 + at * 7 % 11)}e-1\n",
+  )
+  hundredths = List.filled_by(80, at => 310 + at)
+  levels = hundredths.map(allowed => "-l 200:{allowed}e-2").join(" ")
+  run("in.csv {levels}", "material,old,new\n" + rows.join(""), result => {
+    (_, some(printed)) = result.stdout.cut_text("Verdict\n") else panic("no table")
+    lines = printed.lines()
+    var seen = Set<Text>()
+    for at, allowed in hundredths {
+      limit = F64.from_decimal(allowed, -2)
+      ends = [printed_ends(lines[2 * at]), printed_ends(lines[2 * at + 1])]
+      word = if ends.all(((low, high)) => -limit <= low and high <= limit) {
+        "agrees"
+      } else if ends.all(((low, _)) => low > limit) or ends.all(((_, high)) => high < -limit) {
+        "differs"
+      } else {
+        "inconclusive"
+      }
+
+      expect lines[2 * at].trim().starts_with("200 ") and lines[2 * at].contains(" {limit}  ")
+      expect lines[2 * at].ends_with(word)
+      seen.add(word)
+    }
+
+    expect seen.size == 3
+  })
+}
