@@ -38,7 +38,8 @@
 - A material without a number from both analyzers makes no pair, and the report names it.
 - Every pair counts the same, however many repeats it has. No outlier is removed.
 - A bias is printed to the last digit of the allowed bias, or to its third if that's finer. Intervals
-  are rounded outward, and the verdict goes by the printed ends. An end that's on the limit fits.
+  are rounded outward, ignoring a millionth of that digit, and the verdict goes by the printed ends.
+  An end that's on the limit fits.
 - The lines need three pairs. With only three, Passing-Bablok's interval is unbounded, so no level
   can agree or differ.
 - If the new readings don't clearly rise with the old, every tested level is inconclusive.

@@ -59,6 +59,8 @@ That's about the average bias at the levels named, and not about the error of a 
 ## The methods
 
 - **Passing-Bablok** (1983), with percentile intervals from 1,999 bootstrap resamples and a fixed seed.
+  On coarsely rounded readings its intervals are too narrow, and the verdict rests on Deming's. The
+  report cautions if an interval has no width.
 - **Deming**, with jackknife intervals. It's weighted (Linnet, 1990) if scatter grows.
 - **Curvature** is tested by Passing and Bablok's cusum, and by a quadratic term in the residuals.
   A small study can miss a bend, and the intervals near the ends of the range are then too hopeful.
@@ -69,20 +71,41 @@ Time and memory grow with the square of the number of materials. 100 take an ins
 
 ## What's proved, and what's only tested
 
-Proved for every input:
-- A level agrees only if both of its intervals fit within the allowed bias.
-- A level gets a verdict exactly when it's within the range of the pairs.
-- The conclusion is "interchangeable" exactly when levels were named and every one of them agrees.
-  If a check finds curvature, it's "undecided".
-- A repeat never adds a material, and there are as many pairs as there are materials with a number
-  from both analyzers.
-- Adding a reading beyond range to a material's repeats counts it, and leaves the numbers to be
-  averaged as they were.
+Proved for every input, of a run that finishes:
+- **Verdicts.** A level gets a verdict exactly when it's within the range of the pairs' old means.
+  It agrees exactly when both intervals fit within the allowed bias, and differs exactly when both
+  lie beyond it on the same side, unless the verdicts are withheld.
+- **Withholding.** That happens exactly when there are no lines, or the check doesn't find that the
+  new readings rise with the old, or either check finds curvature. The conclusion is then
+  "undecided". The proof takes the fits and the checks' p-values as they come.
+- **Intervals.** The two that are judged are those of the two lines that were fitted to these pairs,
+  at that level, rounded. Rounding moves no end inward by more than a ten-millionth of the allowed
+  bias. The proof stops short of how a line and its interval are worked out.
+- **The conclusion** is "interchangeable" exactly when levels were named and every one agrees, and
+  "not interchangeable" exactly when one differs. The exit code is 0 or 1 only for those, apart from
+  `--help`. The comparison is of the study that was read, at the levels and the ratio that were given.
+- **Repeats.** There's one material for each name, and a row changes only its own. Each material
+  with a number from both analyzers gives exactly one pair, made from its own rows' numbers, with
+  old as old and new as new. The averaging itself is only tested.
+- **Readings beyond range** are never among the numbers that are averaged. The totals count every
+  one, for each analyzer, whether or not its material makes a pair.
+- **Cells.** Every row that the CSV reader gives is looked at once. One that isn't empty either goes
+  into the study or stops the run, and it stops the run exactly when it has no name, or a reading
+  that isn't blank, marked, 0 or a number from 1e-30 to 1e30 in size. Finding the separator and the
+  columns, and trimming and matching names, are only tested.
+
+The compiler also checks that parsing, comparing and reporting use no clock, file or fresh random
+number, so the same file always gets the same report.
 
 Only tested:
 - The statistics themselves: the means, lines, intervals and checks. They're compared with plain
-  versions of the formulas, and with simulated studies whose true bias is known. They haven't been
-  compared with another statistics package.
-- Reading the file and the levels, which includes recognizing the marks and refusing a bad cell.
-- Rounding the intervals, printing the report with its totals, and the exit codes.
-- That the order of the rows doesn't change the numbers.
+  versions of the formulas, in exact fractions where ties matter, and with a plain bootstrap. They
+  haven't been compared with another statistics package.
+- How often an interval misses, and how often a verdict is false, in simulated studies whose true
+  bias is known. They include sodium in whole numbers, where false agreement is at most 4% with 10
+  or 40 pairs that scatter by half a unit or more. It's far more common in a small study whose
+  rounding hides its scatter (see [the first open question](NOTES.md)).
+- Reading the levels and the other options.
+- That rounding goes no farther outward than the next printed digit.
+- That the report prints the verdicts, intervals and totals that were worked out.
+- That the order of the rows doesn't change the numbers. The pairs are proved to be sorted.
