@@ -138,7 +138,7 @@ test "in whole-number sodium, analyzers that match usually agree" {
 
 // An open question in NOTES.md. If every pair differs by the same whole number, neither interval
 // has any width, and the fraction that the rounding hid can't be seen.
-test "where rounding hides the scatter, false agreement is common only with no width to the intervals" {
+test "where rounding hides the scatter, false agreement is seldom left without a caution" {
   set_time_limit(120s)
   count = each(5, 10, 20)
   noise = each(0.02, 0.1, 0.3)

@@ -50,6 +50,9 @@ fn gather(edit rows: csv.Reader) -> Study {
   claim before csv.Reader.next(_) { add_row.calls.size == csv.Reader.next.calls.size }
   claim if succeeds { add_row never failed and csv.Reader.next never failed }
 
+  // The study that's returned still has every row that was added.
+  claim if succeeds { result.rows.size == Study.add.calls.size }
+
   var gathered = Study()
   while rows.next() { add_row(edit gathered, rows) }
 
@@ -79,6 +82,10 @@ fn add_row(edit gathered: Study, rows: csv.Reader) {
         gathered.rows,
         old gathered.rows + [Row { key: unicode.name_key(cell(rows, "material")), on_old, on_new }],
       )
+  }
+
+  claim if succeeds {
+    gathered.rows.size == old gathered.rows.size + Study.add.calls.size
   }
 
   // Spreadsheets write rows of empty cells below a table.
