@@ -179,3 +179,26 @@ test "the printed verdict follows from the printed intervals" with scenarios {
     expect seen.size == 3
   })
 }
+
+fn file_of(rows: [Text]) -> Text { "material,old,new\n" + rows.join("") }
+
+// A dilution series in tenths. The new analyzer reads 10 higher, give or take an S-shaped 3.
+test "a bend is found in materials that are far apart" with scenarios {
+  rows = List.filled_by(80, at => {
+    bias = 10.0 + 3.0 * (F64(at) * 0.0795).sin()
+    "{at},{25 * (at + 1)},{(F64(25 * (at + 1)) + bias).to_fixed(1)}\n"
+  })
+
+  // The materials around 500 all read 13 higher.
+  run("in.csv -l 500:12.5", file_of(rows), result => {
+    expect result.exit_code == 3 and result.stdout.contains("The relation is curved")
+  })
+}
+
+// Sodium in whole numbers, where the difference steps from -1 to 0 to 1 along a straight line.
+test "running one material again doesn't make a straight line look curved" with scenarios {
+  rows = List.filled_by(120, at => "{at},{130 + at / 6},{129 + at / 6 + (at + 75) / 90}\n")
+  run("in.csv -l 140:3", file_of(rows) + each("", "60,140,141\n"), result => {
+    expect result.exit_code == 0
+  })
+}
