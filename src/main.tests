@@ -1,4 +1,5 @@
 // These tests run the real main on a simulated machine.
+import random
 import server/scenarios { CommandResult, run_command }
 
 // Runs the command on a machine whose only file is in.csv.
@@ -201,4 +202,29 @@ test "running one material again doesn't make a straight line look curved" with 
   run("in.csv -l 140:3", file_of(rows) + each("", "60,140,141\n"), result => {
     expect result.exit_code == 0
   })
+}
+
+// A precise analyzer that reports whole numbers.
+fn rough(edit rng: random.Rng, truth: F64) -> F64 { (truth + 0.3 * rng.normal()).round() }
+
+// The two checks together raise a false alarm in up to 10% of studies.
+test "a straight line is seldom called curved, whichever materials are run again" with scenarios {
+  set_time_limit(120s)
+  repeated = each(0, 3, 30, 60)
+  var curved = 0
+  for seed in 0..100 {
+    var rng = random.new(seed), rows = List<Text>()
+    for at in 0..60 {
+      truth = 130.0 + 20.0 * rng.float()
+      for _ in 0..if at < repeated { 3 } else { 1 } {
+        rows.push("{at},{rough(edit rng, truth)},{rough(edit rng, 1.04 * truth - 5.6)}\n")
+      }
+    }
+
+    run("in.csv -l 140:3", file_of(rows), result => {
+      if result.stdout.contains("The relation is curved") { curved += 1 }
+    })
+  }
+
+  expect curved <= 10
 }

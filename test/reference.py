@@ -55,10 +55,12 @@ def scatter_p(levels, residuals):
     return student_tail(r * math.sqrt((len(levels) - 2) / (1 - r * r)), len(levels) - 2)
 
 
-def cusum_p(points, a, b):
-    readings = sorted({reading for point in points for reading in point})
-    step = min(higher - lower for lower, higher in zip(readings, readings[1:]))
-    off = [(x + b * y, y > a + b * x) for x, y in points if abs(y - a - b * x) >= step * 3 / 2]
+def cusum_p(points, a, b, steps):
+    off = [
+        (x + b * y, y > a + b * x)
+        for (x, y), step in zip(points, steps, strict=True)
+        if abs(y - a - b * x) >= step * 3 / 2
+    ]
     above = sum(is_above for _, is_above in off)
     below = len(off) - above
     if not above or not below:
@@ -93,12 +95,14 @@ def expect(report, pattern, values, tolerance):
         assert abs(float(text) - value) <= tolerance, f"{pattern}: expected {values}\n{report}"
 
 
-def measure(rng, name, truth, deviation, slope, repeats, places):
-    """Returns one material's rows, and its pair of exact means."""
+def measure(rng, name, truth, deviation, slope, repeats, places, shift=0):
+    """Returns one material's rows, its pair of exact means, and the step that they move by."""
     olds = [f"{rng.gauss(truth, deviation):.{places}f}" for _ in range(repeats)]
-    news = [f"{rng.gauss(slope * truth, deviation):.{places}f}" for _ in range(repeats)]
+    news = [f"{rng.gauss(shift + slope * truth, deviation):.{places}f}" for _ in range(repeats)]
     rows = [f"{name},{old},{new}\n" for old, new in zip(olds, news)]
-    return rows, tuple(statistics.mean(map(Fraction, side)) for side in (olds, news))
+    shares = max(repeats // math.gcd(*map(side.count, side)) for side in (olds, news))
+    means = tuple(statistics.mean(map(Fraction, side)) for side in (olds, news))
+    return rows, means, Fraction(1, 10**places * shares)
 
 
 def run(rows, *options):
@@ -111,13 +115,14 @@ weightings_seen = set()
 for seed in range(24):
     rng = random.Random(seed)
     ratio = rng.choice([0.25, 1, 3])
-    rows, points = [], []
+    rows, points, steps = [], [], []
     for name in range(rng.choice([12, 32])):
         truth = rng.uniform(2, 20)
         deviation = 0.04 * truth if seed % 2 else 0.2
-        own_rows, point = measure(rng, name, truth, deviation, 1.05, rng.randint(1, 3), places=1)
+        own_rows, point, step = measure(rng, name, truth, deviation, 1.05, rng.randint(1, 3), places=1)
         rows += own_rows
         points.append(point)
+        steps.append(step)
     rows += ["0,<1,>30\n", "high,25,>30\n"]
 
     reports = set()
@@ -136,7 +141,7 @@ for seed in range(24):
     weighted = p < 0.05
     weightings_seen.add(weighted)
     expect(report, r"Scatter.* p [=<] (\S+)", (p,), 0.001)
-    expect(report, r"cusum.* p [=<] (\S+)", (cusum_p(points, a, b),), 0.001)
+    expect(report, r"cusum.* p [=<] (\S+)", (cusum_p(points, a, b, steps),), 0.001)
     expect(report, r"quadratic.* p [=<] (\S+)", (quadratic_p(levels, residuals, weighted),), 0.001)
     expect(report, r"Deming +(\S+) +\S+ to \S+ +(\S+)", deming(points, ratio, weighted), 0.000051)
     bias = deming_bias(points, ratio, weighted, 10)
@@ -149,14 +154,33 @@ for seed in range(600):
     rng = random.Random(seed)
     low, high, deviation, places = rng.choice([(130, 150, 1, 0), (8, 12, 0.15, 1), (0.8, 1.3, 0.02, 2)])
     repeats = rng.choice([1, 2, 3, 3])
-    rows, points = [], []
+    rows, points, steps = [], [], []
     for name in range(rng.choice([12, 32])):
-        own_rows, point = measure(rng, name, rng.uniform(low, high), deviation, 1, repeats, places)
+        own_rows, point, step = measure(rng, name, rng.uniform(low, high), deviation, 1, repeats, places)
         rows += own_rows
         points.append(point)
+        steps.append(step)
 
     report = run(rows, "-l", "10:0.5")
     a, b = passing_bablok(points)
     p = scatter_p([(x + y) / 2 for x, y in points], [y - a - b * x for x, y in points])
     expect(report, r"Scatter.* p [=<] (\S+)", (p,), 0.001)
-    expect(report, r"cusum.* p [=<] (\S+)", (cusum_p(points, a, b),), 0.001)
+    expect(report, r"cusum.* p [=<] (\S+)", (cusum_p(points, a, b, steps),), 0.001)
+
+# The cusum allows for the rounding, and for nothing else: not for how far apart the materials are,
+# how far apart the analyzers are, or how many of the other materials were run again.
+for seed in range(200):
+    rng = random.Random(seed)
+    places, spacing = rng.choice([0, 1, 2]), rng.choice([0.5, 5, 250])
+    shift, bend, share_repeated = rng.choice([0, 100]), rng.choice([0, 5]), rng.choice([0, 0.1, 1])
+    digit, rows, points, steps = 10**-places, [], [], []
+    for name in range(40):
+        repeats = rng.randint(2, 3) if rng.random() < share_repeated else 1
+        truth, bias = (200 + spacing * name) * digit, (shift + bend * math.sin(name / 6)) * digit
+        own_rows, point, step = measure(rng, name, truth, digit, 1, repeats, places, bias)
+        rows += own_rows
+        points.append(point)
+        steps.append(step)
+
+    p = cusum_p(points, *passing_bablok(points), steps)
+    expect(run(rows, "-l", "10:0.5"), r"cusum.* p [=<] (\S+)", (p,), 0.001)
