@@ -44,8 +44,12 @@
   can agree or differ.
 - If the new readings don't clearly rise with the old, every tested level is inconclusive.
 - Each check finds something at p < 0.05. The cusum counts a pair as on the line if it's less than
-  one and a half rounding steps away. A check for curvature or scatter that can't tell withholds
+  one and a half of its steps away. A check for curvature or scatter that can't tell withholds
   nothing. Values that match to 11 digits tie.
+- A pair's step is the readings' rounding, divided by its own number of repeats. Mere copies don't
+  count: 140, 140 is as one reading, and 140, 141, 140, 141 as two. The rounding is the largest
+  amount that divides every reading used, or the smallest gap between readings if most neighbors are
+  that close, as after a change of units.
 - Deming's line stays unweighted if a mean is 0 or less, or if the weighted fit doesn't settle on
   concentrations above 0. The report says so.
 - `--error-ratio` is from 0.000001 to 1,000,000.

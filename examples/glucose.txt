@@ -13,7 +13,7 @@ Lines (new = intercept + slope x old)
 
 Checks
   New readings rise with old        yes        p < 0.001
-  Curvature, by cusum               not found  p = 0.708
+  Curvature, by cusum               not found  p = 0.723
   Curvature, by a quadratic term    not found  p = 0.127
   Scatter grows with concentration  yes        p = 0.011
   Because scatter grows, Deming's line is weighted

@@ -38,11 +38,10 @@ pub fn cusum(pairs: [Pair], line: Line) -> Check {
 
   // Rounded readings fall in rows beside a straight line, which would look like long runs. So a
   // pair that's less than one and a half rounding steps away counts as on the line.
-  nearby = 1.5 * finest_gap(pairs)
   scale = largest_magnitude(pairs)
   var steps = List<(F64, F64)>()
   for at, residual in residuals(pairs, line) {
-    beyond = residual.abs() - nearby
+    beyond = residual.abs() - 1.5 * pairs[at].step
     if beyond > 0.0 or number.is_noise(beyond, scale) { steps.push((places[at], residual)) }
   }
 
@@ -61,16 +60,6 @@ pub fn cusum(pairs: [Pair], line: Line) -> Check {
   }
 
   Check { p_value: statistics.kolmogorov_tail(farthest / (above + below).sqrt()) }
-}
-
-// Returns the smallest gap between different readings, which shows how they were rounded.
-fn finest_gap(pairs: [Pair]) -> F64 {
-  var readings = pairs.map(pair => pair.on_old) + pairs.map(pair => pair.on_new)
-  readings.sort()
-  readings.dedup()
-  if readings.size < 2 { return 0.0 }
-  List.filled_by(readings.size - 1, at => readings[at + 1] - readings[at]).min()
-    else panic("there's a gap")
 }
 
 // Does a parabola fit the residuals better than a line? This sees a bend in a small study too.

@@ -40,6 +40,8 @@ test "means in thirds that have the same sum tie" {
   expect growing_scatter(in_thirds(totals), identity) == growing_scatter(pairs_of(totals), identity)
 }
 
+fn with_step(pairs: [Pair], step: F64) -> List<Pair> { pairs.map(pair => Pair { ..pair, step }) }
+
 // Sums near 60 give means on both sides of 10, which are rounded to different places.
 type Total = Int where 24 <= it <= 36
 
@@ -50,7 +52,7 @@ test "the checks by rank and sign don't depend on the units" (points: List<(Tota
     each((in_thirds(totals), 3.0), (pairs_of(totals.map(((x, y)) => (x / 10.0, y / 10.0))), 10.0))
   same_line = Line { ..line, intercept: line.intercept / divisor }
   expect growing_scatter(divided, same_line) == growing_scatter(whole, line)
-  expect cusum(divided, same_line) == cusum(whole, line)
+  expect cusum(with_step(divided, 1.0 / divisor), same_line) == cusum(with_step(whole, 1.0), line)
 }
 
 test "only readings that rise together are related" {
@@ -82,7 +84,7 @@ test "readings in whole numbers don't make a straight line look curved" {
     Pair { on_old: F64(120 + at / 3), on_new: F64(119 + at / 3 + at / 40) }
   })
 
-  expect not cusum(pairs, identity).is_found()
+  expect not cusum(with_step(pairs, 1.0), identity).is_found()
 }
 
 test "a bend is usually found even in a small study, and seldom where there's none" {

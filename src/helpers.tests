@@ -42,6 +42,7 @@ pub fn sodium(count: Int, seed: Int, bias: F64, noise: F64, slope: F64 = 1.0) ->
     pairs.push(Pair {
       on_old: (truth + noise * rng.normal()).round(),
       on_new: (response + noise * rng.normal()).round(),
+      step: 1.0,
     })
   }
 

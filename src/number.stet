@@ -59,6 +59,44 @@ pub fn with_ties(values: [F64], scales: [F64]) -> List<F64> {
   tied
 }
 
+// Returns the step that readings were rounded to, or 0 if they're all 0.
+pub fn rounding_step(readings: [F64]) -> F64 {
+  // A spreadsheet may write 5.1 as 5.1000000000000005.
+  var values = readings.map(reading => without_noise(reading, reading))
+  values.sort()
+  values.dedup()
+  digit = common_step(values)
+  if values.size < 2 { return digit }
+
+  // Readings that were converted to other units are coarser than their digits, as 88, 97 and 106
+  // are. The finest gap shows that, but only if most neighbors are that close.
+  gaps = List.filled_by(values.size - 1, at => values[at + 1] - values[at])
+  finest = gaps.min() else panic("there's a gap")
+  scale = max(values[0].abs(), values[gaps.size].abs())
+  close = gaps.count(gap => gap <= finest + digit or is_noise(gap - finest - digit, scale))
+  if 2 * close > gaps.size { finest } else { digit }
+}
+
+// Returns the largest step that every value is a whole number of, or 0 if they're all 0. That's
+// 0.1 for 5.2 and 12.9, and 5 for 15 and 40.
+fn common_step(values: [F64]) -> F64 {
+  decimals = values
+    .filter(value => value != 0.0)
+    .map(value => value.decimal_digits() else panic("the value is finite"))
+  (first, finest) = decimals.min_by(((_, exponent)) => exponent) else return 0.0
+
+  var step = first.abs()
+  for (digits, exponent) in decimals {
+    // Bringing in the zeros one at a time keeps the product within an Int.
+    var shared = step.gcd(digits)
+    for _ in finest..exponent { shared = step.gcd(shared * 10) }
+
+    step = shared
+  }
+
+  F64.from_decimal(step, finest)
+}
+
 // Returns how many decimal places show `digits` significant digits of a value that isn't 0.
 // It's negative if they end before the decimal point.
 pub fn places_for(value: F64, digits: Int) -> Int {
@@ -82,6 +120,16 @@ expect read(each("0", "-0.0", "+.0", "0e-400", "0.00E12")) == 0.0
 expect read("1e-30") == 1e-30 and read("-1e30") == -1e30
 expect without_noise((0.1 + 0.2) / 2.0, 0.2) == 0.15
 expect without_noise(0.1 + 0.2 - 0.3, 0.3) == 0.0
+expect common_step([5.2, 0.0, -12.9]) == 0.1 and common_step([15.0, 40.0]) == 5.0
+expect common_step([1e30, 2.5e-30]) == 2.5e-30
+expect common_step([]) == 0.0 and common_step([0.0]) == 0.0
+expect rounding_step([25.0, 35.2, 50.0, 62.9, 75.0, 87.1]) == 0.1
+expect rounding_step([5.1000000000000005, 5.1, 7.0, 12.0]) == 0.1
+expect rounding_step([88.0, 97.0, 106.0, 115.0, 124.0, 133.0, 141.0, 177.0]) == 8.0
+
+expect rounding_step([80.0, 81.0, 82.0, 83.0, 99.0].map(each => each / 18.016))
+  .is_near(0.0555, 1e-4)
+
 expect places_for(0.0123, 3) == 4
 expect places_for(-12_300.0, 3) == -2
 expect round(F64.infinity(), 2, scaled => scaled.ceil()) == F64.infinity()
@@ -89,3 +137,17 @@ expect is_noise(0.1 + 0.2 - 0.3, 0.3)
 expect not is_noise(0.000001, 0.3)
 expect with_ties([0.1 + 0.2, 0.300001, 0.3, -1.0], [1.0; 4]) == [0.3, 0.300001, 0.3, -1.0]
 expect with_ties([2e-20, 1e-20, 1e20], [2e-20, 1e-20, 1e20]) == [2e-20, 1e-20, 1e20]
+
+type Exponent = Int where -25 <= it <= 20
+
+test "the common step is the greatest common divisor, in any units" (
+  multiples: List<(i8, u8)>,
+  exponent: Exponent,
+) {
+  wholes = multiples.map(((digits, zeros)) => Int(digits) * 10.pow(zeros % 6))
+  var divisor = 0
+  for whole in wholes { divisor = divisor.gcd(whole) }
+
+  values = wholes.map(whole => F64.from_decimal(whole, exponent))
+  expect common_step(values) == F64.from_decimal(divisor, exponent)
+}

@@ -11,7 +11,7 @@ test "columns are found by name, whatever the separator" {
   separator = each(",", ";", "\t")
   text = "\u{feff}New,Day, Material ,OLD\r\n 2.5 ,Monday,a,2\r\n,,,\r\n".replace(",", separator)
   contents = parse(text)
-  expect contents.study.pairs() == [Pair { on_old: 2.0, on_new: 2.5 }]
+  expect contents.study.pairs() == [Pair { on_old: 2.0, on_new: 2.5, step: 0.5 }]
   expect contents.unused_columns == ["day"]
 }
 

@@ -5,8 +5,9 @@ import ./number
 
 pub type Reading = value(F64) | beyond_range | blank
 
-// One material's mean reading on each analyzer.
-pub data Pair { on_old: F64, on_new: F64 } where on_old.is_finite() and on_new.is_finite()
+// One material's mean reading on each analyzer. Rounding makes the means move by `step`.
+pub data Pair { on_old: F64, on_new: F64, step: F64 = 0.0 }
+  where on_old.is_finite() and on_new.is_finite()
 
 pub fn Pair.magnitude(self) -> F64 { max(@on_old.abs(), @on_new.abs()) }
 
@@ -79,6 +80,15 @@ fn Repeats.add(edit self, reading: Reading) {
   }
 }
 
+// Returns the fewest readings that give the same mix of values. 140, 141, 141 have three shares, so
+// their mean is in thirds, but the mean of 140, 140, 140 is as coarse as one reading.
+fn Repeats.shares(self) -> Int {
+  var copies = 0
+  for same in @values.sorted().chunks_by(value => value) { copies = copies.gcd(same.size) }
+
+  if copies == 0 { 0 } else { @values.size / copies }
+}
+
 fn mean_of(values: [F64]) -> F64? {
   claim (result is none) == values.is_empty()
 
@@ -96,10 +106,14 @@ pub fn Material.has_pair(self) -> Bool {
   not @on_old.values.is_empty() and not @on_new.values.is_empty()
 }
 
-fn Material.pair(self) -> Pair? {
+fn Material.pair(self, rounding_step: F64) -> Pair? {
   claim (result is not none) == @has_pair()
 
-  Pair { on_old: try mean_of(@on_old.values), on_new: try mean_of(@on_new.values) }
+  Pair {
+    on_old: try mean_of(@on_old.values),
+    on_new: try mean_of(@on_new.values),
+    step: rounding_step / F64(max(@on_old.shares(), @on_new.shares())),
+  }
 }
 
 pub fn Study.add(edit self, name: Str, on_old: Reading, on_new: Reading) {
@@ -126,7 +140,13 @@ spec fn is_pair_of(pair: Pair, rows: [Row], key: Str) -> Bool {
     and identical(mean_of(new_numbers(rows, key)), some(pair.on_new))
 }
 
+fn Study.rounding_step(self) -> F64 {
+  used = @materials.values().filter(material => material.has_pair())
+  number.rounding_step(used.flat_map(material => material.on_old.values + material.on_new.values))
+}
+
 // The pairs are sorted, so that nothing that's worked out from them depends on the order of rows.
+// Pairs with equal means may still differ in step, which only the cusum reads, and it sorts again.
 pub fn Study.pairs(self) -> List<Pair> {
   // There's one pair for each material that has a number from both analyzers.
   claim result.size == @materials.values().count(material => material.has_pair())
@@ -143,15 +163,26 @@ pub fn Study.pairs(self) -> List<Pair> {
   }
 
   // No material's pair stands in for another's.
-  claim is_permutation(result, @materials.values().filter_map(material => material.pair()))
+  claim is_permutation(
+    result,
+    @materials.values().filter_map(material => material.pair(@rounding_step())),
+  )
 
   claim every at in 1..result.size {
     (result[at - 1].on_old, result[at - 1].on_new) <= (result[at].on_old, result[at].on_new)
   }
 
-  var pairs = @materials.values().filter_map(material => material.pair())
-  pairs.sort_by(pair => (pair.on_old, pair.on_new))
-  pairs
+  rounding_step = @rounding_step()
+  in_order(@materials.values().filter_map(material => material.pair(rounding_step)))
+}
+
+fn in_order(pairs: [Pair]) -> List<Pair> {
+  claim is_permutation(result, pairs)
+  claim every at in 1..result.size {
+    (result[at - 1].on_old, result[at - 1].on_new) <= (result[at].on_old, result[at].on_new)
+  }
+
+  pairs.sorted_by(pair => (pair.on_old, pair.on_new))
 }
 
 // How many readings of each analyzer were beyond its range.

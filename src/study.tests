@@ -6,7 +6,10 @@ test "repeats of a material make one pair of means, however its name is typed" {
   study.add("Pool B", :value(0.0), :value(-4.0))
   study.add("pool a ", :value(0.2), :blank)
   study.add("POOL A", :blank, :value(2.0))
-  expect study.pairs() == [Pair { on_old: 0.0, on_new: -4.0 }, Pair { on_old: 0.15, on_new: 1.5 }]
+  expect study.pairs() == [
+    Pair { on_old: 0.0, on_new: -4.0, step: 0.1 },
+    Pair { on_old: 0.15, on_new: 1.5, step: 0.05 },
+  ]
 }
 
 test "a reading beyond range is counted, and the material's other readings are kept" {
@@ -14,7 +17,7 @@ test "a reading beyond range is counted, and the material's other readings are k
   study.add("a", :value(490.0), :beyond_range)
   study.add("a", :value(480.0), :value(495.0))
   study.add("b", :value(600.0), :beyond_range)
-  expect study.pairs() == [Pair { on_old: 485.0, on_new: 495.0 }]
+  expect study.pairs() == [Pair { on_old: 485.0, on_new: 495.0, step: 2.5 }]
   expect study.materials.values().map(material => material.on_new.beyond_range) == [1, 1]
 }
 
@@ -25,6 +28,16 @@ test "equal means tie, though one comes from larger readings" {
 
   pairs = study.pairs()
   expect pairs[0].on_old == pairs[1].on_old
+}
+
+test "a pair's step is the readings' rounding, made finer only by its own repeats that differ" {
+  var study = Study {}
+  study.add("once", :value(130.0), :value(133.0))
+  study.add("twice", :value(140.0), :value(150.0))
+  study.add("twice", :value(141.0), :beyond_range)
+  for _ in 0..3 { study.add("copied", :value(145.0), :value(145.0)) }
+  study.add("unpaired", :value(0.25), :blank)
+  expect study.pairs().map(pair => pair.step) == [1.0, 0.5, 1.0]
 }
 
 type Name = a | b | c
