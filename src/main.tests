@@ -228,3 +228,11 @@ test "a straight line is seldom called curved, whichever materials are run again
 
   expect curved <= 10
 }
+
+test "an interval with no width brings a caution between two printed digits too" with scenarios {
+  // In triplicate, the new analyzer always reads 2⅓ higher.
+  rows = List.filled_by(24, at => "{at / 3},{130 + at / 3},{132 + at / 3 + Int(at % 3 == 0)}\n")
+  run("in.csv -l 135:3", file_of(rows), result => {
+    expect result.stdout.contains("Caution: an interval with no width")
+  })
+}
