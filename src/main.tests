@@ -236,3 +236,23 @@ test "an interval with no width brings a caution between two printed digits too"
     expect result.stdout.contains("Caution: an interval with no width")
   })
 }
+
+type Thousandths = Int where -9999 <= it <= 9999
+type Exponent = Int where -3 <= it <= 9
+
+test "the caution goes by the readings, whatever the level and the allowed bias" (
+  shift: Thousandths,
+  gain: i8,
+  level: u8,
+  exponent: Exponent,
+  is_scattered: Bool,
+) with scenarios {
+  rows = List.filled_by(12, at => {
+    scatter = if is_scattered { at * at * 37 % 101 } else { 0 }
+    "{at},{30 * at},{30 * at * (1000 + Int(gain)) + shift + scatter}e-3\n"
+  })
+
+  run("in.csv -l {level}.5:1e{exponent}", file_of(rows), result => {
+    expect result.stdout.contains("Caution: an interval with no width") == not is_scattered
+  })
+}
