@@ -4,7 +4,7 @@ import ./line { Line }
 import ./number
 import ./parabola
 import ./statistics
-import ./study { Pair }
+import ./study { Pair, largest_magnitude }
 
 const significance = 0.05
 
@@ -85,5 +85,3 @@ fn residuals(pairs: [Pair], line: Line) -> List<F64> {
     if number.is_noise(residual, scale) { 0.0 } else { residual }
   })
 }
-
-fn largest_magnitude(pairs: [Pair]) -> F64 { pairs.map(pair => pair.magnitude()).max() else 0.0 }

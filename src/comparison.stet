@@ -21,7 +21,9 @@ pub data Analysis {
 // A reason not to trust the intervals. With any of these, no level agrees or differs.
 pub type Doubt = no_line | unrelated | curved
 
-pub data Biases { passing_bablok: Estimate, deming: Estimate }
+// The estimates are rounded outward, which can give width to an interval that had none. So
+// `has_no_width` says whether either had none as it was fitted.
+pub data Biases { passing_bablok: Estimate, deming: Estimate, has_no_width: Bool }
 
 // A level outside the tested range has neither biases nor a verdict.
 pub data Finding { level: Level, biases: Biases?, verdict: Verdict? }
@@ -202,9 +204,12 @@ fn find(level: Level, pairs: [Pair], analysis: Analysis?, doubt: Doubt?) -> Find
   if not is_in_range { return Finding { level, biases: none, verdict: none } }
   lines = analysis else return Finding { level, biases: none, verdict: :inconclusive }
 
+  (robust, least_squares) = (bias_at(level, lines.passing_bablok), bias_at(level, lines.deming))
+  scale = study.largest_magnitude(pairs)
   biases = Biases {
-    passing_bablok: bias_at(level, lines.passing_bablok),
-    deming: bias_at(level, lines.deming),
+    passing_bablok: level.round(robust),
+    deming: level.round(least_squares),
+    has_no_width: robust.has_no_width(scale) or least_squares.has_no_width(scale),
   }
 
   if doubt is not none { return Finding { level, biases, verdict: :inconclusive } }
@@ -213,5 +218,5 @@ fn find(level: Level, pairs: [Pair], analysis: Analysis?, doubt: Doubt?) -> Find
 }
 
 fn bias_at(level: Level, fitted: Fit) -> Estimate {
-  level.round(fitted.estimate(line => line.bias_at(level.value)))
+  fitted.estimate(line => line.bias_at(level.value))
 }

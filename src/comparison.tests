@@ -145,7 +145,7 @@ test "where rounding hides the scatter, false agreement is seldom left without a
   findings =
     findings_at(Level { value: 140.0, allowed: 2.0 }, 300, seed => sodium(count, seed, 2.02, noise))
   agreed = findings.filter(each => each.verdict == :agrees).filter_map(each => each.biases)
-  expect agreed.count(each => not each.deming.has_no_width()) <= 12
+  expect agreed.count(each => each.deming.interval.low < each.deming.interval.high) <= 12
 }
 
 test "rounding seldom hides a bias that's half a step over the limit" {

@@ -3,7 +3,7 @@ import printf
 import unicode
 import unicode/wrapping
 import ./checks { Check }
-import ./comparison { Analysis, Comparison, Doubt, Finding }
+import ./comparison { Analysis, Comparison, Doubt }
 import ./deming { ErrorRatio }
 import ./fit { Fit }
 import ./interval { Estimate, Interval }
@@ -22,7 +22,7 @@ pub fn write(contents: Contents, compared: Comparison, ratio: ErrorRatio) -> Tex
     sections.push(checks_made(analysis))
   }
 
-  sections.push(findings(compared.findings))
+  sections.push(findings(compared))
   sections.push(conclusion(compared))
   sections.join("\n")
 }
@@ -127,9 +127,9 @@ fn check_row(title: Str, check: Check) -> List<Text> {
   ]
 }
 
-fn findings(all: [Finding]) -> Text {
+fn findings(compared: Comparison) -> Text {
   var rows: List<List<Text>> = [["Level", "Allowed", "Method", "Bias", "95% interval", "Verdict"]]
-  for finding in all {
+  for finding in compared.findings {
     start: List<Text> = [exact(finding.level.value), exact(finding.level.allowed)]
     words: List<Text> = [describe_verdict(finding.verdict)]
     if finding.biases is some(biases) {
@@ -141,8 +141,7 @@ fn findings(all: [Finding]) -> Text {
   }
 
   var lines = table_lines(rows, [:right, :right, :left, :right])
-  biases = all.filter_map(finding => finding.biases)
-  if biases.any(each => each.passing_bablok.has_no_width() or each.deming.has_no_width()) {
+  if compared.findings.any(finding => finding.biases is some(biases) and biases.has_no_width) {
     lines.push("Caution: an interval with no width is too narrow. Rounded readings can hide")
     lines.push("a bias of part of their last digit.")
   }

@@ -11,6 +11,10 @@ pub data Pair { on_old: F64, on_new: F64, step: F64 = 0.0 }
 
 pub fn Pair.magnitude(self) -> F64 { max(@on_old.abs(), @on_new.abs()) }
 
+pub fn largest_magnitude(pairs: [Pair]) -> F64 {
+  pairs.map(pair => pair.magnitude()).max() else 0.0
+}
+
 // One material's readings on one analyzer.
 pub type Repeats { pub readonly values: List<F64> = [], pub readonly beyond_range: Int = 0 }
 
