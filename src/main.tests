@@ -256,3 +256,18 @@ test "the caution goes by the readings, whatever the level and the allowed bias"
     expect result.stdout.contains("Caution: an interval with no width") == not is_scattered
   })
 }
+
+// hCG from 2 to 260,000. The new analyzer reads 0.4 higher, give or take 1%.
+test "a wide range doesn't round the intercept away" with scenarios {
+  rows = List.filled_by(18, at => {
+    on_old = 2.pow(at + 1)
+    "{at},{on_old},{on_old * (99 + at % 3) + 40}e-2\n"
+  })
+
+  run("in.csv -l 5:1", file_of(rows), result => {
+    row = result.stdout.lines().first_where(line => line.contains("Weighted Deming"))
+      else panic("no line")
+    (low, high) = printed_ends(row)
+    expect 0.0 < low < 0.4 < high < 1.0
+  })
+}
