@@ -1,0 +1,41 @@
+import random
+import ./comparison
+import ./study { Pair }
+
+type Decades = Int where 1 <= it <= 8
+type Power = Int where -6 <= it <= 6
+
+// What's printed is within a twentieth of the interval's width, so that it tells the same story.
+fn expect_shown(words: [Str], estimate: Estimate) {
+  [value, low, "to", high] = words else panic("not an estimate")
+  ends = estimate.interval
+  for (word, fitted) in [(value, estimate.value), (low, ends.low), (high, ends.high)] {
+    expect word.to_float() is some(shown)
+      and (shown - fitted).abs() <= (ends.high - ends.low) / 20.0
+  }
+}
+
+test "the table of lines shows each interval, for any range and units" (
+  decades: Decades,
+  power: Power,
+  is_proportional: Bool,
+  seed: u16,
+) {
+  var rng = random.new(seed), pairs = List<Pair>()
+  unit = 10.0.powi(power)
+  for at in 0..12 {
+    truth = unit * 10.0.pow(F64(decades * at) / 11.0)
+    deviation = 0.02 * if is_proportional { truth } else { unit }
+    pairs.push(Pair { on_old: truth, on_new: truth + 0.2 * unit + deviation * rng.normal() })
+  }
+
+  compared = comparison.compare(pairs, [], 1.0)
+  (some(analysis), some(range)) = (compared.analysis, compared.tested_range) else panic("no lines")
+  table_text = fitted_lines(analysis, range, 1.0)
+  for at, fitted in [analysis.passing_bablok, analysis.deming] {
+    words = table_text.lines()[2 + at].words().list()
+    numbers = words.last_items(8)
+    expect_shown(numbers[..4], fitted.estimate(line => line.intercept))
+    expect_shown(numbers[4..], fitted.estimate(line => line.slope))
+  }
+}
