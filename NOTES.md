@@ -40,6 +40,7 @@
 - A bias is printed to the last digit of the allowed bias, or to its third if that's finer. Intervals
   are rounded outward, ignoring a millionth of that digit, and the verdict goes by the printed ends.
   An end that's on the limit fits.
+- An intercept or a slope is printed finely enough to show two digits of its interval's width.
 - The lines need three pairs. With only three, Passing-Bablok's interval is unbounded, so no level
   can agree or differ.
 - If the new readings don't clearly rise with the old, every tested level is inconclusive.

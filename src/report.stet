@@ -5,7 +5,6 @@ import unicode/wrapping
 import ./checks { Check }
 import ./comparison { Analysis, Comparison, Doubt }
 import ./deming { ErrorRatio }
-import ./fit { Fit }
 import ./interval { Estimate, Interval }
 import ./level { Level }
 import ./number
@@ -71,31 +70,50 @@ fn gap_in(repeats: Repeats, analyzer: Str) -> Text? {
 }
 
 fn fitted_lines(analysis: Analysis, range: Interval, ratio: ErrorRatio) -> Text {
-  places = number.places_for(max(range.low.abs(), range.high.abs()), 6)
-  rows: List<List<Text>> = [
-    ["Method", "Intercept", "95% interval", "Slope", "95% interval"],
-    line_row("Passing-Bablok", analysis.passing_bablok, places),
-    line_row(
-      if analysis.weighting is :weighted { "Weighted Deming" } else { "Deming" },
-      analysis.deming,
-      places,
-    ),
+  methods = [
+    "Passing-Bablok",
+    if analysis.weighting is :weighted { "Weighted Deming" } else { "Deming" },
   ]
+  fits = [analysis.passing_bablok, analysis.deming]
+  intercepts = fits.map(fitted => fitted.estimate(line => line.intercept))
+  slopes = fits.map(fitted => fitted.estimate(line => line.slope))
+
+  scale = max(range.low.abs(), range.high.abs())
+  intercept_places = places_to_show(intercepts, scale, at_least: number.places_for(scale, 6))
+  slope_places = places_to_show(slopes, 1.0, at_least: 4)
+  var rows: List<List<Text>> = [["Method", "Intercept", "95% interval", "Slope", "95% interval"]]
+  for at, method in methods {
+    start: List<Text> = [method]
+    rows.push(
+      start + line_cells(intercepts[at], intercept_places) + line_cells(slopes[at], slope_places)
+    )
+  }
+
   lines = table_lines(rows, [:left, :right, :left, :right])
   note = "Deming takes the ratio of error variances, old to new, to be {exact(ratio)}"
   section("Lines (new = intercept + slope x old)", lines + [note])
 }
 
-fn line_row(method: Str, fitted: Fit, intercept_places: Int) -> List<Text> {
-  intercept = fitted.estimate(line => line.intercept)
-  slope = fitted.estimate(line => line.slope)
-  [
-    method,
-    fixed(intercept.value, intercept_places),
-    span(intercept.interval, end => fixed(end, intercept_places)),
-    fixed(slope.value, 4),
-    span(slope.interval, end => fixed(end, 4)),
-  ]
+// Enough decimal places for two digits of each interval's width, or of the value if it has none.
+fn places_to_show(estimates: [Estimate], scale: F64, at_least: Int) -> Int {
+  var places = at_least
+  for each in estimates {
+    size = if each.has_no_width(scale) {
+      each.value
+    } else {
+      each.interval.high - each.interval.low
+    }
+
+    if size.is_finite() and not number.is_noise(size, scale) {
+      places = max(places, number.places_for(size, 2))
+    }
+  }
+
+  places
+}
+
+fn line_cells(estimate: Estimate, places: Int) -> List<Text> {
+  [fixed(estimate.value, places), span(estimate.interval, end => fixed(end, places))]
 }
 
 fn checks_made(analysis: Analysis) -> Text {

@@ -39,3 +39,9 @@ test "the table of lines shows each interval, for any range and units" (
     expect_shown(numbers[4..], fitted.estimate(line => line.slope))
   }
 }
+
+test "an estimate with no width shows its value, but not the error of floats" {
+  (value, places) = each((0.4, 2), (3e-11, 0))
+  exactly = Estimate { value, interval: Interval { low: value, high: value + 1e-11 } }
+  expect places_to_show([exactly], 200_000.0, at_least: 0) == places
+}
