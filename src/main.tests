@@ -271,3 +271,12 @@ test "a wide range doesn't round the intercept away" with scenarios {
     expect 0.0 < low < 0.4 < high < 1.0
   })
 }
+
+// Three readings fall in rising order by chance one time in six.
+test "three pairs in order aren't strong evidence that the readings rise together" with scenarios {
+  run("in.csv -l 2:1", file_of(["a,1,1.1\n", "b,2,2.3\n", "c,3,3.1\n"]), result => {
+    row = result.stdout.lines().first_where(line => line.contains("New readings rise"))
+      else panic("no check")
+    expect row.contains("not found") and row.ends_with("p = 0.167")
+  })
+}
