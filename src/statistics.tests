@@ -24,3 +24,32 @@ test "Kolmogorov's distribution matches the printed tables" {
   (x, chance) = each((0.0, 1.0), (0.2, 1.0), (0.5, 0.9639), (1.3581, 0.05), (1.6276, 0.01))
   expect kolmogorov_tail(x).is_near(chance, 1e-4)
 }
+
+// Few values make ties.
+type Value = Int where 0 <= it <= 6
+type Sample = List<(Value, Value)> where 3 <= it.size <= 5
+
+// The nth of the orders that the values can be put in.
+fn reordered(values: [F64], nth: Int) -> List<F64> {
+  var left = copy values, order = List<F64>(), rest = nth
+  for count in reverse 1..=values.size {
+    order.push(left.remove(rest % count))
+    rest /= count
+  }
+
+  order
+}
+
+// This is what a p-value means, however it's worked out.
+test "chance gives a small sample's p-value just as often as it says" (sample: Sample) {
+  set_time_limit(120s)
+  (xs, ys) = (sample.map(each => F64(each.0)), sample.map(each => F64(each.1)))
+  p = chance_of_rise(xs, ys) else return
+  var orders = 1
+  for count in 1..=ys.size { orders *= count }
+
+  as_small = List
+    .filled_by(orders, nth => chance_of_rise(xs, reordered(ys, nth)))
+    .count(each => each is some(other) and other <= p)
+  expect (F64(as_small) / F64(orders)).is_near(p, 1e-9)
+}
