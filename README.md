@@ -65,6 +65,7 @@ That's about the average bias at the levels named, and not about the error of a 
 - **Curvature** is tested by Passing and Bablok's cusum, and by a quadratic term in the residuals.
   A small study can miss a bend, and the intervals near the ends of the range are then too hopeful.
 - **Growing scatter** is tested by the rank correlation of the residuals' size with concentration.
+  With up to eight pairs its p-value is exact, and so is that of the check that the readings rise.
 
 Time and memory grow with the square of the number of materials. 100 take an instant, 1,000 about
 3 seconds, and 3,000 about 35 seconds and 140 MB.

@@ -220,7 +220,7 @@ fn describe_doubt(doubt: Doubt) -> Text {
     :no_line => "The lines can't be fitted. They need at least three pairs, at different "
       + "concentrations, with new readings that rise with the old."
     :unrelated => "The new readings don't clearly rise with the old, so no line can be trusted. "
-      + "Check the pairing, or test a wider range."
+      + "Check the pairing, or test more materials over a wider range."
     :curved => "The relation is curved, so the straight lines may misstate the bias. "
       + "Check the calibration, or compare a narrower range."
   }

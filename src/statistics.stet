@@ -41,10 +41,32 @@ pub fn chance_of_rise(xs: [F64], ys: [F64]) -> F64? {
   spread = math.dot(x_ranks, x_ranks) * math.dot(y_ranks, y_ranks)
   if spread == 0.0 { return none }
 
-  // A perfect correlation gives an infinite t.
   together = math.dot(x_ranks, y_ranks)
+  if xs.size <= max_counted {
+    var orders = 1
+    for count in 1..=xs.size { orders *= count }
+
+    return F64(orders_reaching(together, x_ranks, y_ranks)) / F64(orders)
+  }
+
+  // A perfect correlation gives an infinite t.
   freedom = xs.size - 2
   student_tail(together * (F64(freedom) / (spread - together * together).abs()).sqrt(), freedom)
+}
+
+// Student's t is far off for so few values, and they have at most 40,320 orders to count.
+const max_counted = 8
+
+// Counts the orders of `ys` whose dot product with `xs` is at least `needed`. Ranks are whole
+// numbers or halves, so floats add their products exactly.
+fn orders_reaching(needed: F64, xs: [F64], ys: [F64]) -> Int {
+  if xs.is_empty() { return Int(needed <= 0.0) }
+  var count = 0
+  for at, y in ys {
+    count += orders_reaching(needed - xs[0] * y, xs[1..], ys[..at] + ys[at + 1..])
+  }
+
+  count
 }
 
 // Ranks around 0, where equal values share the mean of their ranks.

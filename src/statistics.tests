@@ -13,11 +13,26 @@ expect centered_ranks([5.0, 1.0, 5.0, 9.0]) == [0.0, -1.5, 0.0, 1.5]
 test "the chance of a rise goes by ranks" {
   xs = [1.0, 2.0, 3.0, 4.0, 5.0]
 
-  // The correlation is 0.8, so t is 2.309 with 3 degrees of freedom.
-  expect (chance_of_rise(xs, [2.0, 1.0, 4.0, 3.0, 500.0]) else panic("none")).is_near(0.052, 1e-3)
-  expect (chance_of_rise(xs, xs) else panic("none")).is_near(0.0, 1e-12)
+  // The correlation is 0.8, which 8 of the 120 orders reach.
+  expect (chance_of_rise(xs, [2.0, 1.0, 4.0, 3.0, 500.0]) else panic("none")).is_near(
+    8.0 / 120.0,
+    1e-12,
+  )
+  expect (chance_of_rise(xs, xs) else panic("none")).is_near(1.0 / 120.0, 1e-12)
   expect (chance_of_rise(xs, xs.reversed()) else panic("none")).is_near(1.0, 1e-12)
   expect chance_of_rise(xs, [7.0; 5]) is none
+}
+
+test "the chance of a rise is counted for eight values, and goes by Student's t for nine" {
+  xs = List.filled_by(9, at => F64(at))
+
+  // The printed tables give 0.048 for a correlation of 0.643.
+  eight = [5.0, 0.0, 1.0, 2.0, 3.0, 4.0, 6.0, 7.0]
+  expect chance_of_rise(xs[..8], eight) is some(p) and p.is_near(0.048, 1e-3)
+
+  // The correlation is 0.8, so t is 3.528 with 7 degrees of freedom.
+  nine = [2.0, 1.0, 0.0, 5.0, 4.0, 3.0, 8.0, 7.0, 6.0]
+  expect chance_of_rise(xs, nine) is some(p) and p.is_near(0.0048, 1e-4)
 }
 
 test "Kolmogorov's distribution matches the printed tables" {
