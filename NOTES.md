@@ -1,24 +1,46 @@
 # Notes
 
 ## Open questions for the owner
+The percentages are of simulated studies whose true bias is known.
+- **Should agreement need the materials near a level to agree too?** Here only the two straight lines
+  decide, so a bend that the checks miss can give a false "agrees" with no caution, even with 40 pairs:
+  - The two lowest materials read 8 high and 6 is allowed there: 84% agreed.
+  - An S-shaped bias reaches 5 and 4 is allowed: 39% agreed.
+  - Materials near 50 and 450 only, and a bias of 15 at 250 with 6 allowed: 87% agreed. A level in a
+    gap between materials counts as tested.
+
+  Asking for materials near each level, and checking their own differences, would catch most of
+  these, but would leave more sound studies undecided.
+- **Should a mark that contradicts the other analyzer stop agreement?** Here it's only excluded,
+  counted and named, as the spec says. With the new analyzer giving "<40" for every material from 50
+  to 90, the level 70 still agreed in 94%, on the strength of the other materials.
 - **Should the intervals allow for coarse rounding?** Here they don't, and the report only cautions
   about an interval with no width. On sodium in whole numbers, Passing-Bablok's interval sticks to a
-  whole number: with 120 pairs that scatter by 0.7, it held a true bias of 2.02 in 5% of simulated
-  studies. Deming's still held it, so the verdicts were sound. But if every pair differs by the same
-  number, neither has any width. A true bias of 2.1 against 2 allowed then agreed in 11% of studies
-  of 5 pairs that scatter by 0.3, in 23% of 10 pairs that scatter by 0.1, and in up to 1.1% of 40
-  pairs. Widening the intervals by half a step would stop that, but then a shift that's exactly
-  what's allowed could never agree, and coarse analytes would be undecided more often.
+  whole number: with 120 pairs that scatter by 0.7, it held a true bias of 2.02 in 5%. Deming's still
+  held it, so the verdicts were sound. But if every pair differs by the same number, neither has any
+  width. A true bias of 2.1 against 2 allowed then agreed in 11% of studies of 5 pairs that scatter
+  by 0.3, and in 23% of 10 pairs that scatter by 0.1. Materials prepared at whole numbers are worse:
+  with a scatter of 0.05, a bias of 2.4 agreed in 91% with 5 pairs, and in 41% with 40. Widening the
+  intervals by half a step would stop that, but then a shift that's exactly what's allowed could
+  never agree, and coarse analytes would be undecided more often.
+- **What if only some repeats of a material are beyond range?** Here only those readings are
+  excluded, as the spec says. The mean of the rest leans away from the limit, so the report names
+  the material. A bias just over what's allowed, at 480 with a limit of 500, agreed in 14%, where
+  2.5% is expected. Leaving out the whole material would be stricter.
+- **Should the error ratio come from the repeats?** Here it's 1 unless it's given, and Passing-Bablok
+  always takes the errors as alike. On sodium, with a new analyzer that scatters four times as much,
+  a bias just over the limit agreed in 11% near the top of the range, and in 1% with the right ratio.
 - **Which line decides?** The spec names two lines and one verdict. Here both have to agree, so one
   wild material that widens only Deming's interval leaves a level inconclusive.
 - **What should curvature do?** Here it withholds both "agrees" and "differs", however slight it is,
-  because the intervals assume a straight line. About one sound study in twenty is left undecided
-  by a false alarm, and more if it's large and its readings are coarsely rounded.
-- **What if only some repeats of a material are beyond range?** Here only those readings are
-  excluded, as the spec says. The mean of the rest leans away from the limit, so the report names
-  the material. Leaving out the whole material would be stricter.
-- **Should a small or patchy study be able to agree?** The spec sets no minimum, so under 40 pairs
-  only brings a caution. A level in a gap between materials counts as tested.
+  because the intervals assume a straight line. So an analyzer that reads double, with a slight bend,
+  was only undecided in 71%. About one sound study in twenty is left undecided by a false alarm, and
+  more if it's large and coarsely rounded: 76% of 120 sodium triplicates that hardly scatter.
+- **Should a small study be able to agree?** The spec sets no minimum, so under 40 pairs only brings
+  a caution. On a straight line, 4 to 8 pairs agreed falsely in about 1%.
+- **Should a file be read more strictly?** Here "Pool A" with two spaces or a no-break space in it is
+  another material, and `<NA>` is a mark of a reading beyond range. Two stray quotes that begin and
+  end cells in one column make valid CSV of one cell, so the rows between them are lost unnoticed.
 
 ## Rules that must always hold
 1. I'm never told that the analyzers agree at a level unless the whole interval fits within the

@@ -63,7 +63,9 @@ That's about the average bias at the levels named, and not about the error of a 
   report cautions if an interval has no width.
 - **Deming**, with jackknife intervals. It's weighted (Linnet, 1990) if scatter grows.
 - **Curvature** is tested by Passing and Bablok's cusum, and by a quadratic term in the residuals.
-  A small study can miss a bend, and the intervals near the ends of the range are then too hopeful.
+  Even with 40 pairs, both can miss an S-shape, a bend that only a few materials show, or one in a
+  gap between materials. A level can then agree though its bias is too large, so test several
+  materials near each level, and look at their own differences.
 - **Growing scatter** is tested by the rank correlation of the residuals' size with concentration.
   With up to eight pairs its p-value is exact, and so is that of the check that the readings rise.
 
@@ -83,8 +85,9 @@ Proved for every input, of a run that finishes:
   at that level, rounded. Rounding moves no end inward by more than a ten-millionth of the allowed
   bias. The proof stops short of how a line and its interval are worked out.
 - **The conclusion** is "interchangeable" exactly when levels were named and every one agrees, and
-  "not interchangeable" exactly when one differs. The exit code is 0 or 1 only for those, apart from
-  `--help`. The comparison is of the study that was read, at the levels and the ratio that were given.
+  "not interchangeable" exactly when one differs. Once the command line is accepted, the exit code is
+  0 or 1 only for those. The comparison is of the study that was read, at the levels and the ratio
+  that were given.
 - **Repeats.** There's one material for each name, and a row changes only its own. Each material
   with a number from both analyzers gives exactly one pair, made from its own rows' numbers, with
   old as old and new as new. The averaging itself is only tested.
@@ -103,10 +106,11 @@ Only tested:
   versions of the formulas, in exact fractions where ties matter, and with a plain bootstrap. They
   haven't been compared with another statistics package.
 - How often an interval misses, and how often a verdict is false, in simulated studies whose true
-  bias is known. They include sodium in whole numbers, where false agreement is at most 4% with 10
-  or 40 pairs that scatter by half a unit or more. It's far more common in a small study whose
-  rounding hides its scatter (see [the first open question](NOTES.md)).
-- Reading the levels and the other options.
+  bias is known and follows a straight line. They include sodium in whole numbers, where false
+  agreement is at most 4% with 10 or 40 pairs that scatter by half a unit or more. It's far more
+  common if rounding hides the scatter, or if a bend is missed (see [the open questions](NOTES.md)).
+- Working out how the readings were rounded, and the caution about an interval with no width.
+- Reading the levels and the other options, and that a wrong one exits with 2.
 - That rounding goes no farther outward than the next printed digit.
-- That the report prints the verdicts, intervals and totals that were worked out.
+- That the report prints the verdicts, intervals, range and totals that were worked out.
 - That the order of the rows doesn't change the numbers. The pairs are proved to be sorted.
