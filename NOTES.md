@@ -62,7 +62,8 @@ The percentages are of simulated studies whose true bias is known.
 - A bias is printed to the last digit of the allowed bias, or to its third if that's finer. Intervals
   are rounded outward, ignoring a millionth of that digit, and the verdict goes by the printed ends.
   An end that's on the limit fits.
-- An intercept or a slope is printed finely enough to show two digits of its interval's width.
+- An intercept or a slope is printed finely enough to show two digits of its interval's width, or
+  of its value if the ends tie.
 - The lines need three pairs. With only three, Passing-Bablok's interval is unbounded, so no level
   can agree or differ.
 - If the new readings don't clearly rise with the old, every tested level is inconclusive.

@@ -6,21 +6,18 @@ type Decades = Int where 1 <= it <= 8
 type Power = Int where -6 <= it <= 6
 
 // What's printed is within a twentieth of the interval's width, so that it tells the same story.
-fn expect_shown(words: [Str], estimate: Estimate) {
+// Ends that match to 11 digits of the scale tie (NOTES.md), and then it's a twentieth of the value.
+fn expect_shown(words: [Str], estimate: Estimate, scale: F64) {
   [value, low, "to", high] = words else panic("not an estimate")
   ends = estimate.interval
+  width = ends.high - ends.low
+  size = if width <= 1e-11 * scale { estimate.value.abs() } else { width }
   for (word, fitted) in [(value, estimate.value), (low, ends.low), (high, ends.high)] {
-    expect word.to_float() is some(shown)
-      and (shown - fitted).abs() <= (ends.high - ends.low) / 20.0
+    expect word.to_float() is some(shown) and (shown - fitted).abs() <= size / 20.0
   }
 }
 
-test "the table of lines shows each interval, for any range and units" (
-  decades: Decades,
-  power: Power,
-  is_proportional: Bool,
-  seed: u16,
-) {
+fn check_table(decades: Decades, power: Power, is_proportional: Bool, seed: u16) {
   var rng = random.new(seed), pairs = List<Pair>()
   unit = 10.0.powi(power)
   for at in 0..12 {
@@ -35,9 +32,22 @@ test "the table of lines shows each interval, for any range and units" (
   for at, fitted in [analysis.passing_bablok, analysis.deming] {
     words = table_text.lines()[2 + at].words().list()
     numbers = words.last_items(8)
-    expect_shown(numbers[..4], fitted.estimate(line => line.intercept))
-    expect_shown(numbers[4..], fitted.estimate(line => line.slope))
+    expect_shown(numbers[..4], fitted.estimate(line => line.intercept), range.high)
+    expect_shown(numbers[4..], fitted.estimate(line => line.slope), 1.0)
   }
+}
+
+test "the table of lines shows each interval, for any range and units" (
+  decades: Decades,
+  power: Power,
+  is_proportional: Bool,
+  seed: u16,
+) {
+  check_table(decades, power, is_proportional, seed)
+}
+
+test "an intercept is still shown if its ends tie beside the largest reading" {
+  check_table(decades: 8, power: 0, is_proportional: false, seed: 58681)
 }
 
 test "an estimate with no width shows its value, but not the error of floats" {
