@@ -280,3 +280,26 @@ test "three pairs in order aren't strong evidence that the readings rise togethe
     expect row.contains("not found") and row.ends_with("p = 0.167")
   })
 }
+
+const golden = embed "golden/"
+
+fn golden_text(name: Str) -> Text {
+  (_, bytes) = golden.first_where(file => file.0 == name) else panic("no such file")
+  bytes.utf8_lossy()
+}
+
+// Runs the command on golden/NAME.csv, and expects the report in golden/NAME.txt.
+fn expect_report(name: Str, levels: Str, exit_code: u8) {
+  options = levels.words().map(level => "--level {level}").join(" ")
+  run("in.csv {options}", golden_text("{name}.csv"), result => {
+    expect result == CommandResult { exit_code, stdout: golden_text("{name}.txt") }
+  })
+}
+
+test "sodium that reads 2 high in every pair doesn't agree where 2 is allowed" with scenarios {
+  expect_report("always_two_high", "140:2 141:2.5 139:1.8 134:1.4", exit_code: 1)
+}
+
+test "only the interval that has no width is widened" with scenarios {
+  expect_report("mostly_two_high", "140:2.2 135:4", exit_code: 3)
+}
