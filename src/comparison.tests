@@ -136,16 +136,15 @@ test "in whole-number sodium, analyzers that match usually agree" {
   expect findings.count(each => each.verdict == :agrees) >= 180
 }
 
-// An open question in NOTES.md. If every pair differs by the same whole number, neither interval
-// has any width, and the fraction that the rounding hid can't be seen.
-test "where rounding hides the scatter, false agreement is seldom left without a caution" {
+// If every pair differs by the same whole number, neither fitted interval has any width, and the
+// fraction that the rounding hid can't be seen.
+test "where rounding hides the scatter, a bias just over the limit is seldom called agreement" {
   set_time_limit(120s)
   count = each(5, 10, 20)
   noise = each(0.02, 0.1, 0.3)
   findings =
     findings_at(Level { value: 140.0, allowed: 2.0 }, 300, seed => sodium(count, seed, 2.02, noise))
-  agreed = findings.filter(each => each.verdict == :agrees).filter_map(each => each.biases)
-  expect agreed.count(each => each.deming.interval.low < each.deming.interval.high) <= 12
+  expect findings.count(each => each.verdict == :agrees) <= 12
 }
 
 test "rounding seldom hides a bias that's half a step over the limit" {

@@ -158,8 +158,7 @@ test "the printed verdict follows from the printed intervals" with scenarios {
   hundredths = List.filled_by(80, at => 310 + at)
   levels = hundredths.map(allowed => "-l 200:{allowed}e-2").join(" ")
   run("in.csv {levels}", "material,old,new\n" + rows.join(""), result => {
-    (_, some(printed)) = result.stdout.cut_text("Verdict\n") else panic("no table")
-    lines = printed.lines()
+    lines = bias_rows(result.stdout)
     var seen = Set<Text>()
     for at, allowed in hundredths {
       limit = F64.from_decimal(allowed, -2)
@@ -302,4 +301,43 @@ test "sodium that reads 2 high in every pair doesn't agree where 2 is allowed" w
 
 test "only the interval that has no width is widened" with scenarios {
   expect_report("mostly_two_high", "140:2.2 135:4", exit_code: 3)
+}
+
+// Returns the rows of the table of biases, which has two for each level, and what follows them.
+fn bias_rows(report: Str) -> List<Str> {
+  (_, some(printed)) = report.cut_text("Verdict\n") else panic("no table")
+  printed.lines()
+}
+
+type Few = Int where 1 <= it <= 5
+
+// The materials are prepared at whole steps and don't scatter, so the readings show only the whole
+// steps of the bias. The true bias and the allowed one are in thousandths of a step.
+test "the intervals hold a bias that rounding hides, in any units and with any repeats" (
+  bias: Thousandths,
+  leeway: i8,
+  step: Few,
+  exponent: Exponent,
+  repeats: Few,
+) with scenarios {
+  shown = (bias + 500).floor_div(1000)
+  allowed = max(bias.abs() + 10 * Int(leeway), 1)
+  rows = List.filled_by(10 * repeats, at => {
+    (material, repeat) = (at / repeats, at % repeats)
+    on_old = 100 + material * material + repeat
+    "{material},{on_old * step}e{exponent},{(on_old + shown) * step}e{exponent}\n"
+  })
+
+  level = "{125 * step}e{exponent}:{allowed * step}e{exponent - 3}"
+  run("in.csv -l {level}", file_of(rows), result => {
+    for row in bias_rows(result.stdout)[..2] {
+      (low, high) = printed_ends(row)
+      expect low <= F64.from_decimal(bias * step, exponent - 3) <= high
+      expect low == F64.from_decimal((10 * shown - 5) * step, exponent - 1)
+      expect high == F64.from_decimal((10 * shown + 5) * step, exponent - 1)
+    }
+
+    expect (result.exit_code == 0) == (1000 * shown.abs() + 500 <= allowed)
+    expect (result.exit_code == 1) == (1000 * shown.abs() - 500 > allowed)
+  })
 }
