@@ -14,15 +14,6 @@ The percentages are of simulated studies whose true bias is known.
 - **Should a mark that contradicts the other analyzer stop agreement?** Here it's only excluded,
   counted and named, as the spec says. With the new analyzer giving "<40" for every material from 50
   to 90, the level 70 still agreed in 94%, on the strength of the other materials.
-- **Should the intervals allow for coarse rounding?** Here they don't, and the report only cautions
-  about an interval with no width. On sodium in whole numbers, Passing-Bablok's interval sticks to a
-  whole number: with 120 pairs that scatter by 0.7, it held a true bias of 2.02 in 5%. Deming's still
-  held it, so the verdicts were sound. But if every pair differs by the same number, neither has any
-  width. A true bias of 2.1 against 2 allowed then agreed in 11% of studies of 5 pairs that scatter
-  by 0.3, and in 23% of 10 pairs that scatter by 0.1. Materials prepared at whole numbers are worse:
-  with a scatter of 0.05, a bias of 2.4 agreed in 91% with 5 pairs, and in 41% with 40. Widening the
-  intervals by half a step would stop that, but then a shift that's exactly what's allowed could
-  never agree, and coarse analytes would be undecided more often.
 - **What if only some repeats of a material are beyond range?** Here only those readings are
   excluded, as the spec says. The mean of the rest leans away from the limit, so the report names
   the material. A bias just over what's allowed, at 480 with a limit of 500, agreed in 14%, where

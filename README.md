@@ -59,9 +59,11 @@ That's about the average bias at the levels named, and not about the error of a 
 ## The methods
 
 - **Passing-Bablok** (1983), with percentile intervals from 1,999 bootstrap resamples and a fixed seed.
-  On coarsely rounded readings its intervals are too narrow, and the verdict rests on Deming's. The
-  report cautions if an interval has no width.
+  On coarsely rounded readings its intervals can be too narrow, and the verdict then rests on Deming's.
 - **Deming**, with jackknife intervals. It's weighted (Linnet, 1990) if scatter grows.
+- **A bias interval with no width** is widened at each end by half of the readings' rounding, however
+  many repeats there are, and the report says so. Sodium that reads 2 high in every pair gets +1.50
+  to +2.50.
 - **Curvature** is tested by Passing and Bablok's cusum, and by a quadratic term in the residuals.
   Even with 40 pairs, both can miss an S-shape, a bend that only a few materials show, or one in a
   gap between materials. A level can then agree though its bias is too large, so test several

@@ -5,7 +5,7 @@ import ./fit { Fit }
 import ./interval { Estimate, Interval }
 import ./level { Level }
 import ./passing_bablok
-import ./study { Pair }
+import ./study { Pair, Rounding, Summary }
 import ./verdict { Conclusion, Verdict }
 
 pub data Analysis {
@@ -21,9 +21,9 @@ pub data Analysis {
 // A reason not to trust the intervals. With any of these, no level agrees or differs.
 pub type Doubt = no_line | unrelated | curved
 
-// The estimates are rounded outward, which can give width to an interval that had none. So
-// `has_no_width` says whether either had none as it was fitted.
-pub data Biases { passing_bablok: Estimate, deming: Estimate, has_no_width: Bool }
+// The estimates as they're printed and judged. `is_widened` says whether either had no width as it
+// was fitted.
+pub data Biases { passing_bablok: Estimate, deming: Estimate, is_widened: Bool }
 
 // A level outside the tested range has neither biases nor a verdict.
 pub data Finding { level: Level, biases: Biases?, verdict: Verdict? }
@@ -70,7 +70,17 @@ fn fitted_bias(fitted: Fit, level: Level) -> Estimate {
   fitted.estimate(line => line.intercept + (line.slope - 1.0) * level.value)
 }
 
-pub fn compare(pairs: [Pair], levels: [Level], ratio: ErrorRatio) -> Comparison uses nothing {
+// A fitted bias, with half of the readings' rounding added at each end if it has no width, and then
+// rounded.
+spec fn judged_bias(fitted: Fit, level: Level, summary: Summary) -> Estimate {
+  bias = fitted_bias(fitted, level)
+  if not bias.has_no_width(study.largest_magnitude(summary.pairs)) { return level.round(bias) }
+  low = bias.interval.low - summary.rounding / 2.0
+  high = bias.interval.high + summary.rounding / 2.0
+  level.round(Estimate { value: bias.value, interval: Interval { low, high } })
+}
+
+pub fn compare(summary: Summary, levels: [Level], ratio: ErrorRatio) -> Comparison uses nothing {
   // Every level that was named gets a finding, in order.
   claim result.findings.size == levels.size
   claim every at, finding in result.findings { identical(finding.level, levels[at]) }
@@ -93,21 +103,19 @@ pub fn compare(pairs: [Pair], levels: [Level], ratio: ErrorRatio) -> Comparison 
 
   // The lines are the ones that these pairs give, and every tested level has their biases.
   claim if result.analysis is some(lines) {
-    identical(passing_bablok.fit(pairs), some(lines.passing_bablok))
-      and identical(deming.fit(pairs, ratio, lines.weighting), some(lines.deming))
+    identical(passing_bablok.fit(summary.pairs), some(lines.passing_bablok))
+      and identical(deming.fit(summary.pairs, ratio, lines.weighting), some(lines.deming))
   }
 
   claim every finding in result.findings {
     (finding.biases is not none)
-      == (is_tested(finding.level, pairs) and result.analysis is not none)
+      == (is_tested(finding.level, summary.pairs) and result.analysis is not none)
   }
 
   claim every finding in result.findings {
     if finding.biases is some(biases) and result.analysis is some(lines) {
-      identical(
-        biases.passing_bablok,
-        finding.level.round(fitted_bias(lines.passing_bablok, finding.level)),
-      ) and identical(biases.deming, finding.level.round(fitted_bias(lines.deming, finding.level)))
+      identical(biases.passing_bablok, judged_bias(lines.passing_bablok, finding.level, summary))
+        and identical(biases.deming, judged_bias(lines.deming, finding.level, summary))
     }
   }
 
@@ -121,7 +129,7 @@ pub fn compare(pairs: [Pair], levels: [Level], ratio: ErrorRatio) -> Comparison 
 
   // A level gets a verdict exactly when it was tested.
   claim every finding in result.findings {
-    (finding.verdict is not none) == is_tested(finding.level, pairs)
+    (finding.verdict is not none) == is_tested(finding.level, summary.pairs)
   }
 
   claim (result.conclusion is :interchangeable)
@@ -134,8 +142,8 @@ pub fn compare(pairs: [Pair], levels: [Level], ratio: ErrorRatio) -> Comparison 
   }
 
   // Verdicts are withheld only for want of a line, or for what the checks find in these pairs.
-  claim if passing_bablok.fit(pairs) is not none
-      and deming.fit(pairs, ratio, :ordinary) is not none {
+  claim if passing_bablok.fit(summary.pairs) is not none
+      and deming.fit(summary.pairs, ratio, :ordinary) is not none {
     result.analysis is not none
   }
 
@@ -145,19 +153,20 @@ pub fn compare(pairs: [Pair], levels: [Level], ratio: ErrorRatio) -> Comparison 
       and not is_significant(lines.cusum)
       and not is_significant(lines.quadratic_term))
 
-  claim if result.analysis is some(lines) { has_checks_of(pairs, lines) }
+  claim if result.analysis is some(lines) { has_checks_of(summary.pairs, lines) }
 
   // Deming's line is weighted exactly when scatter grows and weights can be used.
   claim if result.analysis is some(lines) {
     (lines.weighting is :weighted)
-      == (is_significant(lines.growing_scatter) and deming.fit(pairs, ratio, :weighted) is not none)
+      == (is_significant(lines.growing_scatter)
+        and deming.fit(summary.pairs, ratio, :weighted) is not none)
   }
 
-  analysis = analyze(pairs, ratio)
+  analysis = analyze(summary.pairs, ratio)
   doubt = doubt_about(analysis)
-  findings = levels.map(level => find(level, pairs, analysis, doubt))
+  findings = levels.map(level => find(level, summary, analysis, doubt))
   conclusion = verdict.conclude(findings.map(finding => finding.verdict))
-  Comparison { tested_range: range_of(pairs), analysis, doubt, findings, conclusion }
+  Comparison { tested_range: range_of(summary.pairs), analysis, doubt, findings, conclusion }
 }
 
 fn analyze(pairs: [Pair], ratio: ErrorRatio) -> Analysis? {
@@ -197,19 +206,23 @@ fn range_of(pairs: [Pair]) -> Interval? {
   Interval { low: try readings.min(), high: try readings.max() }
 }
 
-fn find(level: Level, pairs: [Pair], analysis: Analysis?, doubt: Doubt?) -> Finding {
-  claim (result.biases is not none) == (is_tested(level, pairs) and analysis is not none)
+fn find(level: Level, summary: Summary, analysis: Analysis?, doubt: Doubt?) -> Finding {
+  claim (result.biases is not none) == (is_tested(level, summary.pairs) and analysis is not none)
+  claim if result.verdict == :agrees and analysis is some(fitted) {
+    fits_unrounded(fitted_bias(fitted.passing_bablok, level), level)
+      and fits_unrounded(fitted_bias(fitted.deming, level), level)
+  }
 
-  is_in_range = range_of(pairs) is some(range) and range.has(level.value)
+  is_in_range = range_of(summary.pairs) is some(range) and range.has(level.value)
   if not is_in_range { return Finding { level, biases: none, verdict: none } }
   lines = analysis else return Finding { level, biases: none, verdict: :inconclusive }
 
   (robust, least_squares) = (bias_at(level, lines.passing_bablok), bias_at(level, lines.deming))
-  scale = study.largest_magnitude(pairs)
+  scale = study.largest_magnitude(summary.pairs)
   biases = Biases {
-    passing_bablok: level.round(robust),
-    deming: level.round(least_squares),
-    has_no_width: robust.has_no_width(scale) or least_squares.has_no_width(scale),
+    passing_bablok: as_printed(robust, level, scale, summary.rounding),
+    deming: as_printed(least_squares, level, scale, summary.rounding),
+    is_widened: robust.has_no_width(scale) or least_squares.has_no_width(scale),
   }
 
   if doubt is not none { return Finding { level, biases, verdict: :inconclusive } }
@@ -219,4 +232,22 @@ fn find(level: Level, pairs: [Pair], analysis: Analysis?, doubt: Doubt?) -> Find
 
 fn bias_at(level: Level, fitted: Fit) -> Estimate {
   fitted.estimate(line => line.bias_at(level.value))
+}
+
+// An interval with no width gets half of the readings' rounding at each end. Repeats don't reveal a
+// bias that small, since they may all be rounded the same way.
+fn as_printed(bias: Estimate, level: Level, scale: F64, rounding: Rounding) -> Estimate {
+  claim if fits(result, level) { fits_unrounded(bias, level) }
+
+  if not bias.has_no_width(scale) { return level.round(bias) }
+  wider = bias.widened(rounding / 2.0)
+  prove (level.allowed * 1e-7).is_finite()
+  prove not wider.interval.low > bias.interval.low
+  prove not wider.interval.high < bias.interval.high
+  prove if fits_unrounded(wider, level) {
+    wider.interval.low <= bias.interval.low and bias.interval.high <= wider.interval.high
+  }
+
+  prove if fits_unrounded(wider, level) { fits_unrounded(bias, level) }
+  level.round(wider)
 }

@@ -1,7 +1,7 @@
-import ./helpers { Analyzers, pairs_of, sodium }
+import ./helpers { Analyzers, pairs_of, sodium, summary_of }
 
 fn verdict_at(value: F64, allowed: F64, pairs: [Pair]) -> Verdict? {
-  compare(pairs, [Level { value, allowed }], 1.0).findings[0].verdict
+  compare(summary_of(pairs), [Level { value, allowed }], 1.0).findings[0].verdict
 }
 
 test "a shift of 4 agrees, differs or is inconclusive, by what's allowed" {
@@ -13,7 +13,7 @@ test "a shift of 4 agrees, differs or is inconclusive, by what's allowed" {
 
 test "a small bias with a wide interval isn't agreement" {
   pairs = Analyzers { noise: 15.0 }.measure(12, seed: 1)
-  finding = compare(pairs, [Level { value: 200.0, allowed: 8.0 }], 1.0).findings[0]
+  finding = compare(summary_of(pairs), [Level { value: 200.0, allowed: 8.0 }], 1.0).findings[0]
   biases = finding.biases else panic("no biases")
   expect biases.passing_bablok.value.abs() < 8.0 and biases.deming.value.abs() < 8.0
   expect finding.verdict == :inconclusive
@@ -25,13 +25,15 @@ test "the tested range is the old analyzer's, and includes its ends" {
   expect verdict_at(each(0.999, 10.001), allowed: 2.0, pairs) is none
 }
 
-test "a shift that's exactly what's allowed agrees, whatever floats make of it" {
+test "a shift that's half a step under what's allowed agrees, whatever floats make of it" {
   pairs = List.filled_by(30, at => {
-    Pair { on_old: F64(25 + at) / 10.0, on_new: F64(28 + at) / 10.0 }
+    Pair { on_old: F64(25 + at) / 10.0, on_new: F64(28 + at) / 10.0, step: 0.1 }
   })
 
-  expect verdict_at(each(2.5, 3.7, 5.4), allowed: 0.3, pairs) == :agrees
-  expect verdict_at(3.7, allowed: 0.299, pairs) == :differs
+  level = each(2.5, 3.7, 5.4)
+  expect verdict_at(level, allowed: 0.35, pairs) == :agrees
+  expect verdict_at(level, allowed: each(0.349, 0.3, 0.25), pairs) == :inconclusive
+  expect verdict_at(level, allowed: 0.249, pairs) == :differs
 }
 
 test "too few pairs never agree, however well they match" {
@@ -42,13 +44,13 @@ test "too few pairs never agree, however well they match" {
 
 test "an analyzer that's stuck on one number doesn't agree at that number" {
   pairs = Analyzers { intercept: 200.0, slope: 0.0 }.measure(40, seed: 1)
-  expect compare(pairs, [], 1.0).doubt == :unrelated
+  expect compare(summary_of(pairs), [], 1.0).doubt == :unrelated
   expect verdict_at(200.0, allowed: 5.0, pairs) == :inconclusive
 }
 
 test "an analyzer whose readings fall as the old one's rise doesn't agree where they cross" {
   pairs = Analyzers { intercept: 300.0, slope: -0.5, noise: 1.0 }.measure(40, seed: 2)
-  compared = compare(pairs, [Level { value: 200.0, allowed: 5.0 }], 1.0)
+  compared = compare(summary_of(pairs), [Level { value: 200.0, allowed: 5.0 }], 1.0)
   biases = compared.findings[0].biases else panic("no biases")
   expect verdict.judge([biases.passing_bablok.interval, biases.deming.interval], 5.0) == :agrees
   expect compared.doubt == :unrelated and compared.findings[0].verdict == :inconclusive
@@ -65,7 +67,7 @@ test "Deming's line is weighted if scatter grows and every reading is above 0" {
 test "a curve gets no agreement, though the straight lines' intervals fit" {
   // The true bias at 420 is -12.
   pairs = Analyzers { bend: 12.0, noise: 1.0 }.measure(each(20, 40), seed: 1)
-  compared = compare(pairs, [Level { value: 415.0, allowed: 11.0 }], 1.0)
+  compared = compare(summary_of(pairs), [Level { value: 415.0, allowed: 11.0 }], 1.0)
   biases = compared.findings[0].biases else panic("no biases")
   expect verdict.judge([biases.passing_bablok.interval, biases.deming.interval], 11.0) == :agrees
   expect compared.doubt == :curved and compared.findings[0].verdict == :inconclusive
@@ -73,7 +75,7 @@ test "a curve gets no agreement, though the straight lines' intervals fit" {
 
 test "even a slight bend that came by chance withholds the verdict" {
   pairs = Analyzers { intercept: 4.0, noise: 1.0 }.measure(40, seed: 1)
-  expect compare(pairs, [], 1.0).doubt == :curved
+  expect compare(summary_of(pairs), [], 1.0).doubt == :curved
   expect verdict_at(200.0, allowed: each(2.0, 6.0), pairs) == :inconclusive
 }
 
@@ -100,7 +102,7 @@ test "a bias just over the limit is seldom called agreement" {
 }
 
 fn findings_at(level: Level, studies: Int, measure: fn(Int) -> List<Pair>) -> List<Finding> {
-  List.filled_by(studies, seed => compare(measure(seed), [level], 1.0).findings[0])
+  List.filled_by(studies, seed => compare(summary_of(measure(seed)), [level], 1.0).findings[0])
 }
 
 // Passing-Bablok's interval sticks to whole numbers here, so this rests on Deming's.
@@ -170,7 +172,7 @@ table Odd | value: F64 {
 
 test "odd readings never give a bias that isn't a number" (points: List<(Odd, Odd)>, at: Odd) {
   pairs = points.first_items(12).map(((x, y)) => Pair { on_old: x.value, on_new: y.value })
-  finding = compare(pairs, [Level { value: at.value, allowed: 0.5 }], 1.0).findings[0]
+  finding = compare(summary_of(pairs), [Level { value: at.value, allowed: 0.5 }], 1.0).findings[0]
   biases = finding.biases else return
   for bias in [biases.passing_bablok, biases.deming] {
     expect bias.value.is_finite() and bias.interval.low <= bias.interval.high

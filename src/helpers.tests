@@ -1,9 +1,14 @@
 // What the tests of several modules share.
 import random
-import ./study { Pair }
+import ./study { Pair, Summary }
 
 pub fn pairs_of(points: [(F64, F64)]) -> List<Pair> {
   points.map(((on_old, on_new)) => Pair { on_old, on_new })
+}
+
+// A study of just these pairs, which have no repeats.
+pub fn summary_of(pairs: [Pair]) -> Summary {
+  Summary { pairs, rounding: pairs.first()?.step else 0.0 }
 }
 
 // How simulated analyzers behave. Each one's standard deviation is `noise`, plus `relative_noise`

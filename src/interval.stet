@@ -16,3 +16,10 @@ pub data Estimate { value: F64, interval: Interval }
 pub fn Estimate.has_no_width(self, scale: F64) -> Bool {
   number.is_noise(@interval.high - @interval.low, scale)
 }
+
+pub fn Estimate.widened(self, margin: F64) -> Estimate {
+  Estimate {
+    ..self,
+    interval: Interval { low: @interval.low - margin, high: @interval.high + margin },
+  }
+}

@@ -39,10 +39,10 @@ fn complain(message: Str) -> u8 {
 }
 
 fn main() -> u8 {
-  // What's compared is the file's pairs, at the levels and the ratio that were asked for.
-  claim before comparison.compare(pairs, levels, ratio) {
+  // What's compared is the file's study, at the levels and the ratio that were asked for.
+  claim before comparison.compare(summary, levels, ratio) {
     last readings_file.parse returned parsed
-      and identical(pairs, parsed.study.pairs()[..])
+      and identical(summary, parsed.study.summary())
       and last cli.read<Options> returned asked
       and identical(levels, asked.levels[..])
       and identical(ratio, asked.error_ratio)
@@ -71,7 +71,7 @@ fn main() -> u8 {
     return complain("{options.file.text()}: {e.message}")
   }
 
-  compared = comparison.compare(contents.study.pairs(), options.levels, options.error_ratio)
+  compared = comparison.compare(contents.study.summary(), options.levels, options.error_ratio)
   io.write_stdout(report.write(contents, compared, options.error_ratio)) catch e {
     return complain("the report is incomplete: {e}")
   }

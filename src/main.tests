@@ -63,12 +63,18 @@ fn two_percent_high() -> Text {
 test "the exit code and the last lines give the conclusion" with scenarios {
   (levels, exit_code, conclusion, reason) = each(
     (
-      "-l 50:1 -l 400:3%",
+      "-l 50:1.1 -l 400:3%",
       0,
       "INTERCHANGEABLE",
       "At every level named, both intervals fit within the allowed bias.",
     ),
     ("-l 50:3 -l 400:3", 1, "NOT INTERCHANGEABLE", "At 400, the bias is larger than allowed."),
+    (
+      "-l 50:1",
+      3,
+      "UNDECIDED",
+      "At 50, the bias could be either within or beyond what is allowed.",
+    ),
     ("-l 50:3 -l 401:50", 3, "UNDECIDED", "The tested range doesn't reach 401."),
     ("--level -5:3", 3, "UNDECIDED", "The tested range doesn't reach -5."),
   )

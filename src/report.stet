@@ -159,9 +159,8 @@ fn findings(compared: Comparison) -> Text {
   }
 
   var lines = table_lines(rows, [:right, :right, :left, :right])
-  if compared.findings.any(finding => finding.biases is some(biases) and biases.has_no_width) {
-    lines.push("Caution: an interval with no width is too narrow. Rounded readings can hide")
-    lines.push("a bias of part of their last digit.")
+  if compared.findings.any(finding => finding.biases is some(biases) and biases.is_widened) {
+    lines.push("Caution: an interval with no width was widened, since rounding can hide a bias")
   }
 
   section("Bias (new minus old)", lines)

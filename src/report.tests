@@ -1,5 +1,6 @@
 import random
 import ./comparison
+import ./helpers { summary_of }
 import ./study { Pair }
 
 type Decades = Int where 1 <= it <= 8
@@ -26,7 +27,7 @@ fn check_table(decades: Decades, power: Power, is_proportional: Bool, seed: u16)
     pairs.push(Pair { on_old: truth, on_new: truth + 0.2 * unit + deviation * rng.normal() })
   }
 
-  compared = comparison.compare(pairs, [], 1.0)
+  compared = comparison.compare(summary_of(pairs), [], 1.0)
   (some(analysis), some(range)) = (compared.analysis, compared.tested_range) else panic("no lines")
   table_text = fitted_lines(analysis, range, 1.0)
   for at, fitted in [analysis.passing_bablok, analysis.deming] {

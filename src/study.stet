@@ -189,6 +189,18 @@ fn in_order(pairs: [Pair]) -> List<Pair> {
   pairs.sorted_by(pair => (pair.on_old, pair.on_new))
 }
 
+// The step that single readings were rounded to.
+pub type Rounding = F64 where it >= 0.0
+
+// What a comparison needs from a study.
+pub data Summary { pairs: List<Pair>, rounding: Rounding }
+
+pub fn Study.summary(self) -> Summary {
+  claim identical(result.pairs, @pairs())
+
+  Summary { pairs: @pairs(), rounding: @rounding_step() }
+}
+
 // How many readings of each analyzer were beyond its range.
 pub data Excluded { on_old: Int, on_new: Int }
 
