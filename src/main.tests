@@ -347,3 +347,15 @@ test "the intervals hold a bias that rounding hides, in any units and with any r
     expect (result.exit_code == 1) == (1000 * shown.abs() - 500 > allowed)
   })
 }
+
+test "a level in a wide gap between the materials doesn't agree" with scenarios {
+  expect_report("wide_gap", "100:6 101:6 250:6", exit_code: 3)
+}
+
+test "a level among readings that are beyond range doesn't agree" with scenarios {
+  expect_report("marked_low", "70:6 100:6 101:6 300:6", exit_code: 3)
+}
+
+test "a level whose nearest pairs read too high doesn't agree" with scenarios {
+  expect_report("lowest_two_high", "600:6 45:6 46:8 50:6 60:6 428:6 290:6 200:1", exit_code: 3)
+}
