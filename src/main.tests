@@ -153,6 +153,18 @@ fn printed_ends(row: Str) -> (F64, F64) {
   )
 }
 
+// Judges the intervals in the first two rows.
+fn verdict_by_intervals(rows: [Str], limit: F64) -> Text {
+  ends = [printed_ends(rows[0]), printed_ends(rows[1])]
+  if ends.all(((low, high)) => -limit <= low and high <= limit) {
+    "agrees"
+  } else if ends.all(((low, _)) => low > limit) or ends.all(((_, high)) => high < -limit) {
+    "differs"
+  } else {
+    "inconclusive"
+  }
+}
+
 // The proofs stop at the comparison, so this checks the report by nothing but its own numbers.
 test "the printed verdict follows from the printed intervals" with scenarios {
   set_time_limit(120s)
@@ -168,15 +180,7 @@ test "the printed verdict follows from the printed intervals" with scenarios {
     var seen = Set<Text>()
     for at, allowed in hundredths {
       limit = F64.from_decimal(allowed, -2)
-      ends = [printed_ends(lines[2 * at]), printed_ends(lines[2 * at + 1])]
-      word = if ends.all(((low, high)) => -limit <= low and high <= limit) {
-        "agrees"
-      } else if ends.all(((low, _)) => low > limit) or ends.all(((_, high)) => high < -limit) {
-        "differs"
-      } else {
-        "inconclusive"
-      }
-
+      word = verdict_by_intervals(lines[2 * at..], limit)
       expect lines[2 * at].trim().starts_with("200 ") and lines[2 * at].contains(" {limit}  ")
       expect lines[2 * at].ends_with(word)
       seen.add(word)
@@ -358,4 +362,110 @@ test "a level among readings that are beyond range doesn't agree" with scenarios
 
 test "a level whose nearest pairs read too high doesn't agree" with scenarios {
   expect_report("lowest_two_high", "600:6 45:6 46:8 50:6 60:6 428:6 290:6 200:1", exit_code: 3)
+}
+
+// A material, for a plain model of the rules about those near a level. Its means are counted in the
+// readings' last digit, so that every tie and edge is exact.
+data Vial { on_old: Int?, on_new: Int?, is_marked: Bool = false }
+
+// These are in the conclusion's order.
+table Reason   | words: Str {
+  larger       | "the bias is larger than allowed"
+  either       | "the bias could be either within or beyond what is allowed"
+  distant      | "no pair is near enough to show agreement"
+  marked       | "a nearby material has a reading beyond range"
+  contradicted | "the nearest pairs differ by more than is allowed"
+}
+
+fn plain_reason(vials: [Vial], level: Int, allowed: Int) -> Reason? {
+  pairs = vials.filter_map(vial => some((try vial.on_old, try vial.on_new))).sorted()
+  width = pairs[pairs.size - 1].0 - pairs[0].0
+  distances = pairs.map(((x, _)) => (x - level).abs()).sorted()
+  if 10 * distances[0] > width { return :distant }
+
+  places = vials.filter(vial => vial.is_marked).filter_map(vial => vial.on_old else vial.on_new)
+  if places.any(place => (place - level).abs() <= distances[1]) { return :marked }
+
+  nearest = pairs.filter(((x, _)) => (x - level).abs() <= distances[1])
+  for side in [1, -1] {
+    if 2 * nearest.count(((x, y)) => side * (y - x) > allowed) > nearest.size {
+      return :contradicted
+    }
+  }
+
+  none
+}
+
+// The pairs run from `start` to 40 above it, with a gap somewhere.
+fn draw_vials(edit rng: random.Rng, start: Int) -> List<Vial> {
+  var vials = [start, start + 40].map(end => Vial { on_old: end, on_new: end })
+  gap = start + rng.below(40)
+  for _ in 0..50 {
+    place = start - 2 + rng.below(45)
+    if (place - gap).abs() < 5 { continue }
+    vials.push(Vial {
+      on_old: if rng.below(10) == 0 { none } else { place },
+      on_new: if rng.below(10) == 0 { none } else { place + rng.below(7) - 3 },
+      is_marked: rng.below(10) == 0,
+    })
+  }
+
+  vials
+}
+
+// Each mean comes from two readings, one on either side of it.
+fn rows_of(vials: [Vial], exponent: Int) -> List<Text> {
+  var rows = List<Text>()
+  for at, vial in vials {
+    for error in [-1, 1] {
+      cells = [vial.on_old, vial.on_new].map(
+        mean => mean.map(each => "{each + error}e{exponent}") else ""
+      )
+      rows.push("{at},{cells.join(",")}\n")
+    }
+
+    if vial.is_marked {
+      rows.push(if at % 2 == 0 { "{at},<1,\n" } else { "{at},,>9\n" })
+    }
+  }
+
+  rows
+}
+
+test "a level agrees only if the materials near it bear that out, in any units" (
+  seed: u16,
+  start: i16,
+  exponent: Exponent,
+) with scenarios {
+  var rng = random.new(seed)
+  vials = draw_vials(edit rng, start)
+  levels = List.filled_by(41, at => Int(start) + at)
+  options = levels.map(level => "-l {level}e{exponent}:2e{exponent}").join(" ")
+  run("in.csv {options}", file_of(rows_of(vials, exponent)), result => {
+    lines = bias_rows(result.stdout)
+    if result.stdout.contains("The relation is curved") {
+      expect not lines.any(line => line.ends_with("agrees") or line.starts_with("  At "))
+      return
+    }
+
+    var named = List.filled(Reason.all.size, List<Text>())
+    for at, level in levels {
+      reason: Reason? = match verdict_by_intervals(lines[2 * at..], F64.from_decimal(2, exponent)) {
+        "agrees" => plain_reason(vials, level, allowed: 2)
+        "differs" => :larger
+        else => :either
+      }
+
+      expect lines[2 * at].ends_with("agrees") == (reason is none)
+      expect lines[2 * at].ends_with("differs") == (reason == :larger)
+      if reason is some(found) {
+        named[Int(found)].push(F64.from_decimal(level, exponent).without_exponent())
+      }
+    }
+
+    sentences = Reason.all
+      .filter(each => not named[Int(each)].is_empty())
+      .map(each => "At {named[Int(each)].join(" and ")}, {each.words}.")
+    expect result.stdout.words().list().join(" ").ends_with(sentences.join(" "))
+  })
 }
