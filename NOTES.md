@@ -2,18 +2,6 @@
 
 ## Open questions for the owner
 The percentages are of simulated studies whose true bias is known.
-- **Should agreement need the materials near a level to agree too?** Here only the two straight lines
-  decide, so a bend that the checks miss can give a false "agrees" with no caution, even with 40 pairs:
-  - The two lowest materials read 8 high and 6 is allowed there: 84% agreed.
-  - An S-shaped bias reaches 5 and 4 is allowed: 39% agreed.
-  - Materials near 50 and 450 only, and a bias of 15 at 250 with 6 allowed: 87% agreed. A level in a
-    gap between materials counts as tested.
-
-  Asking for materials near each level, and checking their own differences, would catch most of
-  these, but would leave more sound studies undecided.
-- **Should a mark that contradicts the other analyzer stop agreement?** Here it's only excluded,
-  counted and named, as the spec says. With the new analyzer giving "<40" for every material from 50
-  to 90, the level 70 still agreed in 94%, on the strength of the other materials.
 - **What if only some repeats of a material are beyond range?** Here only those readings are
   excluded, as the spec says. The mean of the rest leans away from the limit, so the report names
   the material. A bias just over what's allowed, at 480 with a limit of 500, agreed in 14%, where
@@ -34,8 +22,8 @@ The percentages are of simulated studies whose true bias is known.
   end cells in one column make valid CSV of one cell, so the rows between them are lost unnoticed.
 
 ## Rules that must always hold
-1. I'm never told that the analyzers agree at a level unless the whole interval fits within the
-   bias that I allowed.
+1. A level never agrees unless both printed intervals fit within the bias that I allowed, a pair
+   lies near it, and the materials nearest to it don't contradict it.
 2. A level outside the range that I tested gets no verdict.
 3. Running a material again never counts as another material.
 4. A reading that's beyond an analyzer's range never enters a fit, and is always counted.
@@ -53,6 +41,8 @@ The percentages are of simulated studies whose true bias is known.
 - A bias is printed to the last digit of the allowed bias, or to its third if that's finer. Intervals
   are rounded outward, ignoring a millionth of that digit, and the verdict goes by the printed ends.
   An end that's on the limit fits.
+- For the materials near a level, distances and differences tie if they match to 11 digits of the
+  level and the means that they came from.
 - An intercept or a slope is printed finely enough to show two digits of its interval's width, or
   of its value if the ends tie.
 - The lines need three pairs. With only three, Passing-Bablok's interval is unbounded, so no level

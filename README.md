@@ -48,10 +48,22 @@ reading. Anything else has to be a number.
 
 | Verdict | When |
 |-|-|
-| agrees | Both lines' intervals fit wholly within the allowed bias. |
+| agrees | Both lines' intervals fit wholly within the allowed bias, and the nearby materials bear that out. |
 | differs | Both lie wholly beyond it, on the same side. |
 | inconclusive | Neither of those, or the relation is curved, or the readings don't support a line. |
 | no verdict | The level is outside the range of the old analyzer's means in the pairs. |
+
+A level that would otherwise agree is inconclusive for the first of these reasons that applies, and
+the conclusion says which:
+1. No pair is within a tenth of the tested range's width of it.
+2. A material with a reading beyond range on either analyzer, paired or not, is at least as close as
+   the second nearest pair.
+3. In more than half of its nearest pairs, new minus old is beyond the amount allowed at the level,
+   on the same side.
+
+A material's place is its old mean, or its new mean if it has no old number. With no number, it has
+no place. A level's nearest pairs are the two closest to it, and any others as close as the second.
+Exactly a tenth is near enough, and exactly the amount allowed isn't beyond it.
 
 The analyzers are interchangeable if every level agrees, and not interchangeable if any differs.
 That's about the average bias at the levels named, and not about the error of a single result.
@@ -65,9 +77,8 @@ That's about the average bias at the levels named, and not about the error of a 
   many repeats there are, and the report says so. Sodium that reads 2 high in every pair gets +1.50
   to +2.50.
 - **Curvature** is tested by Passing and Bablok's cusum, and by a quadratic term in the residuals.
-  Even with 40 pairs, both can miss an S-shape, a bend that only a few materials show, or one in a
-  gap between materials. A level can then agree though its bias is too large, so test several
-  materials near each level, and look at their own differences.
+  Even with 40 pairs, both can miss a slight bend or an S-shape. A level can then agree though its
+  bias is too large, unless its nearest pairs show that, so test several materials near each level.
 - **Growing scatter** is tested by the rank correlation of the residuals' size with concentration.
   With up to eight pairs its p-value is exact, and so is that of the check that the readings rise.
 
@@ -78,8 +89,10 @@ Time and memory grow with the square of the number of materials. 100 take an ins
 
 Proved for every input, of a run that finishes:
 - **Verdicts.** A level gets a verdict exactly when it's within the range of the pairs' old means.
-  It agrees exactly when both intervals fit within the allowed bias, and differs exactly when both
-  lie beyond it on the same side, unless the verdicts are withheld.
+  Unless the verdicts are withheld, it agrees exactly when both intervals fit within the allowed bias
+  and none of the three reasons above applies, and differs exactly when both lie beyond it on the
+  same side. A marked material's place comes from its own rows. The proof takes amounts that match
+  to 11 digits as tied. That this gets the ties and edges of decimals right is only tested.
 - **Withholding.** That happens exactly when there are no lines, or the check doesn't find that the
   new readings rise with the old, or either check finds curvature. The conclusion is then
   "undecided". The proof takes the fits and the checks' p-values as they come.
@@ -114,5 +127,5 @@ Only tested:
 - Working out how the readings were rounded, and the caution about an interval with no width.
 - Reading the levels and the other options, and that a wrong one exits with 2.
 - That rounding goes no farther outward than the next printed digit.
-- That the report prints the verdicts, intervals, range and totals that were worked out.
+- That the report prints the verdicts, reasons, intervals, range and totals that were worked out.
 - That the order of the rows doesn't change the numbers. The pairs are proved to be sorted.

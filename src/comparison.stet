@@ -4,6 +4,7 @@ import ./deming { ErrorRatio, Weighting }
 import ./fit { Fit }
 import ./interval { Estimate, Interval }
 import ./level { Level }
+import ./nearby { Objection }
 import ./passing_bablok
 import ./study { Pair, Rounding, Summary }
 import ./verdict { Conclusion, Verdict }
@@ -26,7 +27,7 @@ pub type Doubt = no_line | unrelated | curved
 pub data Biases { passing_bablok: Estimate, deming: Estimate, is_widened: Bool }
 
 // A level outside the tested range has neither biases nor a verdict.
-pub data Finding { level: Level, biases: Biases?, verdict: Verdict? }
+pub data Finding { level: Level, biases: Biases?, verdict: Verdict?, objection: Objection? = none }
 
 pub data Comparison {
   tested_range: Interval?,
@@ -38,6 +39,19 @@ pub data Comparison {
 
 spec fn fits(bias: Estimate, level: Level) -> Bool {
   -level.allowed <= bias.interval.low <= bias.interval.high <= level.allowed
+}
+
+spec fn both_fit(finding: Finding) -> Bool {
+  finding.biases is some(biases)
+    and fits(biases.passing_bablok, finding.level)
+    and fits(biases.deming, finding.level)
+}
+
+spec fn is_borne_out(level: Level, summary: Summary) -> Bool {
+  range_of(summary.pairs) is some(range)
+    and nearby.has_pair_near(level, summary.pairs, range)
+    and not nearby.has_mark_near(level, summary)
+    and not nearby.is_contradicted(level, summary.pairs)
 }
 
 spec fn are_beyond(biases: Biases, level: Level) -> Bool {
@@ -88,10 +102,7 @@ pub fn compare(summary: Summary, levels: [Level], ratio: ErrorRatio) -> Comparis
   // Exactly when a level agrees, and exactly when it differs.
   claim every finding in result.findings {
     (finding.verdict == :agrees)
-      == (result.doubt is none
-        and finding.biases is some(biases)
-        and fits(biases.passing_bablok, finding.level)
-        and fits(biases.deming, finding.level))
+      == (result.doubt is none and both_fit(finding) and is_borne_out(finding.level, summary))
   }
 
   claim every finding in result.findings {
@@ -99,6 +110,12 @@ pub fn compare(summary: Summary, levels: [Level], ratio: ErrorRatio) -> Comparis
       == (result.doubt is none
         and finding.biases is some(biases)
         and are_beyond(biases, finding.level))
+  }
+
+  // A level has an objection exactly when nothing else keeps it from agreeing.
+  claim every finding in result.findings {
+    (finding.objection is not none)
+      == (result.doubt is none and both_fit(finding) and finding.verdict == :inconclusive)
   }
 
   // The lines are the ones that these pairs give, and every tested level has their biases.
@@ -213,8 +230,9 @@ fn find(level: Level, summary: Summary, analysis: Analysis?, doubt: Doubt?) -> F
       and fits_unrounded(fitted_bias(fitted.deming, level), level)
   }
 
-  is_in_range = range_of(summary.pairs) is some(range) and range.has(level.value)
-  if not is_in_range { return Finding { level, biases: none, verdict: none } }
+  untested = Finding { level, biases: none, verdict: none }
+  range = range_of(summary.pairs) else return untested
+  if not range.has(level.value) { return untested }
   lines = analysis else return Finding { level, biases: none, verdict: :inconclusive }
 
   (robust, least_squares) = (bias_at(level, lines.passing_bablok), bias_at(level, lines.deming))
@@ -227,7 +245,12 @@ fn find(level: Level, summary: Summary, analysis: Analysis?, doubt: Doubt?) -> F
 
   if doubt is not none { return Finding { level, biases, verdict: :inconclusive } }
   intervals = [biases.passing_bablok.interval, biases.deming.interval]
-  Finding { level, biases, verdict: verdict.judge(intervals, level.allowed) }
+  judged = verdict.judge(intervals, level.allowed)
+  if judged is :agrees and nearby.objection(level, summary, range) is some(objection) {
+    return Finding { level, biases, verdict: :inconclusive, objection }
+  }
+
+  Finding { level, biases, verdict: judged }
 }
 
 fn bias_at(level: Level, fitted: Fit) -> Estimate {

@@ -37,9 +37,14 @@ pub fn without_noise(value: F64, scale: F64) -> F64 {
   round(value, places_for(scale, 14), scaled => scaled.round())
 }
 
-// Says whether a difference between numbers as large as `scale` is only the error of floats. No
-// analyzer measures to 11 digits, and floats keep more than that through a fit.
-pub fn is_noise(difference: F64, scale: F64) -> Bool { difference.abs() <= 1e-11 * scale }
+// No analyzer measures to 11 digits, and floats keep more than that through a fit.
+const noise = 1e-11
+
+// Says whether a difference between numbers as large as `scale` is only the error of floats.
+pub fn is_noise(difference: F64, scale: F64) -> Bool { difference.abs() <= noise * scale }
+
+// Says whether a value is above a limit by more than that error.
+pub fn exceeds(value: F64, limit: F64, scale: F64) -> Bool { value - noise * scale > limit }
 
 // Makes values equal if only the error of floats sets them apart. Each was worked out from numbers
 // as large as its scale. Rounding can't do this, since two such values may lie either side of a
@@ -135,6 +140,8 @@ expect places_for(-12_300.0, 3) == -2
 expect round(F64.infinity(), 2, scaled => scaled.ceil()) == F64.infinity()
 expect is_noise(0.1 + 0.2 - 0.3, 0.3)
 expect not is_noise(0.000001, 0.3)
+expect not exceeds(0.1 + 0.2, 0.3, 0.3)
+expect exceeds(0.3000000001, 0.3, 0.3)
 expect with_ties([0.1 + 0.2, 0.300001, 0.3, -1.0], [1.0; 4]) == [0.3, 0.300001, 0.3, -1.0]
 expect with_ties([2e-20, 1e-20, 1e20], [2e-20, 1e-20, 1e20]) == [2e-20, 1e-20, 1e20]
 

@@ -7,6 +7,7 @@ import ./comparison { Analysis, Comparison, Doubt }
 import ./deming { ErrorRatio }
 import ./interval { Estimate, Interval }
 import ./level { Level }
+import ./nearby { Objection }
 import ./number
 import ./readings_file { Contents }
 import ./study { Material, Repeats }
@@ -194,6 +195,12 @@ fn conclusion(compared: Comparison) -> Text {
     reasons.push("At {levels}, the bias could be either within or beyond what is allowed.")
   }
 
+  for objection in Objection.all {
+    if levels_with(:inconclusive, compared, objection) is some(levels) {
+      reasons.push("At {levels}, {describe_objection(objection)}.")
+    }
+  }
+
   if levels_with(none, compared) is some(levels) {
     reasons.push("The tested range doesn't reach {levels}.")
   }
@@ -202,10 +209,17 @@ fn conclusion(compared: Comparison) -> Text {
   section("Conclusion: {describe_conclusion(compared.conclusion)}", lines)
 }
 
-fn levels_with(wanted: Verdict?, compared: Comparison) -> Text? {
-  matching = compared.findings.filter(finding => finding.verdict == wanted)
+fn levels_with(wanted: Verdict?, compared: Comparison, objection: Objection? = none) -> Text? {
+  matching =
+    compared.findings.filter(each => each.verdict == wanted and each.objection == objection)
   if matching.is_empty() { return none }
   matching.map(finding => exact(finding.level.value)).join(" and ")
+}
+
+table describe_objection(objection: Objection) -> Str {
+  :no_pair_near         => "no pair is near enough to show agreement"
+  :mark_nearby          => "a nearby material has a reading beyond range"
+  :nearest_pairs_differ => "the nearest pairs differ by more than is allowed"
 }
 
 table describe_conclusion(outcome: Conclusion) -> Str {

@@ -110,6 +110,12 @@ pub fn Material.has_pair(self) -> Bool {
   not @on_old.values.is_empty() and not @on_new.values.is_empty()
 }
 
+// Returns none unless the material has both a reading beyond range and a number.
+fn Material.marked_place(self) -> F64? {
+  if @on_old.beyond_range == 0 and @on_new.beyond_range == 0 { return none }
+  mean_of(@on_old.values) else mean_of(@on_new.values)
+}
+
 fn Material.pair(self, rounding_step: F64) -> Pair? {
   claim (result is not none) == @has_pair()
 
@@ -193,12 +199,32 @@ fn in_order(pairs: [Pair]) -> List<Pair> {
 pub type Rounding = F64 where it >= 0.0
 
 // What a comparison needs from a study.
-pub data Summary { pairs: List<Pair>, rounding: Rounding }
+pub data Summary {
+  pairs: List<Pair>,
+  rounding: Rounding,
+  marked_places: List<F64>,  // These are the places of the materials with a reading beyond range.
+}
+
+spec fn is_marked(rows: [Row], key: Str) -> Bool {
+  rows.count(row => row.key == key and row.on_old is :beyond_range) > 0
+    or rows.count(row => row.key == key and row.on_new is :beyond_range) > 0
+}
 
 pub fn Study.summary(self) -> Summary {
   claim identical(result.pairs, @pairs())
 
-  Summary { pairs: @pairs(), rounding: @rounding_step() }
+  // A marked material's place is listed whether or not it makes a pair, and no other place is.
+  claim identical(
+    result.marked_places,
+    @materials.keys().filter_map(key => if is_marked(@rows, key) {
+      mean_of(old_numbers(@rows, key)) else mean_of(new_numbers(@rows, key))
+    } else {
+      none
+    }),
+  )
+
+  marked_places = @materials.values().filter_map(material => material.marked_place())
+  Summary { pairs: @pairs(), rounding: @rounding_step(), marked_places }
 }
 
 // How many readings of each analyzer were beyond its range.

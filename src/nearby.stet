@@ -1,0 +1,92 @@
+// The lines draw on every material, so this asks whether those near a level bear out its agreement.
+import ./interval { Interval }
+import ./level { Level }
+import ./number
+import ./study { Pair, Summary }
+
+// A reason that a level doesn't agree, though both of its intervals fit.
+pub type Objection = no_pair_near | mark_nearby | nearest_pairs_differ
+
+// Amounts that match to 11 digits of the numbers that they came from tie.
+spec fn is_over(amount: F64, limit: F64, first: F64, second: F64) -> Bool {
+  amount - 1e-11 * max(first.abs(), second.abs()) > limit
+}
+
+spec fn is_within(place: F64, level: Level, distance: F64) -> Bool {
+  not is_over((place - level.value).abs(), distance, place, level.value)
+}
+
+// A place is as close as the second nearest pair unless two pairs are closer.
+spec fn is_among_nearest(place: F64, level: Level, pairs: [Pair]) -> Bool {
+  pairs.count(pair => not is_within(place, level, (pair.on_old - level.value).abs())) < 2
+}
+
+pub spec fn has_pair_near(level: Level, pairs: [Pair], tested: Interval) -> Bool {
+  any pair in pairs {
+    is_within(pair.on_old, level, (tested.high - tested.low) / 10.0)
+  }
+}
+
+pub spec fn has_mark_near(level: Level, summary: Summary) -> Bool {
+  any place in summary.marked_places { is_among_nearest(place, level, summary.pairs) }
+}
+
+pub spec fn is_contradicted(level: Level, pairs: [Pair]) -> Bool {
+  nearest = pairs.filter(pair => is_among_nearest(pair.on_old, level, pairs))
+  high = nearest.count(
+    pair => is_over(pair.on_new - pair.on_old, level.allowed, pair.on_old, pair.on_new)
+  )
+  low = nearest.count(
+    pair => is_over(pair.on_old - pair.on_new, level.allowed, pair.on_old, pair.on_new)
+  )
+  high > nearest.size - high or low > nearest.size - low
+}
+
+// Returns the first reason that applies.
+pub fn objection(level: Level, summary: Summary, tested: Interval) -> Objection? {
+  require summary.pairs.size >= 2
+
+  claim match result {
+    some(:no_pair_near) => not has_pair_near(level, summary.pairs, tested)
+    some(:mark_nearby) =>
+      has_pair_near(level, summary.pairs, tested) and has_mark_near(level, summary)
+    else => has_pair_near(level, summary.pairs, tested)
+      and not has_mark_near(level, summary)
+      and (result is some(:nearest_pairs_differ)) == is_contradicted(level, summary.pairs)
+  }
+
+  pairs = summary.pairs
+  tenth = (tested.high - tested.low) / 10.0
+  if pairs.all(pair => is_farther(pair.on_old, level, tenth)) { return :no_pair_near }
+
+  reach = second_shortest(pairs.map(pair => (pair.on_old - level.value).abs()))
+  prove every place: F64 {
+    is_within(place, level, reach) == is_among_nearest(place, level, pairs)
+  }
+
+  if summary.marked_places.any(place => not is_farther(place, level, reach)) { return :mark_nearby }
+
+  nearest = pairs.filter(pair => not is_farther(pair.on_old, level, reach))
+  prove identical(nearest, pairs.filter(pair => is_among_nearest(pair.on_old, level, pairs)))
+  high = nearest.count(
+    pair => number.exceeds(pair.on_new - pair.on_old, level.allowed, pair.magnitude())
+  )
+  low = nearest.count(
+    pair => number.exceeds(pair.on_old - pair.on_new, level.allowed, pair.magnitude())
+  )
+  if 2 * max(high, low) > nearest.size { :nearest_pairs_differ } else { none }
+}
+
+fn is_farther(place: F64, level: Level, distance: F64) -> Bool {
+  number.exceeds((place - level.value).abs(), distance, max(place.abs(), level.value.abs()))
+}
+
+fn second_shortest(distances: [F64]) -> F64 {
+  require distances.size >= 2, distances.all(each => each >= 0.0)
+
+  claim every limit: F64 {
+    (result < limit) == (distances.count(each => each < limit) >= 2)
+  }
+
+  distances.sorted()[1]
+}
