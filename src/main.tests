@@ -469,3 +469,23 @@ test "a level agrees only if the materials near it bear that out, in any units" 
     expect result.stdout.words().list().join(" ").ends_with(sentences.join(" "))
   })
 }
+
+const dittoed = """
+  material,old,new,note
+  A,50,51,fresh
+  B,100,101,"
+  C,150,190,
+  D,200,201,"
+  E,250,252,
+  F,300,301,
+
+  """
+
+test "ditto marks that would swallow rows stop the run" with scenarios {
+  run("in.csv --level 100:6", dittoed, result => {
+    expect result == CommandResult {
+      exit_code: 2,
+      stderr: "agreement: in.csv: line 3: a cell has a line break in it. Look for a stray quote\n",
+    }
+  })
+}
