@@ -79,3 +79,44 @@ test "a file is refused at its first bad cell, or else every cell is accounted f
   expect gathered.pairs().map(pair => (pair.on_old, pair.on_new))
     == rows.filter_map(((x, y)) => some((try x.value, try y.value))).sorted()
 }
+
+table Quoting | before: Str | after: Str {
+  neither     | ""          | ""
+  opening     | "\""        | ""
+  closing     | ""          | "\""
+  both        | "\""        | "\""
+}
+
+type Column = Int where 0 <= it <= 4
+
+test "wherever quotes fall, each line is a row of its own or the run stops there" (
+  quotings: [(Column, Quoting); 5],
+) {
+  separator = each(",", ";", "\t", "|")
+  ending = each("\n", "\r\n")
+  var cells: List<List<Text>> = [["day", "material", "old", "new", "note"]]
+  for at in 1..=4 { cells.push(["", "m{at}", "1", "2", ""]) }
+
+  for row, (column, quoting) in quotings {
+    cells[row][column] = "{quoting.before}{cells[row][column]}{quoting.after}"
+  }
+
+  lines = cells.map(row => row.join(separator) + ending)
+  if quotings.find_where(((_, quoting)) => quoting is :opening | :closing) is some(at) {
+    expect refusal(lines.join("")).starts_with("line {at + 1}: ")
+  } else {
+    expect parse(lines.join("")).study.pairs().size == 4
+  }
+}
+
+test "a line break is refused in any cell, even of a row that's otherwise empty" {
+  var cells: List<List<Text>> = [
+    ["material", "old", "new", "note"],
+    ["a", "1", "2", "x"],
+    ["", "", "", ""],
+  ]
+  (row, column) = (each(0..3), each(0..4))
+  cells[row][column] = "\"" + cells[row][column] + each("\n", "\r\n", "\r") + "\""
+  text = cells.map(line => "\n{line.join(",")}\n").join("")
+  expect refusal(text).starts_with("line {2 * row + 2}: a cell has a line break")
+}
