@@ -30,11 +30,14 @@ The percentages are of simulated studies whose true bias is known.
 5. I'm told that the analyzers are interchangeable only if they agree at every level that I named.
 6. A cell that can't be understood stops the run. It's never skipped or guessed at.
 7. The same readings give the same numbers, on every run and in any order of rows.
+8. No row of my file is lost without the run stopping.
 
 ## Other rules
 - Names of materials and columns ignore case and the spaces around them.
 - The file is UTF-8, separated by commas, semicolons, tabs or bars. Numbers use a decimal point, and
   are 0 or from 1e-30 to 1e30 in size.
+- A line break is a line feed or a carriage return. One in a cell stops the run even if the row is
+  otherwise empty.
 - Other columns are ignored, and the report names them. A flag in one of them excludes nothing.
 - A material without a number from both analyzers makes no pair, and the report names it.
 - Every pair counts the same, however many repeats it has. No outlier is removed.

@@ -44,6 +44,9 @@ Rows that name the same material are repeats, and are averaged into one pair. A 
 `<`, `>`, `≤` or `≥` is beyond the analyzer's range, and is excluded and counted. A blank cell is no
 reading. Anything else has to be a number.
 
+No cell may have a line break in it, in any column or the header, since two ditto marks (`"`) would
+otherwise swallow the rows between them. The run stops, and names the line where that row starts.
+
 ## The verdicts
 
 | Verdict | When |
@@ -108,10 +111,11 @@ Proved for every input, of a run that finishes:
   old as old and new as new. The averaging itself is only tested.
 - **Readings beyond range** are never among the numbers that are averaged. The totals count every
   one, for each analyzer, whether or not its material makes a pair.
-- **Cells.** Every row that the CSV reader gives is looked at once. One that isn't empty either goes
-  into the study or stops the run, and it stops the run exactly when it has no name, or a reading
-  that isn't blank, marked, 0 or a number from 1e-30 to 1e30 in size. Finding the separator and the
-  columns, and trimming and matching names, are only tested.
+- **Cells.** Every row that the CSV reader gives is looked at once, and a line break in one of its
+  cells stops the run. Any other row that isn't empty either goes into the study or stops the run,
+  and it stops the run exactly when it has no name, or a reading that isn't blank, marked, 0 or a
+  number from 1e-30 to 1e30 in size. Finding the separator, checking the header, naming the right
+  line, and trimming and matching names are only tested.
 
 The compiler also checks that parsing, comparing and reporting use no clock, file or fresh random
 number, so the same file always gets the same report.

@@ -26,7 +26,13 @@ pub fn parse(bytes: [u8]) -> Contents uses nothing {
 }
 
 fn parse_rows(text: Str) -> Contents {
-  var rows = csv.named_reader(text, csv.guess_separator(text))
+  separator = csv.guess_separator(text)
+
+  // A named reader takes in the header unchecked, so that's first read as a plain row.
+  var header = csv.reader(text, separator)
+  _ = next_row(edit header)
+
+  var rows = csv.named_reader(text, separator)
   rows.rename_columns(name => unicode.name_key(name))
   for column in columns {
     if not rows.names.has(column) {
@@ -50,13 +56,35 @@ fn gather(edit rows: csv.Reader) -> Study {
   claim before csv.Reader.next(_) { add_row.calls.size == csv.Reader.next.calls.size }
   claim if succeeds { add_row never failed and csv.Reader.next never failed }
 
+  // No row hides in another's cell.
+  claim before add_row(_, current) {
+    every each in current.row { not each.has('\n') and not each.has('\r') }
+  }
+
   // The study that's returned still has every row that was added.
   claim if succeeds { result.rows.size == Study.add.calls.size }
 
   var gathered = Study()
-  while rows.next() { add_row(edit gathered, rows) }
+  while next_row(edit rows) { add_row(edit gathered, rows) }
 
   gathered
+}
+
+// Reads the next row, if there is one. CSV lets a quoted cell have line breaks, but then two ditto
+// marks would swallow the rows between them.
+fn next_row(edit rows: csv.Reader) -> Bool {
+  has_row = rows.next() catch problem {
+    // A row that goes wrong on a later line has already run past the end of its first.
+    if problem.line > rows.line { fail line_break_in(rows) }
+    fail problem
+  }
+
+  if has_row and rows.row.any(each => each.has('\n') or each.has('\r')) { fail line_break_in(rows) }
+  has_row
+}
+
+fn line_break_in(rows: csv.Reader) -> Invalid {
+  Invalid { message: "line {rows.line}: a cell has a line break in it. Look for a stray quote" }
 }
 
 spec fn is_empty_row(rows: csv.Reader) -> Bool {

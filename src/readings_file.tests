@@ -120,3 +120,13 @@ test "a line break is refused in any cell, even of a row that's otherwise empty"
   text = cells.map(line => "\n{line.join(",")}\n").join("")
   expect refusal(text).starts_with("line {2 * row + 2}: a cell has a line break")
 }
+
+test "a stray quote is reported at its row's first line, after blank lines too" {
+  start = each("\n\n\n", "material,old,new\na,1,2\n\n")
+  (rest, reason) = each(
+    ("b,1,\"\nc,1,\"2\"\n", "a cell has a line break in it. Look for a stray quote"),
+    ("b,1,\"\nc,1,2\n", "a quote isn't closed"),
+    ("b,1,2\"\n", "an unquoted cell contains a quote"),
+  )
+  expect refusal(start + rest) == "line 4: {reason}"
+}
