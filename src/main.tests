@@ -489,3 +489,7 @@ test "ditto marks that would swallow rows stop the run" with scenarios {
     }
   })
 }
+
+test "a repeat whose name has two spaces or a no-break space is the same material" with scenarios {
+  expect_report("spaced_names", "100:6", exit_code: 3)
+}
