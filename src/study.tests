@@ -108,3 +108,40 @@ test "the order of the rows doesn't change a bit of the pairs" (
   rng.shuffle(edit shuffled)
   expect bits_of_pairs(shuffled) == bits_of_pairs(rows)
 }
+
+// These are all of Unicode's White_Space characters.
+const white_space = " \t\n\u{b}\u{c}\r\u{85}\u{a0}\u{1680}\u{2000}\u{2001}\u{2002}\u{2003}\u{2004}"
+  + "\u{2005}\u{2006}\u{2007}\u{2008}\u{2009}\u{200a}\u{2028}\u{2029}\u{202f}\u{205f}\u{3000}"
+
+fn spacing(edit rng: random.Rng, at_least: Int) -> Text {
+  spaces = white_space.char_list()
+  var run = ""
+  for _ in 0..at_least + rng.below(3) { run.push_char(spaces[rng.below(spaces.size)]) }
+  run
+}
+
+table Label    | words: Str {
+  joined       | "PoolA1"
+  after_pool   | "Pool A1"
+  before_digit | "PoolA 1"
+  apart        | "Pool A 1"
+}
+
+test "names are one material exactly when they have the same words" (
+  labels: List<Label>,
+  seed: u16,
+) {
+  var study = Study {}, rng = random.new(seed)
+  for label in labels {
+    var name = ""
+    for at, word in label.words.words().list() {
+      name.add(spacing(edit rng, at_least: min(at, 1)))
+      name.add(if rng.below(2) == 0 { word.upper_ascii() } else { word.lower_ascii() })
+    }
+
+    study.add(name + spacing(edit rng, at_least: 0), :value(F64(Int(label))), :value(0.0))
+  }
+
+  expect study.pairs().map(pair => pair.on_old)
+    == Label.all.filter(label => labels.has(label)).map(label => F64(Int(label)))
+}
