@@ -33,7 +33,8 @@ The percentages are of simulated studies whose true bias is known.
 8. No row of my file is lost without the run stopping.
 
 ## Other rules
-- Names of materials and columns ignore case and the spaces around them.
+- Names of materials and columns ignore case and the spaces around them. Within a material's name,
+  any run of white space is one space, so "PoolA" isn't "Pool A". The report uses its first spelling.
 - The file is UTF-8, separated by commas, semicolons, tabs or bars. Numbers use a decimal point, and
   are 0 or from 1e-30 to 1e30 in size.
 - A line break is a line feed or a carriage return. One in a cell stops the run even if the row is

@@ -108,7 +108,7 @@ fn add_row(edit gathered: Study, rows: csv.Reader) {
       and parse_reading(cell(rows, "new")) is some(on_new)
       and identical(
         gathered.rows,
-        old gathered.rows + [Row { key: unicode.name_key(cell(rows, "material")), on_old, on_new }],
+        old gathered.rows + [Row { key: study.key_of(cell(rows, "material")), on_old, on_new }],
       )
   }
 

@@ -23,7 +23,9 @@ pub data Material { name: Text, on_old: Repeats = Repeats {}, on_new: Repeats = 
 // A row as it was added, with the key of its material.
 pub data Row { key: Text, on_old: Reading, on_new: Reading }
 
-// The materials are keyed by `unicode.name_key`, so that "Pool A" and "pool a " are one.
+// Names with the same key are one material, as "Pool A" and "pool  a " are. "PoolA" is another.
+pub fn key_of(name: Str) -> Text { unicode.name_key(unicode.words(name).join(" ")) }
+
 pub type Study {
   pub readonly materials: Map<Text, Material> = Map(),
   pub readonly rows: ProofOnly<List<Row>> = proof_only([]),
@@ -128,17 +130,17 @@ fn Material.pair(self, rounding_step: F64) -> Pair? {
 
 pub fn Study.add(edit self, name: Str, on_old: Reading, on_new: Reading) {
   // A repeat never adds a material.
-  claim @materials.has(unicode.name_key(name))
+  claim @materials.has(key_of(name))
   claim @materials.size
-    == old @materials.size + if (old @materials).has(unicode.name_key(name)) { 0 } else { 1 }
+    == old @materials.size + if (old @materials).has(key_of(name)) { 0 } else { 1 }
 
   // The row is recorded as it was given, and changes no other material.
-  claim identical(@rows, old @rows + [Row { key: unicode.name_key(name), on_old, on_new }])
+  claim identical(@rows, old @rows + [Row { key: key_of(name), on_old, on_new }])
   claim every other: Text {
-    other == unicode.name_key(name) or identical(@materials.get(other), (old @materials).get(other))
+    other == key_of(name) or identical(@materials.get(other), (old @materials).get(other))
   }
 
-  key = unicode.name_key(name)
+  key = key_of(name)
   @rows = proof_only(@rows + [Row { key, on_old, on_new }])
   edit material = @materials.get_or_insert(key, Material { name })
   material.on_old.add(on_old)
