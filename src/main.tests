@@ -493,3 +493,10 @@ test "ditto marks that would swallow rows stop the run" with scenarios {
 test "a repeat whose name has two spaces or a no-break space is the same material" with scenarios {
   expect_report("spaced_names", "100:6", exit_code: 3)
 }
+
+test "<NA> stops the run, and isn't counted as beyond range" with scenarios {
+  run("in.csv --level 100:6", file_of(["A,50,51\n", "B,100,<NA>\n", "C,150,152\n"]), result => {
+    expect result.exit_code == 2 and result.stdout == ""
+    expect result.stderr.contains("line 3: the new reading \"<NA>\" isn't a number")
+  })
+}
