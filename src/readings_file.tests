@@ -5,6 +5,7 @@ expect parse_reading("5.2") == :value(5.2)
 expect parse_reading("-3") == :value(-3.0)
 expect parse_reading("") == :blank
 expect parse_reading(each("<0.5", "> 500", ">=500", "≤1", "≥9", "<LoQ", ">")) == :beyond_range
+expect parse_reading(each("<", "<<", ">>", "≤1>", "<1>0")) == :beyond_range
 expect parse_reading(each("5,2", "5.2 H", "500>", "n/a", "-", "NaN", "1e999", "1e-400")) is none
 
 test "columns are found by name, whatever the separator" {
@@ -32,6 +33,10 @@ test "what can't be understood is refused, with its line" {
   expect refusal([0xff, 0xfe]) == "it isn't UTF-8 text. Save it as CSV UTF-8"
 }
 
+test "anything in angle brackets is a placeholder, and not a reading" (inside: Text) {
+  expect parse_reading("<{inside}>") is none
+}
+
 test "a damaged file is read or refused, and never hangs or panics" (position: u16, new_byte: u8?) {
   var input = copy "material,old,new\n\"a\",1.5,<2\nb,,-3e2\r\nb,≥4,5\n".bytes
   index = Int(position) % input.size
@@ -51,11 +56,12 @@ table Cell  | written: Str | value: F64? {
   high      | "≥500"       | none
   flagged   | "5.2 H"      | none
   underflow | "1e-400"     | none
+  bracketed | " <NA> "     | none
 }
 
 fn Cell.is_marked(self) -> Bool { self is :low | :high }
 
-fn Cell.is_bad(self) -> Bool { self is :flagged | :underflow }
+fn Cell.is_bad(self) -> Bool { self is :flagged | :underflow | :bracketed }
 
 type Rows = List<(Cell, Cell)> where it.size <= 5
 
