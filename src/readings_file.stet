@@ -140,18 +140,23 @@ fn reading_in(rows: csv.Reader, column: Str) -> Reading {
   }
 }
 
-// What follows a mark doesn't matter, since analyzers write "<LoQ" as well as "<0.5".
+spec fn is_bracketed(text: Str) -> Bool { text.starts_with("<") and text.ends_with(">") }
+
+// Anything may follow a mark, since analyzers write "<LoQ" as well as "<0.5". But "<NA>" is some
+// other program's placeholder.
 fn parse_reading(text: Str) -> Reading? {
   claim (result is some(:blank)) == text.is_empty()
   claim (result is some(:beyond_range))
-    == (text.starts_with("<")
+    == ((text.starts_with("<") and not is_bracketed(text))
       or text.starts_with(">")
       or text.starts_with("≤")
       or text.starts_with("≥"))
   claim if result is some(:value(value)) { identical(number.read(text), some(value)) }
-  claim if result is none { number.read(text) is none }
+  claim if is_bracketed(text) { result is none }
+  claim if result is none { is_bracketed(text) or number.read(text) is none }
 
   if text.is_empty() { return :blank }
+  if text.starts_with("<") and text.ends_with(">") { return none }
   if range_marks.any(mark => text.starts_with(mark)) { return :beyond_range }
   :value(try number.read(text))
 }
