@@ -1,25 +1,11 @@
 # Notes
 
 ## Open questions for the owner
-The percentages are of simulated studies whose true bias is known.
-- **What if only some repeats of a material are beyond range?** Here only those readings are
-  excluded, as the spec says. The mean of the rest leans away from the limit, so the report names
-  the material. A bias just over what's allowed, at 480 with a limit of 500, agreed in 14%, where
-  2.5% is expected. Leaving out the whole material would be stricter.
-- **Should the error ratio come from the repeats?** Here it's 1 unless it's given, and Passing-Bablok
-  always takes the errors as alike. On sodium, with a new analyzer that scatters four times as much,
-  a bias just over the limit agreed in 11% near the top of the range, and in 1% with the right ratio.
-- **Which line decides?** The spec names two lines and one verdict. Here both have to agree, so one
-  wild material that widens only Deming's interval leaves a level inconclusive.
-- **What should curvature do?** Here it withholds both "agrees" and "differs", however slight it is,
-  because the intervals assume a straight line. So an analyzer that reads double, with a slight bend,
-  was only undecided in 71%. About one sound study in twenty is left undecided by a false alarm, and
-  more if it's large and coarsely rounded: 76% of 120 sodium triplicates that hardly scatter.
-- **Should a small study be able to agree?** The spec sets no minimum, so under 40 pairs only brings
-  a caution. On a straight line, 4 to 8 pairs agreed falsely in about 1%.
-- **Should a file be read more strictly?** Here "Pool A" with two spaces or a no-break space in it is
-  another material, and `<NA>` is a mark of a reading beyond range. Two stray quotes that begin and
-  end cells in one column make valid CSV of one cell, so the rows between them are lost unnoticed.
+- **Should each analyzer have its own rounding?** Here there's one for all the readings (see below).
+  So a single reading in tenths among whole numbers cuts the widening of an interval with no width
+  from 0.5 to 0.05, and readings that all happen to be multiples of 10 raise it to 5.
+- **Should invisible characters in a name be ignored?** A zero-width space or a soft hyphen isn't
+  white space, so here a name with one in it is another material.
 
 ## Rules that must always hold
 1. A level never agrees unless both printed intervals fit within the bias that I allowed, a pair
@@ -33,6 +19,12 @@ The percentages are of simulated studies whose true bias is known.
 8. No row of my file is lost without the run stopping.
 
 ## Other rules
+- Both lines decide, so one wild material that widens only Deming's interval can leave a level
+  inconclusive.
+- Curvature withholds both "agrees" and "differs", however slight it is.
+- A small study may agree. Under 40 pairs, it gets a caution.
+- The error ratio is 1 unless it's given. It's never worked out from the repeats.
+- A material whose repeats are partly beyond range uses its other readings, and the report names it.
 - Names of materials and columns ignore case and the spaces around them. Within a material's name,
   any run of white space is one space, so "PoolA" isn't "Pool A". The report uses its first spelling.
 - The file is UTF-8, separated by commas, semicolons, tabs or bars. Numbers use a decimal point, and

@@ -28,7 +28,8 @@ The readings in that file are made up. [The report](examples/glucose.txt) ends l
 - `--level LEVEL:BIAS` names a decision level and the bias allowed there, in either direction. The
   bias is in the readings' units, or with `%` is a share of the level.
 - `--error-ratio RATIO` is the old analyzer's error variance divided by the new one's, for Deming's
-  line. It's 1 unless you give it.
+  line. It's 1 unless you give it. Unequal errors need it: without it, a level near an end of the
+  range can agree though its bias is too large.
 - The exit code is 0 for interchangeable, 1 for not interchangeable, 3 for undecided and 2 for an error.
 
 ## The file
@@ -101,8 +102,9 @@ Proved for every input, of a run that finishes:
   new readings rise with the old, or either check finds curvature. The conclusion is then
   "undecided". The proof takes the fits and the checks' p-values as they come.
 - **Intervals.** The two that are judged are those of the two lines that were fitted to these pairs,
-  at that level, rounded. Rounding moves no end inward by more than a ten-millionth of the allowed
-  bias. The proof stops short of how a line and its interval are worked out.
+  at that level, widened by half of the rounding if they have no width, and rounded. If they agree,
+  the fitted ones fit too, to within a ten-millionth of the allowed bias. The proof stops short of
+  how a line, its interval and the readings' rounding are worked out.
 - **The conclusion** is "interchangeable" exactly when levels were named and every one agrees, and
   "not interchangeable" exactly when one differs. Once the command line is accepted, the exit code is
   0 or 1 only for those. The comparison is of the study that was read, at the levels and the ratio
@@ -127,9 +129,10 @@ Only tested:
   haven't been compared with another statistics package.
 - How often an interval misses, and how often a verdict is false, in simulated studies whose true
   bias is known and follows a straight line. They include sodium in whole numbers, where false
-  agreement is at most 4% with 10 or 40 pairs that scatter by half a unit or more. It's far more
-  common if rounding hides the scatter, or if a bend is missed (see [the open questions](NOTES.md)).
-- Working out how the readings were rounded, and the caution about an interval with no width.
+  agreement is at most 4% with 10 or 40 pairs that scatter by half a unit or more, and with 5 to 20
+  whose scatter the rounding hides. It can be far more common if a bend is missed.
+- Working out how the readings were rounded, telling that an interval has no width, and the caution
+  that it was widened.
 - Reading the levels and the other options, and that a wrong one exits with 2.
 - That rounding goes no farther outward than the next printed digit.
 - That the report prints the verdicts, reasons, intervals, range and totals that were worked out.
