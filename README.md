@@ -102,7 +102,7 @@ Proved for every input, of a run that finishes:
   new readings rise with the old, or either check finds curvature. The conclusion is then
   "undecided". The proof takes the fits and the checks' p-values as they come.
 - **Intervals.** The two that are judged are those of the two lines that were fitted to these pairs,
-  at that level, widened by half of the rounding if they have no width, and rounded. If they agree,
+  at that level, widened by half of the rounding if they have no width, and rounded. If they fit,
   the fitted ones fit too, to within a ten-millionth of the allowed bias. The proof stops short of
   how a line, its interval and the readings' rounding are worked out.
 - **The conclusion** is "interchangeable" exactly when levels were named and every one agrees, and

@@ -264,13 +264,6 @@ fn as_printed(bias: Estimate, level: Level, scale: F64, rounding: Rounding) -> E
 
   if not bias.has_no_width(scale) { return level.round(bias) }
   wider = bias.widened(rounding / 2.0)
-  prove (level.allowed * 1e-7).is_finite()
-  prove not wider.interval.low > bias.interval.low
-  prove not wider.interval.high < bias.interval.high
-  prove if fits_unrounded(wider, level) {
-    wider.interval.low <= bias.interval.low and bias.interval.high <= wider.interval.high
-  }
-
   prove if fits_unrounded(wider, level) { fits_unrounded(bias, level) }
   level.round(wider)
 }
