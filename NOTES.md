@@ -1,11 +1,11 @@
 # Notes
 
 ## Open questions for the owner
-- **Should each analyzer have its own rounding?** Here there's one for all the readings (see below).
-  So a single reading in tenths among whole numbers cuts the widening of an interval with no width
-  from 0.5 to 0.05, and readings that all happen to be multiples of 10 raise it to 5.
-- **Should invisible characters in a name be ignored?** A zero-width space or a soft hyphen isn't
-  white space, so here a name with one in it is another material.
+- **Should a `set aside` cell with only invisible characters stop the run?** Here zero-width spaces
+  and soft hyphens are ignored in a reason as in a material's name. So such a cell is blank and its
+  row counts, since nobody could read that reason, and "no" with one in it is still refused.
+- **Should the names of columns ignore those characters too?** Here only materials' names do. A
+  `set aside` header with one in it sets nothing aside, and is listed under "Columns not used".
 
 ## Rules that must always hold
 1. A level never agrees unless both printed intervals fit within the bias that I allowed, a pair
@@ -17,6 +17,10 @@
 6. A cell that can't be understood stops the run. It's never skipped or guessed at.
 7. The same readings give the same numbers, on every run and in any order of rows.
 8. No row of my file is lost without the run stopping.
+9. A row is set aside only when I give a reason, and then it enters no fit that decides my verdicts,
+   and is on the report with that reason.
+10. No level agrees when more materials have a reading set aside than agreement allows.
+11. Whenever I set a row aside, I'm also shown the result with nothing set aside.
 
 ## Other rules
 - Both lines decide, so one wild material that widens only Deming's interval can leave a level
@@ -26,14 +30,28 @@
 - The error ratio is 1 unless it's given. It's never worked out from the repeats.
 - A material whose repeats are partly beyond range uses its other readings, and the report names it.
 - Names of materials and columns ignore case and the spaces around them. Within a material's name,
-  any run of white space is one space, so "PoolA" isn't "Pool A". The report uses its first spelling.
+  any run of white space is one space, so "PoolA" isn't "Pool A". The report uses its first spelling
+  in a row that isn't set aside.
+- Materials' names are matched ignoring zero-width spaces (U+200B, U+FEFF) and soft hyphens. A name
+  with nothing else is no name, and stops the run even if the row's other cells are empty.
 - The file is UTF-8, separated by commas, semicolons, tabs or bars. Numbers use a decimal point, and
   are 0 or from 1e-30 to 1e30 in size.
 - A line break is a line feed or a carriage return. One in a cell stops the run even if the row is
   otherwise empty.
-- Other columns are ignored, and the report names them. A flag in one of them excludes nothing.
+- Columns other than `material`, `old`, `new` and `set aside` are ignored, and the report names
+  them. A flag in one of them excludes nothing.
 - A material without a number from both analyzers makes no pair, and the report names it.
-- Every pair counts the same, however many repeats it has. No outlier is removed.
+- Every pair counts the same, however many repeats it has.
+- With lines fitted to ten or more pairs, an outlier is named if its distance from the
+  Passing-Bablok line is more than six times the median and three times the readings' rounding, and
+  its share is more than six times the median. It stays in the fits, and is named even if the
+  verdicts are withheld.
+- For outliers, amounts tie if they match to 11 digits of the largest mean in that pair or in the
+  half of the pairs that's closest to the line.
+- Text under `set aside` sets that row aside, and the report is that of the file without it, but its
+  marks stay in the totals. A bare yes, no, true, false, 0 or 1 stops the run.
+- Agreement allows a number or a mark to be set aside in a twentieth of as many materials as would
+  make pairs with nothing set aside, rounded down, but at least 1.
 - A bias is printed to the last digit of the allowed bias, or to its third if that's finer. Intervals
   are rounded outward, ignoring a millionth of that digit, and the verdict goes by the printed ends.
   An end that's on the limit fits.
@@ -48,9 +66,9 @@
   one and a half of its steps away. A check for curvature or scatter that can't tell withholds
   nothing. Values that match to 11 digits tie.
 - A pair's step is the readings' rounding, divided by its own number of repeats. Mere copies don't
-  count: 140, 140 is as one reading, and 140, 141, 140, 141 as two. The rounding is the largest
-  amount that divides every reading used, or the smallest gap between readings if most neighbors are
-  that close, as after a change of units.
+  count: 140, 140 is as one reading, and 140, 141, 140, 141 as two. There's one rounding for both
+  analyzers. It's the largest amount that divides every reading used, or the smallest gap between
+  readings if most neighbors are that close, as after a change of units.
 - Deming's line stays unweighted if a mean is 0 or less, or if the weighted fit doesn't settle on
   concentrations above 0. The report says so.
 - `--error-ratio` is from 0.000001 to 1,000,000.
