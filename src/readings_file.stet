@@ -97,7 +97,7 @@ fn add_row(edit gathered: Study, rows: csv.Reader) {
   // understood.
   claim fails
     == (not is_empty_row(rows)
-      and (cell(rows, "material").is_empty()
+      and (study.looks_blank(cell(rows, "material"))
         or parse_reading(cell(rows, "old")) is none
         or parse_reading(cell(rows, "new")) is none))
 
@@ -119,7 +119,7 @@ fn add_row(edit gathered: Study, rows: csv.Reader) {
   // Spreadsheets write rows of empty cells below a table.
   if rows.row.all(each => unicode.trim(each).is_empty()) { return }
   name = cell(rows, "material")
-  if name.is_empty() {
+  if study.looks_blank(name) {
     fail Invalid { message: "line {rows.line}: the material has no name" }
   }
 

@@ -136,3 +136,9 @@ test "a stray quote is reported at its row's first line, after blank lines too" 
   )
   expect refusal(start + rest) == "line 4: {reason}"
 }
+
+test "a name with only invisible characters is no name" {
+  name = each("\u{200b}", "\u{feff}", "\u{ad}", "\u{200b} \u{a0}\u{ad}")
+  cells = each("1,2", ",")
+  expect refusal("material,old,new\n{name},{cells}\n") == "line 2: the material has no name"
+}

@@ -23,8 +23,22 @@ pub data Material { name: Text, on_old: Repeats = Repeats {}, on_new: Repeats = 
 // A row as it was added, with the key of its material.
 pub data Row { key: Text, on_old: Reading, on_new: Reading }
 
+// These are the two zero-width spaces and the soft hyphen, which come along with pasted text.
+fn is_invisible(char: Char) -> Bool { char is '\u{200b}' | '\u{feff}' | '\u{ad}' }
+
+pub fn looks_blank(text: Str) -> Bool {
+  text.chars.all(char => char.is_space() or is_invisible(char))
+}
+
 // Names with the same key are one material, as "Pool A" and "pool  a " are. "PoolA" is another.
-pub fn key_of(name: Str) -> Text { unicode.name_key(unicode.words(name).join(" ")) }
+pub fn key_of(name: Str) -> Text {
+  var visible = ""
+  for char in name.chars {
+    if not is_invisible(char) { visible.push_char(char) }
+  }
+
+  unicode.name_key(unicode.words(visible).join(" "))
+}
 
 pub type Study {
   pub readonly materials: Map<Text, Material> = Map(),
