@@ -2,7 +2,7 @@
 import cli
 import io
 import system
-import ./comparison
+import ./assessment
 import ./deming { ErrorRatio }
 import ./level { Level }
 import ./readings_file
@@ -40,29 +40,29 @@ fn complain(message: Str) -> u8 {
 
 fn main() -> u8 {
   // What's compared is the file's study, at the levels and the ratio that were asked for.
-  claim before comparison.compare(summary, levels, ratio) {
+  claim before assessment.assess(gathered, levels, ratio) {
     last readings_file.parse returned parsed
-      and identical(summary, parsed.study.summary())
+      and identical(gathered, parsed.study)
       and last cli.read<Options> returned asked
       and identical(levels, asked.levels[..])
       and identical(ratio, asked.error_ratio)
   }
 
-  // Nothing is reported on but that file and that comparison.
+  // Nothing is reported on but that file and that assessment.
   claim before report.write(described, reported, _) {
     last readings_file.parse returned parsed
       and identical(described, parsed)
-      and last comparison.compare returned outcome
+      and last assessment.assess returned outcome
       and identical(reported, outcome)
   }
 
   // Apart from a request for help, the exit code is 0 or 1 only if the comparison says so.
   claim if result == 0 and cli.report never called {
-    last comparison.compare returned outcome and outcome.conclusion is :interchangeable
+    last assessment.assess returned outcome and outcome.compared.conclusion is :interchangeable
   }
 
   claim if result == 1 and cli.report never called {
-    last comparison.compare returned outcome and outcome.conclusion is :not_interchangeable
+    last assessment.assess returned outcome and outcome.compared.conclusion is :not_interchangeable
   }
 
   options = cli.read<Options>("agreement") catch e { return cli.report(e) }
@@ -71,10 +71,10 @@ fn main() -> u8 {
     return complain("{options.file.text()}: {e.message}")
   }
 
-  compared = comparison.compare(contents.study.summary(), options.levels, options.error_ratio)
-  io.write_stdout(report.write(contents, compared, options.error_ratio)) catch e {
+  assessed = assessment.assess(contents.study, options.levels, options.error_ratio)
+  io.write_stdout(report.write(contents, assessed, options.error_ratio)) catch e {
     return complain("the report is incomplete: {e}")
   }
 
-  exit_code(compared.conclusion)
+  exit_code(assessed.compared.conclusion)
 }

@@ -500,3 +500,7 @@ test "<NA> stops the run, and isn't counted as beyond range" with scenarios {
     expect result.stderr.contains("line 3: the new reading \"<NA>\" isn't a number")
   })
 }
+
+test "outliers are named in the file's order, with their means" with scenarios {
+  expect_report("two_outliers", "70:6 126:8% 200:8%", exit_code: 3)
+}

@@ -37,6 +37,11 @@ pub fn without_noise(value: F64, scale: F64) -> F64 {
   round(value, places_for(scale, 14), scaled => scaled.round())
 }
 
+pub fn to_significant(value: F64, digits: Int) -> F64 {
+  if value == 0.0 { return value }
+  round(value, places_for(value, digits), scaled => scaled.round())
+}
+
 // No analyzer measures to 11 digits, and floats keep more than that through a fit.
 const noise = 1e-11
 
@@ -125,6 +130,8 @@ expect read(each("0", "-0.0", "+.0", "0e-400", "0.00E12")) == 0.0
 expect read("1e-30") == 1e-30 and read("-1e30") == -1e30
 expect without_noise((0.1 + 0.2) / 2.0, 0.2) == 0.15
 expect without_noise(0.1 + 0.2 - 0.3, 0.3) == 0.0
+expect to_significant(905.0 / 3.0, 6) == 301.667 and to_significant(0.0, 6) == 0.0
+expect to_significant(-1_234_567.0, 6) == -1_234_570.0 and to_significant(0.09999999, 6) == 0.1
 expect common_step([5.2, 0.0, -12.9]) == 0.1 and common_step([15.0, 40.0]) == 5.0
 expect common_step([1e30, 2.5e-30]) == 2.5e-30
 expect common_step([]) == 0.0 and common_step([0.0]) == 0.0

@@ -2,6 +2,7 @@
 import printf
 import unicode
 import unicode/wrapping
+import ./assessment { Assessment }
 import ./checks { Check }
 import ./comparison { Analysis, Comparison, Doubt }
 import ./deming { ErrorRatio }
@@ -9,19 +10,22 @@ import ./interval { Estimate, Interval }
 import ./level { Level }
 import ./nearby { Objection }
 import ./number
+import ./outliers { NamedPair }
 import ./readings_file { Contents }
 import ./study { Material, Repeats }
 import ./verdict { Conclusion, Verdict }
 
 const advised_pairs = 40  // CLSI EP09 asks for this many in a laboratory's own comparison.
 
-pub fn write(contents: Contents, compared: Comparison, ratio: ErrorRatio) -> Text uses nothing {
+pub fn write(contents: Contents, assessed: Assessment, ratio: ErrorRatio) -> Text uses nothing {
+  compared = assessed.compared
   var sections: List<Text> = [readings(contents, compared.tested_range)]
   if compared.analysis is some(analysis) and compared.tested_range is some(range) {
     sections.push(fitted_lines(analysis, range, ratio))
     sections.push(checks_made(analysis))
   }
 
+  if not assessed.outliers.is_empty() { sections.push(outliers_named(assessed.outliers)) }
   sections.push(findings(compared))
   sections.push(conclusion(compared))
   sections.join("\n")
@@ -146,6 +150,14 @@ fn check_row(title: Str, check: Check) -> List<Text> {
   ]
 }
 
+fn outliers_named(named: [NamedPair]) -> Text {
+  lines = named.map(each => {
+    "Material {each.name}: old {brief(each.pair.on_old)}, new {brief(each.pair.on_new)}"
+  })
+
+  section("Outliers (still in the fits)", lines)
+}
+
 fn findings(compared: Comparison) -> Text {
   var rows: List<List<Text>> = [["Level", "Allowed", "Method", "Bias", "95% interval", "Verdict"]]
   for finding in compared.findings {
@@ -245,6 +257,8 @@ fn span(interval: Interval, show: fn(F64) -> Text) -> Text {
 }
 
 fn exact(value: F64) -> Text { value.without_exponent() }
+
+fn brief(mean: F64) -> Text { exact(number.to_significant(mean, 6)) }
 
 // Rounding first keeps a tiny negative number from showing as -0.00.
 fn fixed(value: F64, places: Int) -> Text {

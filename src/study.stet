@@ -132,7 +132,7 @@ fn Material.marked_place(self) -> F64? {
   mean_of(@on_old.values) else mean_of(@on_new.values)
 }
 
-fn Material.pair(self, rounding_step: F64) -> Pair? {
+pub fn Material.pair(self, rounding_step: F64) -> Pair? {
   claim (result is not none) == @has_pair()
 
   Pair {

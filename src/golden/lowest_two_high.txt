@@ -17,6 +17,10 @@ Checks
   Curvature, by a quadratic term    not found  p = 0.090
   Scatter grows with concentration  not found  p = 0.919
 
+Outliers (still in the fits)
+  Material M1: old 40, new 48
+  Material M2: old 50, new 58
+
 Bias (new minus old)
   Level  Allowed  Method           Bias  95% interval    Verdict
     600        6                                         no verdict: outside the tested range
