@@ -184,3 +184,37 @@ for seed in range(200):
 
     p = cusum_p(points, *passing_bablok(points), steps)
     expect(run(rows, "-l", "10:0.5"), r"cusum.* p [=<] (\S+)", (p,), 0.001)
+
+
+def outliers(points, rounding):
+    """Returns the outliers' positions, and the limits on which a pair sat that met the other two."""
+    a, b = passing_bablok(points)
+    distances = [abs(y - a - b * x) for x, y in points]
+    shares = [d / max(abs(x), abs(y)) if x or y else 0 for d, (x, y) in zip(distances, points)]
+    limits = (6 * statistics.median(distances), 6 * statistics.median(shares), 3 * rounding)
+    margins = [(d - limits[0], s - limits[1], d - limits[2]) for d, s in zip(distances, shares)]
+    edges = {each.index(0) for each in margins if sorted(each)[0] == 0 < sorted(each)[1]}
+    return [at for at, each in enumerate(margins) if min(each) > 0], edges
+
+
+# Small errors in whole digits often put a pair exactly on a limit, which floats must not move.
+edges_seen = set()
+for seed in range(600):
+    rng = random.Random(seed)
+    places, start, slope = rng.choice([0, 1, 3]), rng.choice([-30, 0, 1000]), rng.choice([1, 1, 2])
+    spread, repeats = rng.choice([0, 1, 1]), rng.choice([1, 1, 3])
+    rows, points = [], []
+    for name in range(rng.choice([9, 10, 15, 30])):
+        old = start + (name if name < 2 else rng.randrange(60))  # So the rounding is one digit.
+        error = rng.randint(-9, 9) if rng.random() < 0.25 else rng.randint(-spread, spread)
+        news = [slope * old + error + (at > 0) * rng.randint(0, 1) for at in range(repeats)]
+        rows += [f"{name},{old}e-{places},{new}e-{places}\n" for new in news]
+        points.append((Fraction(old, 10**places), Fraction(sum(news), repeats * 10**places)))
+
+    found, edges = outliers(points, Fraction(1, 10**places)) if len(points) >= 10 else ([], set())
+    edges_seen |= edges
+    report = run(rows, "-l", "10:0.5")
+    expected = [f"{at}: old {float(points[at][0]):g}, new {float(points[at][1]):g}" for at in found]
+    assert re.findall(r"  Material (.*)", report) == expected, f"{seed}: expected {expected}\n{report}"
+
+assert edges_seen >= {0, 2}  # The limit on shares has its own test in src/outliers.tests.
