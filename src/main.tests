@@ -504,3 +504,37 @@ test "<NA> stops the run, and isn't counted as beyond range" with scenarios {
 test "outliers are named in the file's order, with their means" with scenarios {
   expect_report("two_outliers", "70:6 126:8% 200:8%", exit_code: 3)
 }
+
+const with_reasons = "material,old,new,set aside\n"
+
+test "a flag for a reason, or a bad reading in a row that's set aside, stops the run"
+    with scenarios {
+  (rows, line) = each(
+    ("A,70,72,no label\nB,100,101,\nC,140,139, No \nD,200,203,\n", "line 4"),
+    ("A,70,72,\nB,100,QNS,short sample\nC,140,139,\nD,200,203,\n", "line 3"),
+  )
+  run("in.csv --level 100:6", with_reasons + rows, result => {
+    expect result.exit_code == 2 and result.stdout == "" and result.stderr.contains(line)
+  })
+}
+
+test "rows that are set aside are listed, and only their marks are counted" with scenarios {
+  run("in.csv -l 1:1", with_reasons + "a,<1,>9,clot\u{1b}[2J\nb,,2.50,no tube\n", result => {
+    expect result.exit_code == 3
+    expect result.stdout.starts_with("""
+      Readings
+        0 pairs from 0 materials, 0 of them averaged from repeats
+        2 readings excluded as beyond range: 1 old, 1 new
+        Caution: with fewer than 40 pairs, the checks can miss real faults
+
+      Set aside
+        Line 2, material a (old <1, new >9): clot\u{fffd}[2J
+        Line 3, material b (old blank, new 2.50): no tube
+
+      """)
+  })
+}
+
+test "a blank column of reasons adds no section, and an outlier may agree" with scenarios {
+  expect_report("blank_reasons", "4:0.5", exit_code: 0)
+}

@@ -1,10 +1,13 @@
-// Reads the laboratory's CSV file, which has the columns material, old and new.
+// Reads the laboratory's CSV file, which has the columns material, old and new, and may have a
+// column of reasons for setting rows aside.
 import csv
 import unicode
 import ./number
-import ./study { Reading, Row, Study }
+import ./study { AsideRow, Reading, Row, Study }
 
 const columns: List<Text> = ["material", "old", "new"]
+const reason_column = "set aside"
+const bare_flags: List<Text> = ["yes", "no", "true", "false", "0", "1"]
 const range_marks: List<Text> = ["<", ">", "≤", "≥"]
 
 // The report names the unused columns, in case one of them holds flags that the user meant to
@@ -44,7 +47,7 @@ fn parse_rows(text: Str) -> Contents {
 
   gathered = gather(edit rows)
   unused_columns = rows.names
-    .filter(name => not columns.has(name))
+    .filter(name => not columns.has(name) and name != reason_column)
     .map(name => if name.is_empty() { "(unnamed)" } else { copy name })
   Contents { study: gathered, unused_columns }
 }
@@ -61,8 +64,9 @@ fn gather(edit rows: csv.Reader) -> Study {
     every each in current.row { not each.has('\n') and not each.has('\r') }
   }
 
-  // The study that's returned still has every row that was added.
+  // The study that's returned still has every row that was added or set aside.
   claim if succeeds { result.rows.size == Study.add.calls.size }
+  claim if succeeds { result.aside.size == Study.set_aside.calls.size }
 
   var gathered = Study()
   while next_row(edit rows) { add_row(edit gathered, rows) }
@@ -91,19 +95,32 @@ spec fn is_empty_row(rows: csv.Reader) -> Bool {
   every each in rows.row { unicode.trim(each).is_empty() }
 }
 
-// Adds the reader's current row to the study.
+spec fn has_reason(rows: csv.Reader) -> Bool { not study.looks_blank(reason_cell(rows)) }
+
+spec fn is_record_of(row: AsideRow, rows: csv.Reader) -> Bool {
+  row.line == rows.line
+    and row.name == cell(rows, "material")
+    and row.old_cell == cell(rows, "old")
+    and row.new_cell == cell(rows, "new")
+    and identical(some(row.on_old), parse_reading(cell(rows, "old")))
+    and identical(some(row.on_new), parse_reading(cell(rows, "new")))
+    and row.reason == reason_cell(rows)
+}
+
+// Adds the reader's current row to the study, or sets it aside there.
 fn add_row(edit gathered: Study, rows: csv.Reader) {
-  // A row is refused exactly when it has something in it, but no name or a cell that isn't
-  // understood.
+  // A row is refused exactly when it has something in it, but no name, a reading that isn't
+  // understood, or a mere flag for a reason.
   claim fails
     == (not is_empty_row(rows)
       and (study.looks_blank(cell(rows, "material"))
         or parse_reading(cell(rows, "old")) is none
-        or parse_reading(cell(rows, "new")) is none))
+        or parse_reading(cell(rows, "new")) is none
+        or study.key_of(reason_cell(rows)) is "yes" | "no" | "true" | "false" | "0" | "1"))
 
-  // Otherwise it's added once, with each cell under its own analyzer.
-  claim if is_empty_row(rows) { identical(gathered.rows, old gathered.rows) }
-  claim if succeeds and not is_empty_row(rows) {
+  // Otherwise, if it has no reason, it's added once, with each cell under its own analyzer.
+  claim if is_empty_row(rows) or has_reason(rows) { identical(gathered.rows, old gathered.rows) }
+  claim if succeeds and not is_empty_row(rows) and not has_reason(rows) {
     parse_reading(cell(rows, "old")) is some(on_old)
       and parse_reading(cell(rows, "new")) is some(on_new)
       and identical(
@@ -112,8 +129,20 @@ fn add_row(edit gathered: Study, rows: csv.Reader) {
       )
   }
 
+  // If it has one, it's set aside once, as it was written.
+  claim if is_empty_row(rows) or not has_reason(rows) {
+    identical(gathered.aside, old gathered.aside)
+  }
+
+  claim if succeeds and not is_empty_row(rows) and has_reason(rows) {
+    gathered.aside.last() is some(row)
+      and identical(gathered.aside, old gathered.aside + [row])
+      and is_record_of(row, rows)
+  }
+
   claim if succeeds {
     gathered.rows.size == old gathered.rows.size + Study.add.calls.size
+      and gathered.aside.size == old gathered.aside.size + Study.set_aside.calls.size
   }
 
   // Spreadsheets write rows of empty cells below a table.
@@ -123,7 +152,29 @@ fn add_row(edit gathered: Study, rows: csv.Reader) {
     fail Invalid { message: "line {rows.line}: the material has no name" }
   }
 
-  gathered.add(name, reading_in(rows, "old"), reading_in(rows, "new"))
+  (on_old, on_new) = (reading_in(rows, "old"), reading_in(rows, "new"))
+  reason = reason_cell(rows)
+  if study.looks_blank(reason) {
+    gathered.add(name, on_old, on_new)
+    return
+  }
+
+  // Whoever writes "no" here means to keep the row, and "yes" doesn't say why.
+  if bare_flags.has(study.key_of(reason)) {
+    fail Invalid {
+      message: "line {rows.line}: \"{reason}\" isn't a reason to set a row aside. "
+        + "Say why, or leave the cell blank to keep the row",
+    }
+  }
+
+  (old_cell, new_cell) = (cell(rows, "old"), cell(rows, "new"))
+  gathered.set_aside(AsideRow { line: rows.line, name, old_cell, new_cell, on_old, on_new, reason })
+}
+
+fn reason_cell(rows: csv.Reader) -> Str {
+  from rows
+
+  unicode.trim(rows.get(reason_column) else "")
 }
 
 fn cell(rows: csv.Reader, column: Str) -> Str {

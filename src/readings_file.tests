@@ -142,3 +142,46 @@ test "a name with only invisible characters is no name" {
   cells = each("1,2", ",")
   expect refusal("material,old,new\n{name},{cells}\n") == "line 2: the material has no name"
 }
+
+test "a row with a reason is kept apart from the study, as it was written" {
+  contents = parse("material, Set Aside ,old,new\na,,1,2\n\n A , short sample , 3.0 ,<4\n")
+  expect contents.unused_columns.is_empty()
+  expect contents.study.pairs() == [Pair { on_old: 1.0, on_new: 2.0, step: 1.0 }]
+  expect contents.study.aside == [
+    AsideRow {
+      line: 4,
+      name: "A",
+      old_cell: "3.0",
+      new_cell: "<4",
+      on_old: :value(3.0),
+      on_new: :beyond_range,
+      reason: "short sample",
+    },
+  ]
+}
+
+const with_reasons = "material,old,new,set aside\n"
+
+test "a reason that can't be seen sets nothing aside" {
+  gathered =
+    parse(with_reasons + "a,1,2," + each("", " \u{a0}", "\u{200b}", "\u{ad} \u{feff}")).study
+  expect gathered.aside.is_empty() and gathered.pairs().size == 1
+}
+
+test "a flag isn't a reason, though a reason may start like one" {
+  flag = each("yes", "No", "TRUE", "fAlse", "0", "1", "n\u{200b}o")
+  expect refusal("{with_reasons}a,1,2,\nb,1,2, {flag} \n")
+    == "line 3: \"{flag}\" isn't a reason to set a row aside. "
+      + "Say why, or leave the cell blank to keep the row"
+  expect parse("{with_reasons}b,1,2,{flag} 2\n").study.aside.size == 1
+}
+
+test "a row that's set aside still needs a name, and readings that are understood" {
+  (cells, message) = each(
+    (",1,2", "the material has no name"),
+    (",,", "the material has no name"),
+    ("a,QNS,2", "the old reading"),
+    ("a,1,<NA>", "the new reading"),
+  )
+  expect refusal("{with_reasons}{cells},clot\n").starts_with("line 2: {message}")
+}

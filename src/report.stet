@@ -12,7 +12,7 @@ import ./nearby { Objection }
 import ./number
 import ./outliers { NamedPair }
 import ./readings_file { Contents }
-import ./study { Material, Repeats }
+import ./study { Material, Repeats, Study }
 import ./verdict { Conclusion, Verdict }
 
 const advised_pairs = 40  // CLSI EP09 asks for this many in a laboratory's own comparison.
@@ -20,6 +20,7 @@ const advised_pairs = 40  // CLSI EP09 asks for this many in a laboratory's own 
 pub fn write(contents: Contents, assessed: Assessment, ratio: ErrorRatio) -> Text uses nothing {
   compared = assessed.compared
   var sections: List<Text> = [readings(contents, compared.tested_range)]
+  if not contents.study.aside.is_empty() { sections.push(rows_set_aside(contents.study)) }
   if compared.analysis is some(analysis) and compared.tested_range is some(range) {
     sections.push(fitted_lines(analysis, range, ratio))
     sections.push(checks_made(analysis))
@@ -72,6 +73,19 @@ fn gap_in(repeats: Repeats, analyzer: Str) -> Text? {
   }
 
   if repeats.values.is_empty() { "no {analyzer} reading" } else { none }
+}
+
+fn rows_set_aside(gathered: Study) -> Text {
+  lines = gathered.aside.map(row => {
+    cells = "old {or_blank(row.old_cell)}, new {or_blank(row.new_cell)}"
+    "Line {row.line}, material {row.name} ({cells}): {row.reason}"
+  })
+
+  section("Set aside", lines)
+}
+
+fn or_blank(cell: Str) -> Text {
+  if cell.is_empty() { "blank" } else { cell }
 }
 
 fn fitted_lines(analysis: Analysis, range: Interval, ratio: ErrorRatio) -> Text {

@@ -23,6 +23,17 @@ pub data Material { name: Text, on_old: Repeats = Repeats {}, on_new: Repeats = 
 // A row as it was added, with the key of its material.
 pub data Row { key: Text, on_old: Reading, on_new: Reading }
 
+// A row that the laboratory set aside. The cells are as they were written.
+pub data AsideRow {
+  line: Int,
+  name: Text,
+  old_cell: Text,
+  new_cell: Text,
+  on_old: Reading,
+  on_new: Reading,
+  reason: Text,
+} where not looks_blank(reason)
+
 // These are the two zero-width spaces and the soft hyphen, which come along with pasted text.
 fn is_invisible(char: Char) -> Bool { char is '\u{200b}' | '\u{feff}' | '\u{ad}' }
 
@@ -43,6 +54,7 @@ pub fn key_of(name: Str) -> Text {
 pub type Study {
   pub readonly materials: Map<Text, Material> = Map(),
   pub readonly rows: ProofOnly<List<Row>> = proof_only([]),
+  pub readonly aside: List<AsideRow> = [],  // These aren't among the rows, or in any material.
 }
   // There's one material for each name in the rows.
   claim every key: Text { @materials.has(key) == @rows.any(row => row.key == key) }
@@ -154,11 +166,21 @@ pub fn Study.add(edit self, name: Str, on_old: Reading, on_new: Reading) {
     other == key_of(name) or identical(@materials.get(other), (old @materials).get(other))
   }
 
+  claim identical(@aside, old @aside)
+
   key = key_of(name)
   @rows = proof_only(@rows + [Row { key, on_old, on_new }])
   edit material = @materials.get_or_insert(key, Material { name })
   material.on_old.add(on_old)
   material.on_new.add(on_new)
+}
+
+pub fn Study.set_aside(edit self, take row: AsideRow) {
+  // The row is kept for the record, and changes nothing that's fitted.
+  claim identical(@aside, old @aside + [old row])
+  claim identical(@rows, old @rows) and identical(@materials, old @materials)
+
+  @aside.push(row)
 }
 
 spec fn is_pair_of(pair: Pair, rows: [Row], key: Str) -> Bool {
@@ -247,13 +269,20 @@ pub fn Study.summary(self) -> Summary {
 pub data Excluded { on_old: Int, on_new: Int }
 
 pub fn Study.excluded(self) -> Excluded {
-  // Every marked reading is counted, whether or not its material makes a pair.
-  claim result.on_old == @rows.count(row => row.on_old is :beyond_range)
-  claim result.on_new == @rows.count(row => row.on_new is :beyond_range)
+  // Every marked reading is counted, whether or not its material makes a pair, and even if its row
+  // is set aside.
+  claim result.on_old
+    == @rows.count(row => row.on_old is :beyond_range)
+      + @aside.count(row => row.on_old is :beyond_range)
+  claim result.on_new
+    == @rows.count(row => row.on_new is :beyond_range)
+      + @aside.count(row => row.on_new is :beyond_range)
 
   materials = @materials.values()
   Excluded {
-    on_old: materials.sum(material => material.on_old.beyond_range),
-    on_new: materials.sum(material => material.on_new.beyond_range),
+    on_old: materials.sum(material => material.on_old.beyond_range)
+      + @aside.count(row => row.on_old is :beyond_range),
+    on_new: materials.sum(material => material.on_new.beyond_range)
+      + @aside.count(row => row.on_new is :beyond_range),
   }
 }
