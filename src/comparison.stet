@@ -4,10 +4,10 @@ import ./deming { ErrorRatio, Weighting }
 import ./fit { Fit }
 import ./interval { Estimate, Interval }
 import ./level { Level }
-import ./nearby { Objection }
+import ./nearby
 import ./passing_bablok
 import ./study { Pair, Rounding, Summary }
-import ./verdict { Conclusion, Verdict }
+import ./verdict { Conclusion, Objection, Verdict }
 
 pub data Analysis {
   passing_bablok: Fit,
@@ -52,6 +52,10 @@ spec fn is_borne_out(level: Level, summary: Summary) -> Bool {
     and nearby.has_pair_near(level, summary.pairs, range)
     and not nearby.has_mark_near(level, summary)
     and not nearby.is_contradicted(level, summary.pairs)
+}
+
+spec fn has_too_many_aside(summary: Summary) -> Bool {
+  summary.aside_count is some(count) and count.materials > count.allowed
 }
 
 spec fn are_beyond(biases: Biases, level: Level) -> Bool {
@@ -102,7 +106,10 @@ pub fn compare(summary: Summary, levels: [Level], ratio: ErrorRatio) -> Comparis
   // Exactly when a level agrees, and exactly when it differs.
   claim every finding in result.findings {
     (finding.verdict == :agrees)
-      == (result.doubt is none and both_fit(finding) and is_borne_out(finding.level, summary))
+      == (result.doubt is none
+        and both_fit(finding)
+        and is_borne_out(finding.level, summary)
+        and not has_too_many_aside(summary))
   }
 
   claim every finding in result.findings {
@@ -116,6 +123,12 @@ pub fn compare(summary: Summary, levels: [Level], ratio: ErrorRatio) -> Comparis
   claim every finding in result.findings {
     (finding.objection is not none)
       == (result.doubt is none and both_fit(finding) and finding.verdict == :inconclusive)
+  }
+
+  // What was set aside is the reason only if the nearby materials give none.
+  claim every finding in result.findings {
+    (finding.objection == :too_many_set_aside)
+      == (finding.objection is not none and is_borne_out(finding.level, summary))
   }
 
   // The lines are the ones that these pairs give, and every tested level has their biases.
@@ -246,11 +259,17 @@ fn find(level: Level, summary: Summary, analysis: Analysis?, doubt: Doubt?) -> F
   if doubt is not none { return Finding { level, biases, verdict: :inconclusive } }
   intervals = [biases.passing_bablok.interval, biases.deming.interval]
   judged = verdict.judge(intervals, level.allowed)
-  if judged is :agrees and nearby.objection(level, summary, range) is some(objection) {
+  if judged is :agrees and objection_to(level, summary, range) is some(objection) {
     return Finding { level, biases, verdict: :inconclusive, objection }
   }
 
   Finding { level, biases, verdict: judged }
+}
+
+fn objection_to(level: Level, summary: Summary, range: Interval) -> Objection? {
+  if nearby.objection(level, summary, range) is some(objection) { return objection }
+  count = try summary.aside_count
+  if count.materials > count.allowed { :too_many_set_aside } else { none }
 }
 
 fn bias_at(level: Level, fitted: Fit) -> Estimate {

@@ -530,6 +530,7 @@ test "rows that are set aside are listed, and only their marks are counted" with
       Set aside
         Line 2, material a (old <1, new >9): clot\u{fffd}[2J
         Line 3, material b (old blank, new 2.50): no tube
+        Materials with a reading set aside: 2, where agreement allows 1
 
       """)
   })
@@ -537,4 +538,17 @@ test "rows that are set aside are listed, and only their marks are counted" with
 
 test "a blank column of reasons adds no section, and an outlier may agree" with scenarios {
   expect_report("blank_reasons", "4:0.5", exit_code: 0)
+}
+
+// The analyzers match on `count` materials, and the first `aside` of them are set aside.
+test "a level agrees only if at most one material, or a twentieth, is set aside" with scenarios {
+  (count, allowed) = each((12, 1), (39, 1), (40, 2), (59, 2), (60, 3))
+  aside = allowed + each(0, 1)
+  rows = List.filled_by(count, at => "{at},{at},{at},{if at < aside { "clot" } else { "" }}\n")
+  run("in.csv -l 9:1", with_reasons + rows.join(""), result => {
+    expect result.stdout.contains("set aside: {aside}, where agreement allows {allowed}\n")
+    expect result.exit_code == if aside > allowed { 3 } else { 0 }
+    expect result.stdout.ends_with("At 9, too many materials were set aside to show agreement.\n")
+      == (aside > allowed)
+  })
 }

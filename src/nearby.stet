@@ -3,9 +3,7 @@ import ./interval { Interval }
 import ./level { Level }
 import ./number
 import ./study { Pair, Summary }
-
-// A reason that a level doesn't agree, though both of its intervals fit.
-pub type Objection = no_pair_near | mark_nearby | nearest_pairs_differ
+import ./verdict { Objection }
 
 // Amounts that match to 11 digits of the numbers that they came from tie.
 spec fn is_over(amount: F64, limit: F64, first: F64, second: F64) -> Bool {
@@ -50,6 +48,7 @@ pub fn objection(level: Level, summary: Summary, tested: Interval) -> Objection?
     some(:no_pair_near) => not has_pair_near(level, summary.pairs, tested)
     some(:mark_nearby) =>
       has_pair_near(level, summary.pairs, tested) and has_mark_near(level, summary)
+    some(:too_many_set_aside) => false
     else => has_pair_near(level, summary.pairs, tested)
       and not has_mark_near(level, summary)
       and (result is some(:nearest_pairs_differ)) == is_contradicted(level, summary.pairs)

@@ -8,19 +8,21 @@ import ./comparison { Analysis, Comparison, Doubt }
 import ./deming { ErrorRatio }
 import ./interval { Estimate, Interval }
 import ./level { Level }
-import ./nearby { Objection }
 import ./number
 import ./outliers { NamedPair }
 import ./readings_file { Contents }
-import ./study { Material, Repeats, Study }
-import ./verdict { Conclusion, Verdict }
+import ./study { AsideCount, AsideRow, Material, Repeats }
+import ./verdict { Conclusion, Objection, Verdict }
 
 const advised_pairs = 40  // CLSI EP09 asks for this many in a laboratory's own comparison.
 
 pub fn write(contents: Contents, assessed: Assessment, ratio: ErrorRatio) -> Text uses nothing {
   compared = assessed.compared
   var sections: List<Text> = [readings(contents, compared.tested_range)]
-  if not contents.study.aside.is_empty() { sections.push(rows_set_aside(contents.study)) }
+  if contents.study.aside_count() is some(count) {
+    sections.push(rows_set_aside(contents.study.aside, count))
+  }
+
   if compared.analysis is some(analysis) and compared.tested_range is some(range) {
     sections.push(fitted_lines(analysis, range, ratio))
     sections.push(checks_made(analysis))
@@ -75,13 +77,15 @@ fn gap_in(repeats: Repeats, analyzer: Str) -> Text? {
   if repeats.values.is_empty() { "no {analyzer} reading" } else { none }
 }
 
-fn rows_set_aside(gathered: Study) -> Text {
-  lines = gathered.aside.map(row => {
+fn rows_set_aside(rows: [AsideRow], count: AsideCount) -> Text {
+  lines = rows.map(row => {
     cells = "old {or_blank(row.old_cell)}, new {or_blank(row.new_cell)}"
     "Line {row.line}, material {row.name} ({cells}): {row.reason}"
   })
 
-  section("Set aside", lines)
+  total = "Materials with a reading set aside: {count.materials}, "
+    + "where agreement allows {count.allowed}"
+  section("Set aside", lines + [total])
 }
 
 fn or_blank(cell: Str) -> Text {
@@ -246,6 +250,7 @@ table describe_objection(objection: Objection) -> Str {
   :no_pair_near         => "no pair is near enough to show agreement"
   :mark_nearby          => "a nearby material has a reading beyond range"
   :nearest_pairs_differ => "the nearest pairs differ by more than is allowed"
+  :too_many_set_aside   => "too many materials were set aside to show agreement"
 }
 
 table describe_conclusion(outcome: Conclusion) -> Str {

@@ -233,6 +233,42 @@ fn in_order(pairs: [Pair]) -> List<Pair> {
   pairs.sorted_by(pair => (pair.on_old, pair.on_new))
 }
 
+// Returns the study that the file would give with no reasons in it. Its rows are in another order,
+// which changes no number.
+pub fn Study.with_nothing_set_aside(self) -> Study {
+  claim result.aside.is_empty()
+  claim identical(result.rows, @rows + @aside.map(row => as_added(row)))
+
+  var whole = Study { materials: @materials, rows: @rows }
+  for at, row in @aside {
+    invariant identical(whole.rows, @rows + @aside[..at].map(each => as_added(each)))
+
+    whole.add(row.name, row.on_old, row.on_new)
+  }
+
+  whole
+}
+
+spec fn as_added(row: AsideRow) -> Row {
+  Row { key: key_of(row.name), on_old: row.on_old, on_new: row.on_new }
+}
+
+// How many materials have a reading set aside, and how many may have if a level is to agree.
+pub data AsideCount { materials: Int, allowed: Int }
+
+const pairs_per_material_aside = 20
+
+// Returns none if no row is set aside.
+pub fn Study.aside_count(self) -> AsideCount? {
+  if @aside.is_empty() { return none }
+  with_reading = @aside.filter(row => row.on_old is not :blank or row.on_new is not :blank)
+  pairs = @with_nothing_set_aside().materials.values().count(material => material.has_pair())
+  AsideCount {
+    materials: Set.of(with_reading.map(row => key_of(row.name))).size,
+    allowed: max(pairs / pairs_per_material_aside, 1),
+  }
+}
+
 // The step that single readings were rounded to.
 pub type Rounding = F64 where it >= 0.0
 
@@ -241,6 +277,7 @@ pub data Summary {
   pairs: List<Pair>,
   rounding: Rounding,
   marked_places: List<F64>,  // These are the places of the materials with a reading beyond range.
+  aside_count: AsideCount? = none,
 }
 
 spec fn is_marked(rows: [Row], key: Str) -> Bool {
@@ -250,6 +287,7 @@ spec fn is_marked(rows: [Row], key: Str) -> Bool {
 
 pub fn Study.summary(self) -> Summary {
   claim identical(result.pairs, @pairs())
+  claim result.aside_count == @aside_count()
 
   // A marked material's place is listed whether or not it makes a pair, and no other place is.
   claim identical(
@@ -262,7 +300,12 @@ pub fn Study.summary(self) -> Summary {
   )
 
   marked_places = @materials.values().filter_map(material => material.marked_place())
-  Summary { pairs: @pairs(), rounding: @rounding_step(), marked_places }
+  Summary {
+    pairs: @pairs(),
+    rounding: @rounding_step(),
+    marked_places,
+    aside_count: @aside_count(),
+  }
 }
 
 // How many readings of each analyzer were beyond its range.

@@ -4,6 +4,9 @@ import ./interval { Interval }
 pub type Verdict = agrees | differs | inconclusive
 pub type Conclusion = interchangeable | not_interchangeable | undecided
 
+// A reason that a level doesn't agree, though both of its intervals fit.
+pub type Objection = no_pair_near | mark_nearby | nearest_pairs_differ | too_many_set_aside
+
 // Judges the intervals that the methods give for one bias. They all have to say the same.
 pub fn judge(intervals: [Interval], allowed: F64) -> Verdict {
   claim (result is :agrees)
