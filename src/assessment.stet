@@ -5,11 +5,21 @@ import ./level { Level }
 import ./outliers { NamedPair }
 import ./study { Study }
 
-pub data Assessment { compared: Comparison, outliers: List<NamedPair> }
+pub data Assessment {
+  compared: Comparison,
+  outliers: List<NamedPair>,
+  with_nothing_set_aside: Comparison?,  // This is only shown, and decides nothing.
+}
 
 pub fn assess(gathered: Study, levels: [Level], ratio: ErrorRatio) -> Assessment uses nothing {
   // The verdicts come from the study alone, whichever outliers are named.
   claim identical(result.compared, comparison.compare(gathered.summary(), levels, ratio))
+
+  // Whenever a row is set aside, there's also the comparison that keeps it.
+  claim (result.with_nothing_set_aside is none) == gathered.aside.is_empty()
+  claim if result.with_nothing_set_aside is some(whole) {
+    identical(whole, comparison.compare(gathered.with_nothing_set_aside().summary(), levels, ratio))
+  }
 
   summary = gathered.summary()
   compared = comparison.compare(summary, levels, ratio)
@@ -19,5 +29,11 @@ pub fn assess(gathered: Study, levels: [Level], ratio: ErrorRatio) -> Assessment
     []
   }
 
-  Assessment { compared, outliers: named }
+  with_nothing_set_aside: Comparison? = if gathered.aside.is_empty() {
+    none
+  } else {
+    comparison.compare(gathered.with_nothing_set_aside().summary(), levels, ratio)
+  }
+
+  Assessment { compared, outliers: named, with_nothing_set_aside }
 }

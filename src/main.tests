@@ -552,3 +552,19 @@ test "a level agrees only if at most one material, or a twentieth, is set aside"
       == (aside > allowed)
   })
 }
+
+test "a rerun replaces a reading that's set aside" with scenarios {
+  expect_report("rerun", "70:6 126:8% 200:8%", exit_code: 0)
+}
+
+test "a mark that's set aside is counted, but isn't near any level" with scenarios {
+  expect_report("short_samples", "70:6 126:8% 200:8%", exit_code: 0)
+}
+
+test "too many materials set aside is the last reason, and other verdicts stay" with scenarios {
+  expect_report("swapped_tubes", "440:10% 70:8 300:10% 126:10% 200:1%", exit_code: 1)
+}
+
+test "a row that's set aside counts for neither the rounding nor the ten pairs" with scenarios {
+  expect_report("hemolyzed", "4:0.5", exit_code: 0)
+}

@@ -29,7 +29,8 @@ pub fn write(contents: Contents, assessed: Assessment, ratio: ErrorRatio) -> Tex
   }
 
   if not assessed.outliers.is_empty() { sections.push(outliers_named(assessed.outliers)) }
-  sections.push(findings(compared))
+  sections.push(section("Bias (new minus old)", bias_table(compared)))
+  if assessed.with_nothing_set_aside is some(whole) { sections.push(nothing_set_aside(whole)) }
   sections.push(conclusion(compared))
   sections.join("\n")
 }
@@ -176,7 +177,12 @@ fn outliers_named(named: [NamedPair]) -> Text {
   section("Outliers (still in the fits)", lines)
 }
 
-fn findings(compared: Comparison) -> Text {
+fn nothing_set_aside(whole: Comparison) -> Text {
+  outcome = "With nothing set aside, the result is {describe_conclusion(whole.conclusion)}"
+  section("Bias with nothing set aside", bias_table(whole) + [outcome])
+}
+
+fn bias_table(compared: Comparison) -> List<Text> {
   var rows: List<List<Text>> = [["Level", "Allowed", "Method", "Bias", "95% interval", "Verdict"]]
   for finding in compared.findings {
     start: List<Text> = [exact(finding.level.value), exact(finding.level.allowed)]
@@ -194,7 +200,7 @@ fn findings(compared: Comparison) -> Text {
     lines.push("Caution: an interval with no width was widened, since rounding can hide a bias")
   }
 
-  section("Bias (new minus old)", lines)
+  lines
 }
 
 fn bias_cells(method: Str, bias: Estimate, level: Level) -> List<Text> {
