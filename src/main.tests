@@ -568,3 +568,83 @@ test "too many materials set aside is the last reason, and other verdicts stay" 
 test "a row that's set aside counts for neither the rounding nor the ten pairs" with scenarios {
   expect_report("hemolyzed", "4:0.5", exit_code: 0)
 }
+
+// A row for a plain model of setting aside. Names vary in case, so that first spellings matter.
+fn draw_cells(edit rng: random.Rng, materials: Int) -> List<Text> {
+  material = rng.below(materials)
+  var cells: List<Text> = ["{if rng.below(2) == 0 { "m" } else { "M" }}{material}"]
+  for _ in 0..2 {
+    cells.push(match rng.below(40) {
+      0 | 1 => ""
+      2 => ">500"
+      3 => "{100 * material}"
+      4 => "{10 * material}.5"
+      else => "{10 * material + rng.below(2)}"
+    })
+  }
+
+  cells
+}
+
+// Returns the sections of a report by their titles, without the newline that ends each.
+fn sections_of(report: Str) -> Map<Text, Text> {
+  var sections = Map<Text, Text>()
+  for section in report.trim_end().split_text("\n\n") {
+    (title, some(body)) = section.cut('\n') else panic("an empty section")
+    sections[title] = body
+  }
+
+  sections
+}
+
+test "rows that are set aside give the reports of the files without them and without reasons" (
+  seed: u16,
+) with scenarios {
+  var rng = random.new(seed)
+  materials = 1 + rng.below(25)
+  rows = List.filled_by(2 * materials, _ => draw_cells(edit rng, materials))
+  aside = Set.of(List.filled_by(1 + rng.below(3), _ => rng.below(rows.size)))
+  var marked: Text = with_reasons, without: Text = with_reasons, whole: Text = with_reasons
+  var listed = "", names = Set<Text>()
+  for at, cells in rows {
+    whole.add("{cells.join(",")},\n")
+    marked.add("{cells.join(",")},{if aside.has(at) { "clot {at}" } else { "" }}\n")
+    if not aside.has(at) {
+      without.add("{cells.join(",")},\n")
+      continue
+    }
+
+    shown = cells.map(cell => if cell.is_empty() { "blank" } else { copy cell })
+    listed.add("  Line {at + 2}, material {shown[0]} (old {shown[1]}, new {shown[2]}): clot {at}\n")
+    if cells[1..].join("") != "" { names.add(cells[0].lower_ascii()) }
+  }
+
+  files = [("marked", marked.bytes), ("without", without.bytes), ("whole", whole.bytes)]
+  scenarios.run(main, autostart: false, files: files, () => {
+    options = "-l 20:3 -l 50:0.3 -l 100:30 --error-ratio 2"
+    (actual, plain) = (run_command("marked {options}"), run_command("without {options}"))
+    kept = sections_of(run_command("whole {options}").stdout)
+    var found = sections_of(actual.stdout), expected = sections_of(plain.stdout)
+
+    // No study here has the 40 pairs that would allow a second material.
+    expect found.swap_remove("Set aside")
+      == "{listed}  Materials with a reading set aside: {names.size}, where agreement allows 1"
+    outcome = kept.keys().last()?.trim_prefix("Conclusion: ") else panic("no conclusion")
+    expect found.swap_remove("Bias with nothing set aside")
+      == "{kept["Bias (new minus old)"]}\n  With nothing set aside, the result is {outcome}"
+    totals = [expected, kept].map(each => copy each["Readings"].lines()[1])
+    expected["Readings"] = expected["Readings"].replace(totals[0], totals[1])
+
+    if names.size > 1 and plain.stdout.contains("agrees") {
+      title = "Bias (new minus old)"
+      expect found[title] == expected[title].replace("agrees", "inconclusive")
+      expect actual.exit_code == if plain.exit_code == 1 { 1 } else { 3 }
+      found.retain((key, _) => key != title and not key.starts_with("Conclusion"))
+      expected.retain((key, _) => key != title and not key.starts_with("Conclusion"))
+    } else {
+      expect actual.exit_code == plain.exit_code
+    }
+
+    expect found == expected
+  })
+}
