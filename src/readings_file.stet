@@ -97,6 +97,10 @@ spec fn is_empty_row(rows: csv.Reader) -> Bool {
 
 spec fn has_reason(rows: csv.Reader) -> Bool { not study.looks_blank(reason_cell(rows)) }
 
+spec fn is_flag(key: Str) -> Bool {
+  key == "yes" or key == "no" or key == "true" or key == "false" or key == "0" or key == "1"
+}
+
 spec fn is_record_of(row: AsideRow, rows: csv.Reader) -> Bool {
   row.line == rows.line
     and row.name == cell(rows, "material")
@@ -116,7 +120,7 @@ fn add_row(edit gathered: Study, rows: csv.Reader) {
       and (study.looks_blank(cell(rows, "material"))
         or parse_reading(cell(rows, "old")) is none
         or parse_reading(cell(rows, "new")) is none
-        or study.key_of(reason_cell(rows)) is "yes" | "no" | "true" | "false" | "0" | "1"))
+        or (has_reason(rows) and is_flag(study.key_of(reason_cell(rows))))))
 
   // Otherwise, if it has no reason, it's added once, with each cell under its own analyzer.
   claim if is_empty_row(rows) or has_reason(rows) { identical(gathered.rows, old gathered.rows) }

@@ -17,6 +17,15 @@ import ./verdict { Conclusion, Objection, Verdict }
 const advised_pairs = 40  // CLSI EP09 asks for this many in a laboratory's own comparison.
 
 pub fn write(contents: Contents, assessed: Assessment, ratio: ErrorRatio) -> Text uses nothing {
+  // What was set aside is on the report, and so is the result without that.
+  claim if contents.study.aside_count() is some(count) {
+    result.contains(rows_set_aside(contents.study.aside, count))
+  }
+
+  claim if assessed.with_nothing_set_aside is some(whole) {
+    result.contains(nothing_set_aside(whole))
+  }
+
   compared = assessed.compared
   var sections: List<Text> = [readings(contents, compared.tested_range)]
   if contents.study.aside_count() is some(count) {

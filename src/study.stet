@@ -258,8 +258,26 @@ pub data AsideCount { materials: Int, allowed: Int }
 
 const pairs_per_material_aside = 20
 
+spec fn has_reading(row: AsideRow) -> Bool {
+  row.on_old is :value(_) | :beyond_range or row.on_new is :value(_) | :beyond_range
+}
+
 // Returns none if no row is set aside.
 pub fn Study.aside_count(self) -> AsideCount? {
+  claim (result is none) == @aside.is_empty()
+
+  // A material counts once if a number or a mark of its own is set aside.
+  claim if result is some(count) {
+    count.materials
+      == Set.of(@aside.filter(row => has_reading(row)).map(row => key_of(row.name))).size
+  }
+
+  // What's allowed goes by the pairs that there would be with nothing set aside.
+  claim if result is some(count) {
+    count.allowed
+      == max(@with_nothing_set_aside().materials.values().count(each => each.has_pair()) / 20, 1)
+  }
+
   if @aside.is_empty() { return none }
   with_reading = @aside.filter(row => row.on_old is not :blank or row.on_new is not :blank)
   pairs = @with_nothing_set_aside().materials.values().count(material => material.has_pair())
