@@ -37,6 +37,14 @@ expect_exit 0 "$PROGRAM" large --level 100:4
 expect_text out '1,000 pairs from 1,000 materials'
 expect_exit 1 "$PROGRAM" large --level 100:2
 
+# The same study, with 100,000 more rows of 51 materials set aside.
+awk 'NR == 1 { print $0 ",set aside"; next } { print $0 "," }
+  END { for (i = 0; i < 100000; i++) print i % 51 ",30,300,clot" }' large > aside
+expect_exit 3 "$PROGRAM" aside --level 100:4
+expect_text out 'Line 102001, material 39 (old 30, new 300): clot'
+expect_text out 'Materials with a reading set aside: 51, where agreement allows 50'
+expect_text out 'At 100, too many materials were set aside to show agreement.'
+
 # A report that's lost isn't a success.
 if [ -w /dev/full ]; then
   expect_exit 2 sh -c '"$PROGRAM" in --level 1:1 > /dev/full'
