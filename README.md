@@ -49,11 +49,55 @@ reading. Anything else has to be a number. A reading that starts with `<` and en
 No cell may have a line break in it, in any column or the header, since two ditto marks (`"`) would
 otherwise swallow the rows between them. The run stops, and names the line where that row starts.
 
+## Outliers, and setting a row aside
+
+Say that M19's new reading in the example was typed as 1130. At `--level 70:6 --level 126:8%` the
+result is then UNDECIDED, and the report names the material after the checks:
+
+    Outliers (still in the fits)
+      Material M19: old 110, new 1130
+
+Naming it changes no number or verdict. Find out what went wrong, and run that material again. Then
+add a column `set aside`, give the reason in the bad row, and add the rerun as a new row. Every other
+row gets a blank cell there.
+
+    material,old,new,set aside
+    M19,110,1130,decimal slip
+    M19,110,113,
+
+The result is now INTERCHANGEABLE, and the report keeps the record:
+
+    Set aside
+      Line 23, material M19 (old 110, new 1130): decimal slip
+      Materials with a reading set aside: 1, where agreement allows 2
+
+Just before the conclusion, "Bias with nothing set aside" gives the biases that the file would give
+with that column blank, and ends:
+
+      With nothing set aside, the result is UNDECIDED
+
+- The rest of the report, and the exit code, are those of the file without these rows, except that
+  their marks are still in the totals, and no level agrees if too many materials were set aside.
+- A material counts once if a number or a mark of its own is set aside, even if it was rerun.
+  Agreement allows a twentieth of the pairs that there would be with nothing set aside, rounded
+  down, but at least 1.
+- A reason that's just yes, no, true, false, 0 or 1 stops the run. A row that's set aside still needs
+  a name, and readings that are understood.
+
+A pair's distance is its new mean's vertical distance from the Passing-Bablok line, and its share is
+that divided by the larger of its two means, ignoring signs. With ten or more pairs, it's an outlier
+if its distance and its share are each more than six times their median, and its distance is more
+than three times the readings' rounding.
+
+**An outlier can be missed.** None is named among fewer than ten pairs. A bad reading can be diluted
+by its material's repeats, or hidden by wide scatter or by many other bad readings. And a slip on
+both analyzers can leave a pair on the line. So check the readings even if none is named.
+
 ## The verdicts
 
 | Verdict | When |
 |-|-|
-| agrees | Both lines' intervals fit wholly within the allowed bias, and the nearby materials bear that out. |
+| agrees | Both lines' intervals fit wholly within the allowed bias, the nearby materials bear that out, and not too many were set aside. |
 | differs | Both lie wholly beyond it, on the same side. |
 | inconclusive | Neither of those, or the relation is curved, or the readings don't support a line. |
 | no verdict | The level is outside the range of the old analyzer's means in the pairs. |
@@ -65,6 +109,7 @@ the conclusion says which:
    the second nearest pair.
 3. In more than half of its nearest pairs, new minus old is beyond the amount allowed at the level,
    on the same side.
+4. More materials have a reading set aside than agreement allows.
 
 A material's place is its old mean, or its new mean if it has no old number. With no number, it has
 no place. A level's nearest pairs are the two closest to it, and any others as close as the second.
@@ -80,7 +125,9 @@ That's about the average bias at the levels named, and not about the error of a 
 - **Deming**, with jackknife intervals. It's weighted (Linnet, 1990) if scatter grows.
 - **A bias interval with no width** is widened at each end by half of the readings' rounding, however
   many repeats there are, and the report says so. Sodium that reads 2 high in every pair gets +1.50
-  to +2.50.
+  to +2.50. There's one rounding for all the readings, so one finer reading shrinks the widening. A
+  single reading in tenths among whole numbers cuts it from 0.5 to 0.05, and a level can then agree
+  on a bias that the rounding hides.
 - **Curvature** is tested by Passing and Bablok's cusum, and by a quadratic term in the residuals.
   Even with 40 pairs, both can miss a slight bend or an S-shape. A level can then agree though its
   bias is too large, unless its nearest pairs show that, so test several materials near each level.
@@ -88,14 +135,15 @@ That's about the average bias at the levels named, and not about the error of a 
   With up to eight pairs its p-value is exact, and so is that of the check that the readings rise.
 
 Time and memory grow with the square of the number of materials. 100 take an instant, 1,000 about
-3 seconds, and 3,000 about 35 seconds and 140 MB.
+3 seconds, and 3,000 about 35 seconds and 140 MB. With a row set aside it takes twice as long, since
+the lines are fitted twice.
 
 ## What's proved, and what's only tested
 
 Proved for every input, of a run that finishes:
 - **Verdicts.** A level gets a verdict exactly when it's within the range of the pairs' old means.
   Unless the verdicts are withheld, it agrees exactly when both intervals fit within the allowed bias
-  and none of the three reasons above applies, and differs exactly when both lie beyond it on the
+  and none of the four reasons above applies, and differs exactly when both lie beyond it on the
   same side. A marked material's place comes from its own rows. The proof takes amounts that match
   to 11 digits as tied. That this gets the ties and edges of decimals right is only tested.
 - **Withholding.** That happens exactly when there are no lines, or the check doesn't find that the
@@ -108,17 +156,24 @@ Proved for every input, of a run that finishes:
 - **The conclusion** is "interchangeable" exactly when levels were named and every one agrees, and
   "not interchangeable" exactly when one differs. Once the command line is accepted, the exit code is
   0 or 1 only for those. The comparison is of the study that was read, at the levels and the ratio
-  that were given.
-- **Repeats.** There's one material for each name, and a row changes only its own. Each material
-  with a number from both analyzers gives exactly one pair, made from its own rows' numbers, with
-  old as old and new as new. The averaging itself is only tested.
+  that were given, whichever outliers are named.
+- **Setting aside.** A row is set aside exactly when it's accepted and has a reason. It's then kept
+  with its line, cells and reason, and is in none of the materials or pairs that decide the verdicts.
+  The materials with a reading set aside, and how many are allowed, are counted as described above,
+  and no level agrees if there are too many. Whenever a row is set aside, the comparison is also made
+  with those rows added back, and the report has both sections. What the sections say, and telling
+  that a reason is blank, are only tested.
+- **Repeats.** There's one material for each name, and a row changes only its own. Leaving out
+  the rows that are set aside, each material with a number from both analyzers gives exactly one
+  pair, made from its own rows' numbers, with old as old and new as new. The averaging itself is only
+  tested.
 - **Readings beyond range** are never among the numbers that are averaged. The totals count every
-  one, for each analyzer, whether or not its material makes a pair.
+  one, for each analyzer, whether or not its material makes a pair or its row is set aside.
 - **Cells.** Every row that the CSV reader gives is looked at once, and a line break in one of its
-  cells stops the run. Any other row that isn't empty either goes into the study or stops the run,
-  and it stops the run exactly when it has no name, or a reading that isn't blank, marked, 0 or a
-  number from 1e-30 to 1e30 in size. Finding the separator, checking the header, naming the right
-  line, and trimming and matching names are only tested.
+  cells stops the run. Any other row that isn't empty goes into the study, is set aside or stops
+  the run. It stops the run exactly when it has no name, a mere flag for a reason, or a reading that
+  isn't blank, marked, 0 or a number from 1e-30 to 1e30 in size. Finding the separator, checking the
+  header, naming the right line, and trimming and matching names and flags are only tested.
 
 The compiler also checks that parsing, comparing and reporting use no clock, file or fresh random
 number, so the same file always gets the same report.
@@ -131,6 +186,9 @@ Only tested:
   bias is known and follows a straight line. They include sodium in whole numbers, where false
   agreement is at most 4% with 10 or 40 pairs that scatter by half a unit or more, and with 5 to 20
   whose scatter the rounding hides. It can be far more common if a bend is missed.
+- Which pairs are outliers. That's compared with exact fractions, and tried exactly on each limit.
+- That a report with rows set aside matches those of the file without the rows, and without the
+  reasons.
 - Working out how the readings were rounded, telling that an interval has no width, and the caution
   that it was widened.
 - Reading the levels and the other options, and that a wrong one exits with 2.

@@ -124,6 +124,30 @@ test "the README's example" with scenarios {
   )
 }
 
+test "the README's outlier is named, rerun and set aside" with scenarios {
+  slipped = glucose_readings.utf8_lossy().replace("M19,110,113", "M19,110,1130")
+  run("in.csv --level 70:6 --level 126:8%", slipped, result => {
+    expect result.exit_code == 3
+    expect sections_of(result.stdout)["Outliers (still in the fits)"]
+      == "  Material M19: old 110, new 1130"
+  })
+
+  rows = slipped.lines()[1..]
+    .map(row => if row.ends_with("1130") { "{row},decimal slip\n" } else { "{row},\n" })
+  run(
+    "in.csv --level 70:6 --level 126:8%",
+    with_reasons + rows.join("") + "M19,110,113,\n",
+    result => {
+      sections = sections_of(result.stdout)
+      expect result.exit_code == 0
+      expect sections["Set aside"]
+        == "  Line 23, material M19 (old 110, new 1130): decimal slip\n"
+          + "  Materials with a reading set aside: 1, where agreement allows 2"
+      expect sections["Bias with nothing set aside"].ends_with("the result is UNDECIDED")
+    },
+  )
+}
+
 test "the report says why the verdicts were withheld" with scenarios {
   curved = List.filled_by(20, at => "{at},{10 * at},{10 * at + at * at / 10}\n")
   stuck = List.filled_by(20, at => "{at},{10 * at},100\n")
