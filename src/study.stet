@@ -240,11 +240,7 @@ pub fn Study.with_nothing_set_aside(self) -> Study {
   claim identical(result.rows, @rows + @aside.map(row => as_added(row)))
 
   var whole = Study { materials: @materials, rows: @rows }
-  for at, row in @aside {
-    invariant identical(whole.rows, @rows + @aside[..at].map(each => as_added(each)))
-
-    whole.add(row.name, row.on_old, row.on_new)
-  }
+  for row in @aside { whole.add(row.name, row.on_old, row.on_new) }
 
   whole
 }
