@@ -161,8 +161,8 @@ Proved for every input, of a run that finishes:
   with its line, cells and reason, and is in none of the materials or pairs that decide the verdicts.
   The materials with a reading set aside, and how many are allowed, are counted as described above,
   and no level agrees if there are too many. Whenever a row is set aside, the comparison is also made
-  with those rows added back, and the report has both sections. What the sections say, and telling
-  that a reason is blank, are only tested.
+  with those rows added back, and the report has both sections. What the sections say, finding the
+  column, and telling that a reason is blank are only tested.
 - **Repeats.** There's one material for each name, and a row changes only its own. Leaving out
   the rows that are set aside, each material with a number from both analyzers gives exactly one
   pair, made from its own rows' numbers, with old as old and new as new. The averaging itself is only
