@@ -1,11 +1,19 @@
 # Notes
 
 ## Open questions for the owner
-- **Should a `set aside` cell with only invisible characters stop the run?** Here zero-width spaces
-  and soft hyphens are ignored in a reason as in a material's name. So such a cell is blank and its
-  row counts, since nobody could read that reason, and "no" with one in it is still refused.
-- **Should the names of columns ignore those characters too?** Here only materials' names do. A
-  `set aside` header with one in it sets nothing aside, and is listed under "Columns not used".
+The ticket for `--range` asks for the report of the file without the materials outside it. Where
+that would break a rule below, the rule is kept.
+- **Should marks and rows set aside leave the report with their material?** Here they don't. The
+  totals count every mark (rule 4), every row set aside is listed (rule 9), and the result with
+  nothing set aside is shown (rule 11).
+- **Should a reading set aside outside the range count against agreement?** Here it does (rule 10),
+  though the allowance shrinks with the range.
+- **Should a pair just outside the range be able to contradict a level?** Here it can, if it's among
+  the file's nearest to that level (rule 1). A mark outside the range stops no level from agreeing,
+  since a pair lies between them.
+- **Which materials belong in the result with nothing set aside?** Here it's what the same command
+  gives with that column blank (rule 11), so materials are placed again, by all their rows. One that
+  setting aside moved across LOW or HIGH is then in just one of the two results.
 
 ## Rules that must always hold
 1. A level never agrees unless both printed intervals fit within the bias that I allowed, a pair
@@ -21,6 +29,8 @@
    and is on the report with that reason.
 10. No level agrees when more materials have a reading set aside than agreement allows.
 11. Whenever I set a row aside, I'm also shown the result with nothing set aside.
+12. No material outside the range that I asked for enters a fit.
+13. A material's repeats are inside or outside the range together.
 
 ## Other rules
 - Both lines decide, so one wild material that widens only Deming's interval can leave a level
@@ -33,7 +43,8 @@
   any run of white space is one space, so "PoolA" isn't "Pool A". The report uses its first spelling
   in a row that isn't set aside.
 - Materials' names are matched ignoring zero-width spaces (U+200B, U+FEFF) and soft hyphens. A name
-  with nothing else is no name, and stops the run even if the row's other cells are empty.
+  with nothing else is no name, and stops the run even if the row's other cells are empty. A
+  reason with nothing else is blank. Columns' names don't ignore those characters.
 - The file is UTF-8, separated by commas, semicolons, tabs or bars. Numbers use a decimal point, and
   are 0 or from 1e-30 to 1e30 in size.
 - A line break is a line feed or a carriage return. One in a cell stops the run even if the row is
@@ -51,7 +62,10 @@
 - Text under `set aside` sets that row aside, and the report is that of the file without it, but its
   marks stay in the totals. A bare yes, no, true, false, 0 or 1 stops the run.
 - Agreement allows a number or a mark to be set aside in a twentieth of as many materials as would
-  make pairs with nothing set aside, rounded down, but at least 1.
+  make pairs with nothing set aside, rounded down, but at least 1. Materials outside the range asked
+  for add nothing to that allowance.
+- A place that matches LOW or HIGH of `--range` to 11 digits is inside. A material whose numbers are
+  all set aside has no place, so it isn't counted as outside.
 - A bias is printed to the last digit of the allowed bias, or to its third if that's finer. Intervals
   are rounded outward, ignoring a millionth of that digit, and the verdict goes by the printed ends.
   An end that's on the limit fits.
