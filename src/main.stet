@@ -5,6 +5,7 @@ import system
 import ./assessment
 import ./deming { ErrorRatio }
 import ./level { Level }
+import ./range { Range }
 import ./readings_file
 import ./report
 import ./verdict { Conclusion }
@@ -18,12 +19,17 @@ data Options {
   levels: Levels,
   // the old analyzer's error variance divided by the new one's, for Deming's line
   error_ratio: ErrorRatio = 1.0,
+  // compare only the materials from LOW to HIGH, such as 40:250
+  range: Range?,
 }
 
 type Levels = List<Level> where it.size > 0
 
 Options is cli.Cli {
-  file as "FILE", levels as "-l --level LEVEL:BIAS", error_ratio as "--error-ratio RATIO"
+  file as "FILE",
+  levels as "-l --level LEVEL:BIAS",
+  error_ratio as "--error-ratio RATIO",
+  range as "--range LOW:HIGH"
 }
 
 const trouble_exit_code: u8 = 2
@@ -39,13 +45,14 @@ fn complain(message: Str) -> u8 {
 }
 
 fn main() -> u8 {
-  // What's compared is the file's study, at the levels and the ratio that were asked for.
-  claim before assessment.assess(gathered, levels, ratio) {
+  // What's compared is the file's study, with the levels, ratio and range that were asked for.
+  claim before assessment.assess(gathered, levels, ratio, range) {
     last readings_file.parse returned parsed
       and identical(gathered, parsed.study)
       and last cli.read<Options> returned asked
       and identical(levels, asked.levels[..])
       and identical(ratio, asked.error_ratio)
+      and identical(range, asked.range)
   }
 
   // Nothing is reported on but that file and that assessment.
@@ -71,7 +78,7 @@ fn main() -> u8 {
     return complain("{options.file.text()}: {e.message}")
   }
 
-  assessed = assessment.assess(contents.study, options.levels, options.error_ratio)
+  assessed = assessment.assess(contents.study, options.levels, options.error_ratio, options.range)
   io.write_stdout(report.write(contents, assessed, options.error_ratio)) catch e {
     return complain("the report is incomplete: {e}")
   }

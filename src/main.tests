@@ -322,8 +322,9 @@ fn golden_text(name: Str) -> Text {
 }
 
 // Runs the command on golden/NAME.csv, and expects the report in golden/NAME.txt.
-fn expect_report(name: Str, levels: Str, exit_code: u8) {
-  options = levels.words().map(level => "--level {level}").join(" ")
+fn expect_report(name: Str, levels: Str, exit_code: u8, range: Str? = none) {
+  var options = levels.words().map(level => "--level {level}").join(" ")
+  if range is some(ends) { options.add(" --range {ends}") }
   run("in.csv {options}", golden_text("{name}.csv"), result => {
     expect result == CommandResult { exit_code, stdout: golden_text("{name}.txt") }
   })
@@ -670,5 +671,66 @@ test "rows that are set aside give the reports of the files without them and wit
     }
 
     expect found == expected
+  })
+}
+
+const curved_readings: [u8] = embed "../examples/curved.csv"
+const curved_report: [u8] = embed "../examples/curved.txt"
+
+test "the README's curved study agrees over a narrower range" with scenarios {
+  arguments = "in.csv --level 70:6 --level 126:8% --level 200:8%"
+  run(arguments, curved_readings.utf8_lossy(), result => {
+    expect result.exit_code == 3 and result.stdout.contains("The relation is curved")
+  })
+
+  run("{arguments} --range 40:250", curved_readings.utf8_lossy(), result => {
+    expect result == CommandResult { exit_code: 0, stdout: curved_report.utf8_lossy() }
+  })
+}
+
+test "a level beyond the pairs that remain gets no verdict, even inside the range" with scenarios {
+  expect_report("curved_and_high", "70:6 126:8% 248:8% 300:8%", exit_code: 1, range: "30:250.0")
+}
+
+test "repeats are inside or outside the range together, by their mean" with scenarios {
+  expect_report("mean_on_the_end", "0.07:0.03", exit_code: 0, range: "0:0.15")
+}
+
+test "a material with no pair is outside by its place, if it has one" with scenarios {
+  expect_report("unpaired_places", "-2:1 3:1", exit_code: 0, range: "-10:8")
+}
+
+test "the range is on the report even with nothing outside it" with scenarios {
+  expect_report("none_outside", "3:1", exit_code: 0, range: "-30:30")
+}
+
+test "a range may leave too few pairs for the lines" with scenarios {
+  expect_report("two_inside", "1:1", exit_code: 3, range: "0:2")
+}
+
+test "a range that isn't a number and a higher one stops the run" with scenarios {
+  ends = each("5:5", "40:", ":40", "40", "9:-9", "0:5%", "")
+  run("in.csv --level 3:1 --range {ends}", golden_text("none_outside.csv"), result => {
+    expect result.exit_code == 2 and result.stdout == ""
+    expect result.stderr.lines()[0].contains("--range")
+  })
+}
+
+test "the help lists --range" with scenarios {
+  run("--help", "", result => { expect result.stdout.contains("--range LOW:HIGH") })
+}
+
+test "the marks of a material outside the range are still in the totals" with scenarios {
+  run("in.csv -l 11:1 --range 100:200", untidy, result => {
+    expect result.exit_code == 3
+    expect result.stdout.starts_with("""
+      Readings
+        Range asked for: 100 to 200, with 3 materials outside it
+        0 pairs from 1 material, 0 of them averaged from repeats
+        3 readings excluded as beyond range: 1 old, 2 new
+        Material c is left out: 1 old reading beyond range, 1 new reading beyond range
+        Columns not used: note
+
+      """)
   })
 }

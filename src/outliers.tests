@@ -9,7 +9,8 @@ fn outliers_among(points: [(Int, Int)], exponent: Int = 0) -> List<Int> {
     gathered.add("{at}", :value(x), :value(y))
   }
 
-  assessment.assess(gathered, [], 1.0).outliers.map(each => each.name.to_int() else panic("named"))
+  assessment.assess(gathered, [], 1.0, none).outliers
+    .map(each => each.name.to_int() else panic("named"))
 }
 
 fn on_the_line(count: Int) -> List<(Int, Int)> {

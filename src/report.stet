@@ -10,6 +10,7 @@ import ./interval { Estimate, Interval }
 import ./level { Level }
 import ./number
 import ./outliers { NamedPair }
+import ./range { Range }
 import ./readings_file { Contents }
 import ./study { AsideCount, AsideRow, Material, Repeats }
 import ./verdict { Conclusion, Objection, Verdict }
@@ -27,7 +28,7 @@ pub fn write(contents: Contents, assessed: Assessment, ratio: ErrorRatio) -> Tex
   }
 
   compared = assessed.compared
-  var sections: List<Text> = [readings(contents, compared.tested_range)]
+  var sections: List<Text> = [readings(contents, assessed.asked, compared.tested_range)]
   if contents.study.aside_count() is some(count) {
     sections.push(rows_set_aside(contents.study.aside, count))
   }
@@ -44,8 +45,8 @@ pub fn write(contents: Contents, assessed: Assessment, ratio: ErrorRatio) -> Tex
   sections.join("\n")
 }
 
-fn readings(contents: Contents, tested_range: Interval?) -> Text {
-  materials = contents.study.materials.values()
+fn readings(contents: Contents, asked: Range?, tested_range: Interval?) -> Text {
+  materials = contents.study.inside(asked)
   used = materials.filter(material => material.has_pair())
   repeated = used.count(each => each.on_old.values.size > 1 or each.on_new.values.size > 1)
   excluded = contents.study.excluded()
@@ -56,6 +57,10 @@ fn readings(contents: Contents, tested_range: Interval?) -> Text {
     "{(excluded.on_old + excluded.on_new).with_noun("reading")} excluded as beyond range: "
       + "{excluded.on_old} old, {excluded.on_new} new",
   ]
+  if asked is some(range) {
+    lines.insert(0, range_asked_for(range, outside: contents.study.materials.size - materials.size))
+  }
+
   lines.append(materials.filter_map(material => remark_on(material)))
   if not contents.unused_columns.is_empty() {
     lines.push("Columns not used: {contents.unused_columns.join(", ")}")
@@ -70,6 +75,11 @@ fn readings(contents: Contents, tested_range: Interval?) -> Text {
   }
 
   section("Readings", lines)
+}
+
+fn range_asked_for(range: Range, outside: Int) -> Text {
+  "Range asked for: {exact(range.low)} to {exact(range.high)}, "
+    + "with {outside.with_noun("material")} outside it"
 }
 
 fn remark_on(material: Material) -> Text? {

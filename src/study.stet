@@ -2,6 +2,7 @@
 import math
 import unicode
 import ./number
+import ./range { Range }
 
 pub type Reading = value(F64) | beyond_range | blank
 
@@ -138,10 +139,17 @@ pub fn Material.has_pair(self) -> Bool {
   not @on_old.values.is_empty() and not @on_new.values.is_empty()
 }
 
+fn Material.place(self) -> F64? { mean_of(@on_old.values) else mean_of(@on_new.values) }
+
+// Nothing is outside if no range was asked for, and nor is a material with no place.
+fn Material.is_outside(self, asked: Range?) -> Bool {
+  asked is some(range) and @place() is some(place) and range.excludes(place)
+}
+
 // Returns none unless the material has both a reading beyond range and a number.
 fn Material.marked_place(self) -> F64? {
   if @on_old.beyond_range == 0 and @on_new.beyond_range == 0 { return none }
-  mean_of(@on_old.values) else mean_of(@on_new.values)
+  @place()
 }
 
 pub fn Material.pair(self, rounding_step: F64) -> Pair? {
@@ -188,24 +196,31 @@ spec fn is_pair_of(pair: Pair, rows: [Row], key: Str) -> Bool {
     and identical(mean_of(new_numbers(rows, key)), some(pair.on_new))
 }
 
-fn Study.rounding_step(self) -> F64 {
-  used = @materials.values().filter(material => material.has_pair())
+// Returns the materials that are compared, in the file's order.
+pub fn Study.inside(self, asked: Range?) -> List<Material> {
+  @materials.values().filter(material => not material.is_outside(asked))
+}
+
+fn Study.rounding_step(self, asked: Range?) -> F64 {
+  used = @inside(asked).filter(material => material.has_pair())
   number.rounding_step(used.flat_map(material => material.on_old.values + material.on_new.values))
 }
 
 // The pairs are sorted, so that nothing that's worked out from them depends on the order of rows.
 // Pairs with equal means may still differ in step, which only the cusum reads, and it sorts again.
-pub fn Study.pairs(self) -> List<Pair> {
-  // There's one pair for each material that has a number from both analyzers.
-  claim result.size == @materials.values().count(material => material.has_pair())
+pub fn Study.pairs(self, asked: Range? = none) -> List<Pair> {
+  // There's one pair for each material inside the range that has a number from both analyzers.
+  claim result.size == @inside(asked).count(material => material.has_pair())
 
   // It's the mean of the numbers in that material's rows, with old as old and new as new.
   claim every pair in result {
     any key, _ in @materials { is_pair_of(pair, @rows, key) }
   }
 
-  claim every key, _ in @materials {
-    if old_numbers(@rows, key).size > 0 and new_numbers(@rows, key).size > 0 {
+  claim every key, material in @materials {
+    if not material.is_outside(asked)
+        and old_numbers(@rows, key).size > 0
+        and new_numbers(@rows, key).size > 0 {
       any pair in result { is_pair_of(pair, @rows, key) }
     }
   }
@@ -213,15 +228,15 @@ pub fn Study.pairs(self) -> List<Pair> {
   // No material's pair stands in for another's.
   claim is_permutation(
     result,
-    @materials.values().filter_map(material => material.pair(@rounding_step())),
+    @inside(asked).filter_map(material => material.pair(@rounding_step(asked))),
   )
 
   claim every at in 1..result.size {
     (result[at - 1].on_old, result[at - 1].on_new) <= (result[at].on_old, result[at].on_new)
   }
 
-  rounding_step = @rounding_step()
-  in_order(@materials.values().filter_map(material => material.pair(rounding_step)))
+  rounding_step = @rounding_step(asked)
+  in_order(@inside(asked).filter_map(material => material.pair(rounding_step)))
 }
 
 fn in_order(pairs: [Pair]) -> List<Pair> {
@@ -299,24 +314,26 @@ spec fn is_marked(rows: [Row], key: Str) -> Bool {
     or rows.count(row => row.key == key and row.on_new is :beyond_range) > 0
 }
 
-pub fn Study.summary(self) -> Summary {
-  claim identical(result.pairs, @pairs())
+pub fn Study.summary(self, asked: Range?) -> Summary {
+  claim identical(result.pairs, @pairs(asked))
   claim result.aside_count == @aside_count()
 
-  // A marked material's place is listed whether or not it makes a pair, and no other place is.
+  // A marked material inside the range has its place listed, whether or not it makes a pair. No
+  // other place is listed.
   claim identical(
     result.marked_places,
-    @materials.keys().filter_map(key => if is_marked(@rows, key) {
-      mean_of(old_numbers(@rows, key)) else mean_of(new_numbers(@rows, key))
-    } else {
-      none
-    }),
+    @materials.keys()
+      .filter_map(key => if is_marked(@rows, key) and not @materials[key].is_outside(asked) {
+        mean_of(old_numbers(@rows, key)) else mean_of(new_numbers(@rows, key))
+      } else {
+        none
+      }),
   )
 
-  marked_places = @materials.values().filter_map(material => material.marked_place())
+  marked_places = @inside(asked).filter_map(material => material.marked_place())
   Summary {
-    pairs: @pairs(),
-    rounding: @rounding_step(),
+    pairs: @pairs(asked),
+    rounding: @rounding_step(asked),
     marked_places,
     aside_count: @aside_count(),
   }
