@@ -734,3 +734,49 @@ test "the marks of a material outside the range are still in the totals" with sc
       """)
   })
 }
+
+// The analyzers match on materials at 1 to 60, each named for its place.
+fn sixty_matched() -> Text {
+  with_reasons + List.filled_by(60, at => "{at + 1},{at + 1},{at + 1},\n").join("")
+}
+
+test "a row that's set aside outside the range stays on the record" with scenarios {
+  run("in.csv -l 9:1 --range 1:40", sixty_matched() + "50,50,500,slip\n", result => {
+    sections = sections_of(result.stdout)
+    expect result.exit_code == 0
+    expect sections["Set aside"]
+      == "  Line 62, material 50 (old 50, new 500): slip\n"
+        + "  Materials with a reading set aside: 1, where agreement allows 2"
+    expect sections["Bias with nothing set aside"]
+      == sections["Bias (new minus old)"]
+        + "\n  With nothing set aside, the result is INTERCHANGEABLE"
+  })
+}
+
+test "a range shrinks the allowance, and hides no material that's set aside" with scenarios {
+  (high, allowed) = each((39, 1), (40, 2))
+  second = each("6,6,6", "6,600,6", "50,50,50")
+  run("in.csv -l 9:1 --range 1:{high}", sixty_matched() + "5,5,5,clot\n{second},clot\n", result => {
+    expect result.stdout.contains("set aside: 2, where agreement allows {allowed}\n")
+    expect result.exit_code == if allowed == 2 { 0 } else { 3 }
+  })
+}
+
+test "with nothing set aside, materials are placed by all their rows" with scenarios {
+  (row, outcome) = each(
+    ("6,600,6", "INTERCHANGEABLE"),      // This row takes its material outside.
+    ("extra,400,4", "INTERCHANGEABLE"),  // This gives its material a place, which is outside.
+    ("41,1,400", "UNDECIDED"),           // This brings its material inside.
+  )
+  arguments = "in.csv -l 9:1 --range 1:40"
+  var whole = ""
+  run(arguments, sixty_matched() + "{row},\n", result => {
+    whole = sections_of(result.stdout)["Bias (new minus old)"]
+  })
+
+  run(arguments, sixty_matched() + "{row},slip\n", result => {
+    expect result.exit_code == 0 and result.stdout.contains("with 20 materials outside it")
+    expect sections_of(result.stdout)["Bias with nothing set aside"]
+      == "{whole}\n  With nothing set aside, the result is {outcome}"
+  })
+}

@@ -196,6 +196,10 @@ spec fn is_pair_of(pair: Pair, rows: [Row], key: Str) -> Bool {
     and identical(mean_of(new_numbers(rows, key)), some(pair.on_new))
 }
 
+fn Study.has_outside(self, key: Str, asked: Range?) -> Bool {
+  @materials.get(key) is some(material) and material.is_outside(asked)
+}
+
 // Returns the materials that are compared, in the file's order.
 pub fn Study.inside(self, asked: Range?) -> List<Material> {
   @materials.values().filter(material => not material.is_outside(asked))
@@ -274,24 +278,27 @@ spec fn has_reading(row: AsideRow) -> Bool {
 }
 
 // Returns none if no row is set aside.
-pub fn Study.aside_count(self) -> AsideCount? {
+pub fn Study.aside_count(self, asked: Range?) -> AsideCount? {
   claim (result is none) == @aside.is_empty()
 
-  // A material counts once if a number or a mark of its own is set aside.
+  // A material counts once if a number or a mark of its own is set aside, wherever its place is.
   claim if result is some(count) {
     count.materials
       == Set.of(@aside.filter(row => has_reading(row)).map(row => key_of(row.name))).size
   }
 
-  // What's allowed goes by the pairs that there would be with nothing set aside.
+  // What's allowed goes by the pairs that there would be with nothing set aside, in the file
+  // without the materials that are outside the range.
   claim if result is some(count) {
+    whole = @with_nothing_set_aside().materials
     count.allowed
-      == max(@with_nothing_set_aside().materials.values().count(each => each.has_pair()) / 20, 1)
+      == max(whole.count((key, each) => each.has_pair() and not @has_outside(key, asked)) / 20, 1)
   }
 
   if @aside.is_empty() { return none }
   with_reading = @aside.filter(row => row.on_old is not :blank or row.on_new is not :blank)
-  pairs = @with_nothing_set_aside().materials.values().count(material => material.has_pair())
+  pairs = @with_nothing_set_aside().materials
+    .count((key, material) => material.has_pair() and not @has_outside(key, asked))
   AsideCount {
     materials: Set.of(with_reading.map(row => key_of(row.name))).size,
     allowed: max(pairs / pairs_per_material_aside, 1),
@@ -316,7 +323,7 @@ spec fn is_marked(rows: [Row], key: Str) -> Bool {
 
 pub fn Study.summary(self, asked: Range?) -> Summary {
   claim identical(result.pairs, @pairs(asked))
-  claim result.aside_count == @aside_count()
+  claim result.aside_count == @aside_count(asked)
 
   // A marked material inside the range has its place listed, whether or not it makes a pair. No
   // other place is listed.
@@ -335,7 +342,7 @@ pub fn Study.summary(self, asked: Range?) -> Summary {
     pairs: @pairs(asked),
     rounding: @rounding_step(asked),
     marked_places,
-    aside_count: @aside_count(),
+    aside_count: @aside_count(asked),
   }
 }
 

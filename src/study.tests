@@ -173,6 +173,6 @@ test "a material counts once if a number or a mark of its own is set aside" (
 
   materials =
     Name.all.count(name => rows.any(row => row.0 == name and row != (name, :empty, :empty)))
-  expect study.aside_count()
+  expect study.aside_count(none)
     == if rows.is_empty() { none } else { some(AsideCount { materials, allowed: 1 }) }
 }
