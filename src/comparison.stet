@@ -51,7 +51,7 @@ spec fn is_borne_out(level: Level, summary: Summary) -> Bool {
   range_of(summary.pairs) is some(range)
     and nearby.has_pair_near(level, summary.pairs, range)
     and not nearby.has_mark_near(level, summary)
-    and not nearby.is_contradicted(level, summary.pairs)
+    and not nearby.is_contradicted(level, summary)
 }
 
 spec fn has_too_many_aside(summary: Summary) -> Bool {

@@ -780,3 +780,14 @@ test "with nothing set aside, materials are placed by all their rows" with scena
       == "{whole}\n  With nothing set aside, the result is {outcome}"
   })
 }
+
+// The analyzers match from 10 to 600, and the last pair inside the range, at 610, reads 8 high.
+test "a range can't hide the nearest pairs that contradict a level" with scenarios {
+  (outside, exit_code) = each(("611,619", 3), ("611,611", 0), ("621,629", 0), ("611,>618", 0))
+  rows = List.filled_by(60, at => "{at},{10 * (at + 1)},{10 * (at + 1) + at * 7 % 9 - 4}\n")
+  run("in.csv -l 610:6 --range 0:610", file_of(rows) + "last,610,618\nnext,{outside}\n", result => {
+    expect result.exit_code == exit_code
+    expect result.stdout.ends_with("At 610, the nearest pairs differ by more than is allowed.\n")
+      == (exit_code == 3)
+  })
+}

@@ -29,7 +29,13 @@ pub spec fn has_mark_near(level: Level, summary: Summary) -> Bool {
   any place in summary.marked_places { is_among_nearest(place, level, summary.pairs) }
 }
 
-pub spec fn is_contradicted(level: Level, pairs: [Pair]) -> Bool {
+// A narrower range can't hide what the file's nearest pairs show.
+pub spec fn is_contradicted(level: Level, summary: Summary) -> Bool {
+  is_contradicted_by(level, summary.pairs)
+    or is_contradicted_by(level, summary.pairs + summary.outside_pairs)
+}
+
+spec fn is_contradicted_by(level: Level, pairs: [Pair]) -> Bool {
   nearest = pairs.filter(pair => is_among_nearest(pair.on_old, level, pairs))
   high = nearest.count(
     pair => is_over(pair.on_new - pair.on_old, level.allowed, pair.on_old, pair.on_new)
@@ -51,20 +57,39 @@ pub fn objection(level: Level, summary: Summary, tested: Interval) -> Objection?
     some(:too_many_set_aside) => false
     else => has_pair_near(level, summary.pairs, tested)
       and not has_mark_near(level, summary)
-      and (result is some(:nearest_pairs_differ)) == is_contradicted(level, summary.pairs)
+      and (result is some(:nearest_pairs_differ)) == is_contradicted(level, summary)
   }
 
   pairs = summary.pairs
   tenth = (tested.high - tested.low) / 10.0
   if pairs.all(pair => is_farther(pair.on_old, level, tenth)) { return :no_pair_near }
 
-  reach = second_shortest(pairs.map(pair => (pair.on_old - level.value).abs()))
-  prove every place: F64 {
-    is_within(place, level, reach) == is_among_nearest(place, level, pairs)
-  }
-
+  reach = reach_of_nearest(level, pairs)
   if summary.marked_places.any(place => not is_farther(place, level, reach)) { return :mark_nearby }
 
+  if nearest_differ(level, pairs) or nearest_differ(level, pairs + summary.outside_pairs) {
+    return :nearest_pairs_differ
+  }
+
+  none
+}
+
+fn reach_of_nearest(level: Level, pairs: [Pair]) -> F64 {
+  require pairs.size >= 2
+
+  claim every place: F64 {
+    is_within(place, level, result) == is_among_nearest(place, level, pairs)
+  }
+
+  second_shortest(pairs.map(pair => (pair.on_old - level.value).abs()))
+}
+
+fn nearest_differ(level: Level, pairs: [Pair]) -> Bool {
+  require pairs.size >= 2
+
+  claim result == is_contradicted_by(level, pairs)
+
+  reach = reach_of_nearest(level, pairs)
   nearest = pairs.filter(pair => not is_farther(pair.on_old, level, reach))
   prove identical(nearest, pairs.filter(pair => is_among_nearest(pair.on_old, level, pairs)))
   high = nearest.count(
@@ -73,7 +98,7 @@ pub fn objection(level: Level, summary: Summary, tested: Interval) -> Objection?
   low = nearest.count(
     pair => number.exceeds(pair.on_old - pair.on_new, level.allowed, pair.magnitude())
   )
-  if 2 * max(high, low) > nearest.size { :nearest_pairs_differ } else { none }
+  2 * max(high, low) > nearest.size
 }
 
 fn is_farther(place: F64, level: Level, distance: F64) -> Bool {

@@ -243,6 +243,13 @@ pub fn Study.pairs(self, asked: Range? = none) -> List<Pair> {
   in_order(@inside(asked).filter_map(material => material.pair(rounding_step)))
 }
 
+// These have no step, since no check reads them.
+fn Study.outside_pairs(self, asked: Range?) -> List<Pair> {
+  @materials.values()
+    .filter(material => material.is_outside(asked))
+    .filter_map(material => material.pair(0.0))
+}
+
 fn in_order(pairs: [Pair]) -> List<Pair> {
   claim is_permutation(result, pairs)
   claim every at in 1..result.size {
@@ -314,6 +321,7 @@ pub data Summary {
   rounding: Rounding,
   marked_places: List<F64>,  // These are the places of the materials with a reading beyond range.
   aside_count: AsideCount? = none,
+  outside_pairs: List<Pair> = [],  // These are never fitted, but may contradict a level near them.
 }
 
 spec fn is_marked(rows: [Row], key: Str) -> Bool {
@@ -343,6 +351,7 @@ pub fn Study.summary(self, asked: Range?) -> Summary {
     rounding: @rounding_step(asked),
     marked_places,
     aside_count: @aside_count(asked),
+    outside_pairs: @outside_pairs(asked),
   }
 }
 
