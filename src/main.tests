@@ -791,3 +791,51 @@ test "a range can't hide the nearest pairs that contradict a level" with scenari
       == (exit_code == 3)
   })
 }
+
+test "a material outside the range is no outlier, and doesn't set the rounding" with scenarios {
+  arguments = "in.csv -l 140:2 -l 141:2.5 -l 139:1.8 -l 134:1.4 --range 120:160"
+  run(arguments, golden_text("always_two_high.csv") + "wild,170.1,999\n", result => {
+    expect result.stdout.replace("  Range asked for: 120 to 160, with 1 material outside it\n", "")
+      == golden_text("always_two_high.txt")
+  })
+}
+
+// A material on either end of the range has one repeat on each side of it.
+test "a range gives the report of the file without the materials outside it, in any units" (
+  seed: u16,
+  start: i16,
+  exponent: Exponent,
+) with scenarios {
+  var rng = random.new(seed)
+  vials = draw_vials(edit rng, start)
+  low = Int(start) - 5 + rng.below(30)
+  high = low + 1 + rng.below(45)
+  is_outside =
+    vials.map(vial => (vial.on_old else vial.on_new) is some(place) and not low <= place <= high)
+  rows = rows_of(vials, exponent)
+  whole = file_of(rows)
+  cut = file_of(rows.filter(row => not is_outside[row.cut(',').0.to_int() else panic("no name")]))
+
+  var levels = "-l 1e20:1", contradicted = "-l 1e20:1"
+  unmarked = vials.map(vial => Vial { ..vial, is_marked: false })
+  for level in low..=high {
+    option = " -l {level}e{exponent}:2e{exponent}"
+    if plain_reason(unmarked, level, allowed: 2) == :contradicted {
+      contradicted.add(option)
+    } else {
+      levels.add(option)
+    }
+  }
+
+  ends = [low, high].map(end => F64.from_decimal(end, exponent).without_exponent())
+  outside = is_outside.count(each => each).with_noun("material")
+  scenarios.run(main, autostart: false, files: [("whole", whole.bytes), ("cut", cut.bytes)], () => {
+    narrowed = "whole --range {low}e{exponent}:{high}e{exponent}"
+    (actual, plain) = (run_command("{narrowed} {levels}"), run_command("cut {levels}"))
+    var expected = plain.stdout.lines().map(line => copy line)
+    expected[2] = run_command("whole -l 1:1").stdout.lines()[2]  // This has the totals of marks.
+    expected.insert(1, "  Range asked for: {ends.join(" to ")}, with {outside} outside it")
+    expect actual == CommandResult { ..plain, stdout: expected.join("\n") + "\n" }
+    expect not run_command("{narrowed} {contradicted}").stdout.contains("agrees")
+  })
+}
