@@ -15,6 +15,8 @@ pub data Assessment {
 
 pub fn assess(gathered: Study, levels: [Level], ratio: ErrorRatio, asked: Range?) -> Assessment
     uses nothing {
+  claim identical(result.asked, asked)
+
   // The verdicts come from the study alone, whichever outliers are named.
   claim identical(result.compared, comparison.compare(gathered.summary(asked), levels, ratio))
 

@@ -2,7 +2,7 @@
 import math
 import unicode
 import ./number
-import ./range { Range }
+import ./range { Range, is_beyond }
 
 pub type Reading = value(F64) | beyond_range | blank
 
@@ -141,15 +141,24 @@ pub fn Material.has_pair(self) -> Bool {
 
 fn Material.place(self) -> F64? { mean_of(@on_old.values) else mean_of(@on_new.values) }
 
+// This goes by a material's mean, so its repeats are inside or outside together.
+spec fn lies_outside(material: Material, asked: Range?) -> Bool {
+  asked is some(range)
+    and (mean_of(material.on_old.values) else mean_of(material.on_new.values)) is some(place)
+    and is_beyond(place, range)
+}
+
 // Nothing is outside if no range was asked for, and nor is a material with no place.
 fn Material.is_outside(self, asked: Range?) -> Bool {
+  claim result == lies_outside(self, asked)
+
   asked is some(range) and @place() is some(place) and range.excludes(place)
 }
 
-// Returns none unless the material has both a reading beyond range and a number.
-fn Material.marked_place(self) -> F64? {
+// Returns none unless the material has both a reading beyond range and a place that's compared.
+fn Material.marked_place(self, asked: Range?) -> F64? {
   if @on_old.beyond_range == 0 and @on_new.beyond_range == 0 { return none }
-  @place()
+  if @is_outside(asked) { none } else { @place() }
 }
 
 pub fn Material.pair(self, rounding_step: F64) -> Pair? {
@@ -197,11 +206,16 @@ spec fn is_pair_of(pair: Pair, rows: [Row], key: Str) -> Bool {
 }
 
 fn Study.has_outside(self, key: Str, asked: Range?) -> Bool {
+  claim result == (@materials.has(key) and lies_outside(@materials[key], asked))
+
   @materials.get(key) is some(material) and material.is_outside(asked)
 }
 
 // Returns the materials that are compared, in the file's order.
 pub fn Study.inside(self, asked: Range?) -> List<Material> {
+  claim identical(result, @materials.values().filter(each => not lies_outside(each, asked)))
+  claim if asked is none { identical(result, @materials.values()) }
+
   @materials.values().filter(material => not material.is_outside(asked))
 }
 
@@ -218,15 +232,22 @@ pub fn Study.pairs(self, asked: Range? = none) -> List<Pair> {
 
   // It's the mean of the numbers in that material's rows, with old as old and new as new.
   claim every pair in result {
-    any key, _ in @materials { is_pair_of(pair, @rows, key) }
+    any key, material in @materials {
+      is_pair_of(pair, @rows, key) and not lies_outside(material, asked)
+    }
   }
 
   claim every key, material in @materials {
-    if not material.is_outside(asked)
+    if not lies_outside(material, asked)
         and old_numbers(@rows, key).size > 0
         and new_numbers(@rows, key).size > 0 {
       any pair in result { is_pair_of(pair, @rows, key) }
     }
+  }
+
+  // The harm: a pair from beyond the range that was asked for.
+  claim if asked is some(range) {
+    every pair in result { not is_beyond(pair.on_old, range) }
   }
 
   // No material's pair stands in for another's.
@@ -240,11 +261,42 @@ pub fn Study.pairs(self, asked: Range? = none) -> List<Pair> {
   }
 
   rounding_step = @rounding_step(asked)
-  in_order(@inside(asked).filter_map(material => material.pair(rounding_step)))
+  inside = @inside(asked)
+  prove every each in inside {
+    any _, material in @materials {
+      identical(each, material) and not lies_outside(material, asked)
+    }
+  }
+
+  prove every _, material in @materials {
+    if not lies_outside(material, asked) {
+      any each in inside { identical(each, material) }
+    }
+  }
+
+  pairs = inside.filter_map(material => material.pair(rounding_step))
+  prove every pair in pairs {
+    any key, material in @materials {
+      is_pair_of(pair, @rows, key) and not lies_outside(material, asked)
+    }
+  }
+
+  in_order(pairs)
 }
 
 // These have no step, since no check reads them.
 fn Study.outside_pairs(self, asked: Range?) -> List<Pair> {
+  // The range hides no pair from the levels near it.
+  claim every key, material in @materials {
+    if lies_outside(material, asked)
+        and old_numbers(@rows, key).size > 0
+        and new_numbers(@rows, key).size > 0 {
+      any pair in result { is_pair_of(pair, @rows, key) }
+    }
+  }
+
+  claim result.size == @materials.values().count(each => each.is_outside(asked) and each.has_pair())
+
   @materials.values()
     .filter(material => material.is_outside(asked))
     .filter_map(material => material.pair(0.0))
@@ -297,15 +349,18 @@ pub fn Study.aside_count(self, asked: Range?) -> AsideCount? {
   // What's allowed goes by the pairs that there would be with nothing set aside, in the file
   // without the materials that are outside the range.
   claim if result is some(count) {
-    whole = @with_nothing_set_aside().materials
-    count.allowed
-      == max(whole.count((key, each) => each.has_pair() and not @has_outside(key, asked)) / 20, 1)
+    whole = @with_nothing_set_aside().materials.entry_list()
+    count.allowed == max(
+      whole.count(each => each.value.has_pair() and not @has_outside(each.key, asked)) / 20,
+      1,
+    )
   }
 
   if @aside.is_empty() { return none }
   with_reading = @aside.filter(row => row.on_old is not :blank or row.on_new is not :blank)
   pairs = @with_nothing_set_aside().materials
-    .count((key, material) => material.has_pair() and not @has_outside(key, asked))
+    .entry_list()
+    .count(each => each.value.has_pair() and not @has_outside(each.key, asked))
   AsideCount {
     materials: Set.of(with_reading.map(row => key_of(row.name))).size,
     allowed: max(pairs / pairs_per_material_aside, 1),
@@ -329,27 +384,32 @@ spec fn is_marked(rows: [Row], key: Str) -> Bool {
     or rows.count(row => row.key == key and row.on_new is :beyond_range) > 0
 }
 
-pub fn Study.summary(self, asked: Range?) -> Summary {
-  claim identical(result.pairs, @pairs(asked))
-  claim result.aside_count == @aside_count(asked)
-
+fn Study.marked_places(self, asked: Range?) -> List<F64> {
   // A marked material inside the range has its place listed, whether or not it makes a pair. No
   // other place is listed.
   claim identical(
-    result.marked_places,
+    result,
     @materials.keys()
-      .filter_map(key => if is_marked(@rows, key) and not @materials[key].is_outside(asked) {
+      .filter_map(key => if is_marked(@rows, key) and not lies_outside(@materials[key], asked) {
         mean_of(old_numbers(@rows, key)) else mean_of(new_numbers(@rows, key))
       } else {
         none
       }),
   )
 
-  marked_places = @inside(asked).filter_map(material => material.marked_place())
+  @materials.keys().filter_map(key => @materials[key].marked_place(asked))
+}
+
+pub fn Study.summary(self, asked: Range?) -> Summary {
+  claim identical(result.pairs, @pairs(asked))
+  claim result.aside_count == @aside_count(asked)
+  claim identical(result.outside_pairs, @outside_pairs(asked))
+  claim identical(result.marked_places, @marked_places(asked))
+
   Summary {
     pairs: @pairs(asked),
     rounding: @rounding_step(asked),
-    marked_places,
+    marked_places: @marked_places(asked),
     aside_count: @aside_count(asked),
     outside_pairs: @outside_pairs(asked),
   }
