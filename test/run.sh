@@ -45,6 +45,14 @@ expect_text out 'Line 102001, material 39 (old 30, new 300): clot'
 expect_text out 'Materials with a reading set aside: 51, where agreement allows 50'
 expect_text out 'At 100, too many materials were set aside to show agreement.'
 
+# Far more materials than could be fitted, of which the range keeps 200.
+awk 'BEGIN {
+  print "material,old,new"
+  for (i = 1; i <= 100000; i++) print i "," i "," 3 + i + (i * 7 % 5 - 2)
+}' > wide
+expect_exit 0 "$PROGRAM" wide --level 100:6 --range -5:200
+expect_text out 'Range asked for: -5 to 200, with 99,800 materials outside it'
+
 # A report that's lost isn't a success.
 if [ -w /dev/full ]; then
   expect_exit 2 sh -c '"$PROGRAM" in --level 1:1 > /dev/full'
