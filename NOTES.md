@@ -64,6 +64,7 @@ that would break a rule below, the rule is kept.
 - Agreement allows a number or a mark to be set aside in a twentieth of as many materials as would
   make pairs with nothing set aside, rounded down, but at least 1. Materials outside the range asked
   for add nothing to that allowance.
+- If `--range` is given twice, the last one counts.
 - A place that matches LOW or HIGH of `--range` to 11 digits is inside. A material whose numbers are
   all set aside has no place, so it isn't counted as outside.
 - A bias is printed to the last digit of the allowed bias, or to its third if that's finer. Intervals

@@ -30,6 +30,7 @@ The readings in that file are made up. [The report](examples/glucose.txt) ends l
 - `--error-ratio RATIO` is the old analyzer's error variance divided by the new one's, for Deming's
   line. It's 1 unless you give it. Unequal errors need it: without it, a level near an end of the
   range can agree though its bias is too large.
+- `--range LOW:HIGH` compares [only the materials in that range](#comparing-a-narrower-range).
 - The exit code is 0 for interchangeable, 1 for not interchangeable, 3 for undecided and 2 for an error.
 
 ## The file
@@ -93,6 +94,41 @@ than three times the readings' rounding.
 by its material's repeats, or hidden by wide scatter or by many other bad readings. And a slip on
 both analyzers can leave a pair on the line. So check the readings even if none is named.
 
+## Comparing a narrower range
+
+In examples/curved.csv, the new analyzer falls behind at high concentrations. At
+`--level 70:6 --level 126:8% --level 200:8%` the report ends:
+
+    Conclusion: UNDECIDED
+      The relation is curved, so the straight lines may misstate the bias. Check the
+      calibration, or compare a narrower range.
+
+Run it again on the straight part:
+
+    tmp/agreement examples/curved.csv --level 70:6 --level 126:8% --level 200:8% --range 40:250
+
+The result is now INTERCHANGEABLE, and [the report](examples/curved.txt) begins:
+
+    Readings
+      Range asked for: 40 to 250, with 12 materials outside it
+      40 pairs from 40 materials, 0 of them averaged from repeats
+      0 readings excluded as beyond range: 0 old, 0 new
+      Tested range: 42 to 237 on the old analyzer
+
+LOW has to be less than HIGH, and either may be negative. A material is outside, with all its
+repeats, if its place is below LOW or above HIGH. Its place is its old mean, or its new mean if it
+has no old number. Exactly LOW or HIGH is inside, and a material with no number isn't outside.
+
+The report and the exit code are those of the file without the materials that are outside. So a level
+of 248 would get no verdict here, since the pairs that remain stop at 237. But a range can't hide
+these:
+- **Marks.** The totals still count every reading that's beyond an analyzer's range.
+- **Rows set aside.** All are listed, and their materials count against what agreement allows, even
+  from outside the range. The materials outside add nothing to that allowance. The result with
+  nothing set aside is what the same command would give with that column blank, so there each
+  material is placed by all its rows.
+- **A level's nearest pairs.** The third reason below is tried on the whole file's pairs too.
+
 ## The verdicts
 
 | Verdict | When |
@@ -155,8 +191,13 @@ Proved for every input, of a run that finishes:
   how a line, its interval and the readings' rounding are worked out.
 - **The conclusion** is "interchangeable" exactly when levels were named and every one agrees, and
   "not interchangeable" exactly when one differs. Once the command line is accepted, the exit code is
-  0 or 1 only for those. The comparison is of the study that was read, at the levels and the ratio
-  that were given, whichever outliers are named.
+  0 or 1 only for those. The comparison is of the study that was read, with the levels, ratio and
+  range that were given, whichever outliers are named.
+- **A narrower range.** The pairs that are fitted are exactly those of the materials whose place
+  isn't outside it, each made from all its repeats. No fitted pair has an old mean outside it. With
+  nothing set aside, the same holds of the places that all the rows give. The proof takes a place
+  that matches an end to 11 digits as inside. That this gets decimals right is only tested, and so
+  is the line that gives the range and the count.
 - **Setting aside.** A row is set aside exactly when it's accepted and has a reason. It's then kept
   with its line, cells and reason, and is in none of the materials or pairs that decide the verdicts.
   The materials with a reading set aside, and how many are allowed, are counted as described above,
@@ -164,9 +205,9 @@ Proved for every input, of a run that finishes:
   with those rows added back, and the report has both sections. What the sections say, finding the
   column, and telling that a reason is blank are only tested.
 - **Repeats.** There's one material for each name, and a row changes only its own. Leaving out
-  the rows that are set aside, each material with a number from both analyzers gives exactly one
-  pair, made from its own rows' numbers, with old as old and new as new. The averaging itself is only
-  tested.
+  the rows that are set aside and the materials outside the range, each material with a number from
+  both analyzers gives exactly one pair, made from its own rows' numbers, with old as old and new as
+  new. The averaging itself is only tested.
 - **Readings beyond range** are never among the numbers that are averaged. The totals count every
   one, for each analyzer, whether or not its material makes a pair or its row is set aside.
 - **Cells.** Every row that the CSV reader gives is looked at once, and a line break in one of its
@@ -189,6 +230,7 @@ Only tested:
 - Which pairs are outliers. That's compared with exact fractions, and tried exactly on each limit.
 - That a report with rows set aside matches those of the file without the rows, and without the
   reasons.
+- That a report with a range matches that of the file without the materials outside it.
 - Working out how the readings were rounded, telling that an interval has no width, and the caution
   that it was widened.
 - Reading the levels and the other options, and that a wrong one exits with 2.
