@@ -124,9 +124,10 @@ of 248 would get no verdict here, since the pairs that remain stop at 237. But a
 these:
 - **Marks.** The totals still count every reading that's beyond an analyzer's range.
 - **Rows set aside.** All are listed, and their materials count against what agreement allows, even
-  from outside the range. The materials outside add nothing to that allowance. The result with
-  nothing set aside is what the same command would give with that column blank, so there each
-  material is placed by all its rows.
+  from outside the range. The materials outside add nothing to that allowance. But one whose numbers
+  are all set aside has no place, so it isn't outside, and can add to it. The result with nothing set
+  aside is what the same command would give with that column blank, so there each material is placed
+  by all its rows.
 - **A level's nearest pairs.** The third reason below is tried on the whole file's pairs too.
 
 ## The verdicts
@@ -176,50 +177,52 @@ the lines are fitted twice.
 
 ## What's proved, and what's only tested
 
+The proofs cover the rules that lead from a row's cells to the verdicts. They don't cover getting
+those cells from the file, the statistics, or the report's wording. They take amounts that match to
+11 digits as equal.
+
 Proved for every input, of a run that finishes:
 - **Verdicts.** A level gets a verdict exactly when it's within the range of the pairs' old means.
   Unless the verdicts are withheld, it agrees exactly when both intervals fit within the allowed bias
-  and none of the four reasons above applies, and differs exactly when both lie beyond it on the
-  same side. A marked material's place comes from its own rows. The proof takes amounts that match
-  to 11 digits as tied. That this gets the ties and edges of decimals right is only tested.
-- **Withholding.** That happens exactly when there are no lines, or the check doesn't find that the
-  new readings rise with the old, or either check finds curvature. The conclusion is then
-  "undecided". The proof takes the fits and the checks' p-values as they come.
-- **Intervals.** The two that are judged are those of the two lines that were fitted to these pairs,
-  at that level, widened by half of the rounding if they have no width, and rounded. If they fit,
-  the fitted ones fit too, to within a ten-millionth of the allowed bias. The proof stops short of
-  how a line, its interval and the readings' rounding are worked out.
-- **The conclusion** is "interchangeable" exactly when levels were named and every one agrees, and
-  "not interchangeable" exactly when one differs. Once the command line is accepted, the exit code is
-  0 or 1 only for those. The comparison is of the study that was read, with the levels, ratio and
-  range that were given, whichever outliers are named.
-- **A narrower range.** The pairs that are fitted are exactly those of the materials whose place
-  isn't outside it, each made from all its repeats. No fitted pair has an old mean outside it. With
-  nothing set aside, the same holds of the places that all the rows give. The proof takes a place
-  that matches an end to 11 digits as inside. That this gets decimals right is only tested, and so
-  is the line that gives the range and the count.
-- **Setting aside.** A row is set aside exactly when it's accepted and has a reason. It's then kept
-  with its line, cells and reason, and is in none of the materials or pairs that decide the verdicts.
-  The materials with a reading set aside, and how many are allowed, are counted as described above,
-  and no level agrees if there are too many. Whenever a row is set aside, the comparison is also made
-  with those rows added back, and the report has both sections. What the sections say, finding the
-  column, and telling that a reason is blank are only tested.
-- **Repeats.** There's one material for each name, and a row changes only its own. Leaving out
-  the rows that are set aside and the materials outside the range, each material with a number from
-  both analyzers gives exactly one pair, made from its own rows' numbers, with old as old and new as
-  new. The averaging itself is only tested.
+  and none of the four reasons above applies. It differs exactly when both lie beyond that bias on
+  the same side.
+- **Withholding.** Verdicts are withheld exactly when the lines can't be fitted, the new readings
+  aren't found to rise with the old, or either check finds curvature. No level then agrees or differs.
+- **Intervals.** A level is judged by the two fitted lines' intervals at that level. One that's found
+  to have no width is first widened by half of the readings' rounding. Widening or rounding an
+  interval can't make it fit, unless it missed by at most a ten-millionth of the allowed bias.
+- **The conclusion** is "interchangeable" exactly when every level agrees, and "not interchangeable"
+  exactly when one differs. Once the command line is accepted, the exit code is 0 or 1 only for those.
+  It comes from the study, levels, ratio and range that were read. Naming an outlier doesn't change it.
+- **A narrower range.** The lines are fitted to exactly the pairs of the materials that aren't outside
+  it, each made from all its repeats. No fitted pair has an old mean outside it. That holds for the
+  result with nothing set aside too, where each material is placed by all its rows.
+- **Setting aside.** A row that doesn't stop the run is set aside exactly when it has a reason. It's
+  kept with its line, cells and reason, and enters no fit that decides the verdicts. No level agrees
+  if more materials have a reading set aside than are allowed, both counted as described above.
+  Whenever a row is set aside, the comparison is also made with nothing set aside, and the report has
+  a section for the rows and one for that result.
+- **Repeats.** There's one material for each name, and a row changes only its own. Each material
+  that's compared gives exactly one pair if it has a number from both analyzers. The pair's old mean
+  comes from that material's old numbers, and its new mean from its new ones.
 - **Readings beyond range** are never among the numbers that are averaged. The totals count every
   one, for each analyzer, whether or not its material makes a pair or its row is set aside.
-- **Cells.** Every row that the CSV reader gives is looked at once, and a line break in one of its
-  cells stops the run. Any other row that isn't empty goes into the study, is set aside or stops
-  the run. It stops the run exactly when it has no name, a mere flag for a reason, or a reading that
-  isn't blank, marked, 0 or a number from 1e-30 to 1e30 in size. Finding the separator, checking the
-  header, naming the right line, and trimming and matching names and flags are only tested.
+- **Rows.** From the first row that's taken to the end of the file, none is skipped or taken twice.
+  Each that isn't empty goes into the study, is set aside or stops the run. A line break in a cell
+  stops the run. Otherwise a row that's valid CSV and isn't empty stops it exactly when it has no
+  name, a bare yes, no, true, false, 0 or 1 for a reason, or a reading that isn't blank, marked, 0 or
+  a number from 1e-30 to 1e30 in size.
 
 The compiler also checks that parsing, comparing and reporting use no clock, file or fresh random
 number, so the same file always gets the same report.
 
 Only tested:
+- Getting the cells from the file: finding the separator, checking the header, starting at the row
+  just under it, and taking each cell from the right column, so that old is old and new is new.
+- Trimming cells, matching names and flags, telling that a name or a reason is blank, and naming the
+  right line.
+- That matching to 11 digits gets decimals right when they tie, or lie exactly on a limit or on an
+  end of the range.
 - The statistics themselves: the means, lines, intervals and checks. They're compared with plain
   versions of the formulas, in exact fractions where ties matter, and with a plain bootstrap. They
   haven't been compared with another statistics package.
@@ -235,5 +238,6 @@ Only tested:
   that it was widened.
 - Reading the levels and the other options, and that a wrong one exits with 2.
 - That rounding goes no farther outward than the next printed digit.
-- That the report prints the verdicts, reasons, intervals, range and totals that were worked out.
+- That the report prints what was worked out: the verdicts, reasons, intervals, ranges and totals,
+  the rows set aside and the result with nothing set aside.
 - That the order of the rows doesn't change the numbers. The pairs are proved to be sorted.
