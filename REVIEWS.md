@@ -77,3 +77,69 @@ No verdict where one could be had:
 In a scratch copy, all 110 claims were still proved after two slips were put in: dropping the first
 row under the header, and reading the column `old` for `new`. README.md had called both of those
 things proved, so its words are corrected.
+
+## 2027-01-07, a second look
+
+The code hasn't changed since the review above, so its bug is still open.
+
+### Bug: after a change of units, rounding hides a bias again, and the level agrees
+
+Phosphate is read to 0.1 mg/dL, and the new analyzer reads 0.2 higher in all 40 pairs. The second
+run has the same readings in mmol/L, to the usual two decimals.
+
+    study() { awk -v k=$1 'BEGIN { print "material,old,new"
+      for (i = 20; i < 60; i++) printf "P%d,%.2f,%.2f\n", i, k*i/10, k*(i+2)/10 }'; }
+    study 1      | tmp/main - --level 4:5.5%
+    study 0.3229 | tmp/main - --level 1.29:5.5%
+
+**Right answer:** UNDECIDED, exit 3, both times. An analyzer that runs 0.24 high, or 6%, gives these
+very readings, so they can't show that the bias is within 5.5%. The first run says so, and widens
+both intervals to +0.150 to +0.250. Converting the readings adds no evidence, and NOTES.md says that
+their rounding is still found "after a change of units".
+
+**What it did:** the second run gives INTERCHANGEABLE, exit 0, with no caution. Against an allowed
+0.07095, Passing-Bablok's interval is +0.06000 to +0.07000, and Deming's is +0.06286 to +0.06617.
+The readings move in steps of 0.03, and the first run's interval converts to +0.048 to +0.081.
+- It's INTERCHANGEABLE with three decimals too, but UNDECIDED with four or five.
+- Of 135 such studies, over eight usual conversions, 35 were INTERCHANGEABLE.
+- In 500 drawn studies of 10 pairs, the true bias was 5.25%, 5.1% was allowed, and the rounding hid
+  the scatter. None agreed in mg/dL. In mmol/L, 7 did with two decimals, and 136 with three.
+
+README.md promises to widen only an interval with no width, and these have a little. I count it
+since the units alone turn the result into a false agreement, of the kind that the ticket "Stop
+agreeing where the readings don't show it" put first. It isn't the known gap of one finer reading.
+
+### For the owner to decide
+
+These follow the rules, but give agreement that may be false. "Two clusters" is 40 matching
+materials, at 40, 42, ... 78 and 400, 402, ... 438. At `--level 240:8%` it's rightly UNDECIDED, since
+no pair is near. "An even study" is 40 matching materials at 40, 45, ... 235.
+
+- **A name used twice makes a pair that was never tested.** In two clusters, add a row of 440, 441
+  under the name of the material at 40. They're averaged to 240, and it's INTERCHANGEABLE. Nothing
+  says that the repeats differ elevenfold.
+- **Ditto marks for names become one more material.** In two clusters, give each material a repeat
+  named `''`, `”` or `""""`, which is how CSV quotes a `"`. The report has "41 pairs from 41
+  materials", with all 40 repeats averaged into one, and it's INTERCHANGEABLE.
+- **A row of totals is a material.** Add a row `Total` with the sums of the columns to
+  examples/curved.csv. At the three levels it goes from curved to INTERCHANGEABLE, with no outlier
+  named. Only the count and the tested range, 42 to 9803, show it.
+- **One pair can carry a level far from all the others.** Add 1100, 1130 to an even study, as a slip
+  on both analyzers would. `--level 1000:8%` agrees, though the next pair is at 235.
+- **A blank doesn't stop agreement as a mark does.** In an even study, make the new readings from 60
+  to 85 `<40`, and `--level 70:6` is inconclusive. If an export leaves them blank, it agrees. The six
+  materials are named.
+
+### Tried, with nothing else found
+- 4,000 drawn studies of 4 to 40 pairs, on eleven scales from pH to viral load, with repeats and
+  error ratios, against a separate model. Deming's intervals, weighted or not, and the four checks'
+  p-values matched. In 31 studies of under ten pairs, the quadratic check said "can't tell" where
+  the model had p above 0.88. Passing-Bablok's interval wasn't too narrow in any of the 196 that were
+  bootstrapped again.
+- 1,500 files with rows set aside, in all four separators, against the same files without the rows
+  and without the reasons. The biases, checks, line numbers, allowance and exit code all matched.
+- 5,600 unconverted studies with a known bias, most of them coarsely rounded. In each kind, at most 2%
+  had a false verdict, and at most 7% a false curve.
+- About 20 more files and command lines: every row twice, a byte order mark with CRLF, blank lines,
+  `-0.0`, `set_aside` as a column, and levels repeated or run together.
+- 3,000 materials over four powers of ten, with a weighted line, took 12 s.
