@@ -377,6 +377,14 @@ test "the intervals hold a bias that rounding hides, in any units and with any r
   })
 }
 
+test "phosphate that always reads 0.2 high doesn't agree in mmol/L either" with scenarios {
+  expect_report("phosphate_converted", "1.29:5.5% 1.6:8%", exit_code: 3)
+}
+
+test "after a change of units, an interval that's wider than the last digit stays" with scenarios {
+  expect_report("phosphate_scattered", "1.29:5%", exit_code: 0)
+}
+
 test "a level in a wide gap between the materials doesn't agree" with scenarios {
   expect_report("wide_gap", "100:6 101:6 250:6", exit_code: 3)
 }
