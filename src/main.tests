@@ -385,6 +385,33 @@ test "after a change of units, an interval that's wider than the last digit stay
   expect_report("phosphate_scattered", "1.29:5%", exit_code: 0)
 }
 
+// What one step of the analyzers comes to in the new units, in hundredths of the last digit.
+type ConvertedStep = Int where 200 <= it <= 9999
+type Shift = Int where -5 <= it <= 5
+
+// The new analyzer always reads `shift` steps higher, so its true bias may be half a step more or
+// less. Rounding the converted readings can blur that by a digit, and the step by another.
+test "converting the readings doesn't reveal a bias that their rounding hid" (
+  step: ConvertedStep,
+  shift: Shift,
+  exponent: Exponent,
+) with scenarios {
+  rows = List.filled_by(40, at => {
+    cells = [20 + at, 20 + at + shift].map(steps => "{(steps * step + 50) / 100}e{exponent}")
+    "{at},{cells.join(",")}\n"
+  })
+
+  hidden = step / 2 - 150
+  run("in.csv -l {40 * step}e{exponent - 2}:1e{exponent}", file_of(rows), result => {
+    expect result.stdout.contains("Caution: an interval with no width")
+    for row in bias_rows(result.stdout)[..2] {
+      (low, high) = printed_ends(row)
+      expect low <= F64.from_decimal(shift * step - hidden, exponent - 2)
+      expect high >= F64.from_decimal(shift * step + hidden, exponent - 2)
+    }
+  })
+}
+
 test "a level in a wide gap between the materials doesn't agree" with scenarios {
   expect_report("wide_gap", "100:6 101:6 250:6", exit_code: 3)
 }
