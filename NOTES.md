@@ -82,8 +82,10 @@ that would break a rule below, the rule is kept.
   nothing. Values that match to 11 digits tie.
 - A pair's step is the readings' rounding, divided by its own number of repeats. Mere copies don't
   count: 140, 140 is as one reading, and 140, 141, 140, 141 as two. There's one rounding for both
-  analyzers. It's the largest amount that divides every reading used, or the smallest gap between
-  readings if most neighbors are that close, as after a change of units.
+  analyzers. It's the last digit, which is the largest amount that divides every reading used, or the
+  smallest gap between readings if most neighbors are that close, as after a change of units.
+- Where the rounding is coarser than the last digit, a bias interval has no width if, as fitted, it's
+  at most one last digit wide, however many repeats there are. Exactly that wide counts.
 - Deming's line stays unweighted if a mean is 0 or less, or if the weighted fit doesn't settle on
   concentrations above 0. The report says so.
 - `--error-ratio` is from 0.000001 to 1,000,000.

@@ -165,6 +165,11 @@ That's about the average bias at the levels named, and not about the error of a 
   to +2.50. There's one rounding for all the readings, so one finer reading shrinks the widening. A
   single reading in tenths among whole numbers cuts it from 0.5 to 0.05, and a level can then agree
   on a bias that the rounding hides.
+- **After a change of units,** the readings' rounding can be coarser than their last digit, which is
+  the largest amount that divides every reading used. Phosphate that was read to 0.1 mg/dL moves by
+  0.03 in mmol/L, where its last digit is 0.01. A bias interval that's no wider than one last digit
+  then counts as having no width. With few pairs the original rounding may not be found, so it's
+  safer to compare the readings as the analyzers gave them.
 - **Curvature** is tested by Passing and Bablok's cusum, and by a quadratic term in the residuals.
   Even with 40 pairs, both can miss a slight bend or an S-shape. A level can then agree though its
   bias is too large, unless its nearest pairs show that, so test several materials near each level.

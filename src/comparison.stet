@@ -5,8 +5,9 @@ import ./fit { Fit }
 import ./interval { Estimate, Interval }
 import ./level { Level }
 import ./nearby
+import ./number { Rounding }
 import ./passing_bablok
-import ./study { Pair, Rounding, Summary }
+import ./study { Pair, Summary }
 import ./verdict { Conclusion, Objection, Verdict }
 
 pub data Analysis {
@@ -92,9 +93,10 @@ fn fitted_bias(fitted: Fit, level: Level) -> Estimate {
 // rounded.
 spec fn judged_bias(fitted: Fit, level: Level, summary: Summary) -> Estimate {
   bias = fitted_bias(fitted, level)
-  if not bias.has_no_width(study.largest_magnitude(summary.pairs)) { return level.round(bias) }
-  low = bias.interval.low - summary.rounding / 2.0
-  high = bias.interval.high + summary.rounding / 2.0
+  scale = study.largest_magnitude(summary.pairs)
+  if not bias.has_no_width(scale, summary.rounding.false_width()) { return level.round(bias) }
+  low = bias.interval.low - summary.rounding.step / 2.0
+  high = bias.interval.high + summary.rounding.step / 2.0
   level.round(Estimate { value: bias.value, interval: Interval { low, high } })
 }
 
@@ -250,10 +252,12 @@ fn find(level: Level, summary: Summary, analysis: Analysis?, doubt: Doubt?) -> F
 
   (robust, least_squares) = (bias_at(level, lines.passing_bablok), bias_at(level, lines.deming))
   scale = study.largest_magnitude(summary.pairs)
+  false_width = summary.rounding.false_width()
   biases = Biases {
     passing_bablok: as_printed(robust, level, scale, summary.rounding),
     deming: as_printed(least_squares, level, scale, summary.rounding),
-    is_widened: robust.has_no_width(scale) or least_squares.has_no_width(scale),
+    is_widened: robust.has_no_width(scale, false_width)
+      or least_squares.has_no_width(scale, false_width),
   }
 
   if doubt is not none { return Finding { level, biases, verdict: :inconclusive } }
@@ -281,8 +285,8 @@ fn bias_at(level: Level, fitted: Fit) -> Estimate {
 fn as_printed(bias: Estimate, level: Level, scale: F64, rounding: Rounding) -> Estimate {
   claim if fits(result, level) { fits_unrounded(bias, level) }
 
-  if not bias.has_no_width(scale) { return level.round(bias) }
-  wider = bias.widened(rounding / 2.0)
+  if not bias.has_no_width(scale, rounding.false_width()) { return level.round(bias) }
+  wider = bias.widened(rounding.step / 2.0)
   prove if fits_unrounded(wider, level) { fits_unrounded(bias, level) }
   level.round(wider)
 }

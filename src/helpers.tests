@@ -1,5 +1,6 @@
 // What the tests of several modules share.
 import random
+import ./number { Rounding }
 import ./study { Pair, Summary }
 
 pub fn pairs_of(points: [(F64, F64)]) -> List<Pair> {
@@ -8,7 +9,8 @@ pub fn pairs_of(points: [(F64, F64)]) -> List<Pair> {
 
 // A study of just these pairs, which have no repeats.
 pub fn summary_of(pairs: [Pair]) -> Summary {
-  Summary { pairs, rounding: pairs.first()?.step else 0.0, marked_places: [] }
+  step = pairs.first()?.step else 0.0
+  Summary { pairs, rounding: Rounding { step, last_digit: step }, marked_places: [] }
 }
 
 // How simulated analyzers behave. Each one's standard deviation is `noise`, plus `relative_noise`

@@ -12,9 +12,11 @@ pub fn Interval.has(self, value: F64) -> Bool { @low <= value <= @high }
 pub data Estimate { value: F64, interval: Interval }
 
 // This happens when the readings are rounded so coarsely that most pairs lie exactly on one line.
-// The estimate was worked out from readings as large as `scale`.
-pub fn Estimate.has_no_width(self, scale: F64) -> Bool {
-  number.is_noise(@interval.high - @interval.low, scale)
+// The estimate was worked out from readings as large as `scale`, and up to `false_width` is
+// ignored.
+pub fn Estimate.has_no_width(self, scale: F64, false_width: F64 = 0.0) -> Bool {
+  beyond = @interval.high - @interval.low - false_width
+  beyond <= 0.0 or number.is_noise(beyond, scale)
 }
 
 pub fn Estimate.widened(self, margin: F64) -> Estimate {
@@ -22,4 +24,13 @@ pub fn Estimate.widened(self, margin: F64) -> Estimate {
     ..self,
     interval: Interval { low: @interval.low - margin, high: @interval.high + margin },
   }
+}
+
+test "exactly the false width counts as none, in any units, and a hair more doesn't" {
+  (digits, exponent) = (each(-20..=20), each(-6..=3))
+  digit = F64.from_decimal(1, exponent)
+  (low, high) = (F64.from_decimal(digits, exponent), F64.from_decimal(digits + 1, exponent))
+  (excess, has_none) = each((0.0, true), (1e-6 * digit, false))
+  estimate = Estimate { value: low, interval: Interval { low, high: high + excess } }
+  expect estimate.has_no_width(100.0 * digit, false_width: digit) == has_none
 }

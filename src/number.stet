@@ -69,14 +69,24 @@ pub fn with_ties(values: [F64], scales: [F64]) -> List<F64> {
   tied
 }
 
-// Returns the step that readings were rounded to, or 0 if they're all 0.
-pub fn rounding_step(readings: [F64]) -> F64 {
+// Single readings were rounded to `step`, and `last_digit` is the largest amount that divides them
+// all. Both are 0 if every reading is.
+pub data Rounding { step: F64, last_digit: F64 } where step >= 0.0
+
+// Readings that were converted to other units were rounded again, which alone can give an interval
+// this much width.
+pub fn Rounding.false_width(self) -> F64 {
+  // A step is a whole number of digits, apart from the error of floats.
+  if @step > 1.5 * @last_digit { @last_digit } else { 0.0 }
+}
+
+pub fn rounding_of(readings: [F64]) -> Rounding {
   // A spreadsheet may write 5.1 as 5.1000000000000005.
   var values = readings.map(reading => without_noise(reading, reading))
   values.sort()
   values.dedup()
   digit = common_step(values)
-  if values.size < 2 { return digit }
+  if values.size < 2 { return Rounding { step: digit, last_digit: digit } }
 
   // Readings that were converted to other units are coarser than their digits, as 88, 97 and 106
   // are. The finest gap shows that, but only if most neighbors are that close.
@@ -84,7 +94,7 @@ pub fn rounding_step(readings: [F64]) -> F64 {
   finest = gaps.min() else panic("there's a gap")
   scale = max(values[0].abs(), values[gaps.size].abs())
   close = gaps.count(gap => gap <= finest + digit or is_noise(gap - finest - digit, scale))
-  if 2 * close > gaps.size { finest } else { digit }
+  Rounding { step: if 2 * close > gaps.size { finest } else { digit }, last_digit: digit }
 }
 
 // Returns the largest step that every value is a whole number of, or 0 if they're all 0. That's
@@ -135,12 +145,17 @@ expect to_significant(-1_234_567.0, 6) == -1_234_570.0 and to_significant(0.0999
 expect common_step([5.2, 0.0, -12.9]) == 0.1 and common_step([15.0, 40.0]) == 5.0
 expect common_step([1e30, 2.5e-30]) == 2.5e-30
 expect common_step([]) == 0.0 and common_step([0.0]) == 0.0
-expect rounding_step([25.0, 35.2, 50.0, 62.9, 75.0, 87.1]) == 0.1
-expect rounding_step([5.1000000000000005, 5.1, 7.0, 12.0]) == 0.1
-expect rounding_step([88.0, 97.0, 106.0, 115.0, 124.0, 133.0, 141.0, 177.0]) == 8.0
+expect rounding_of([25.0, 35.2, 50.0, 62.9, 75.0, 87.1]).step == 0.1
+expect rounding_of([5.1000000000000005, 5.1, 7.0, 12.0]).step == 0.1
 
-expect rounding_step([80.0, 81.0, 82.0, 83.0, 99.0].map(each => each / 18.016))
+expect rounding_of([88.0, 97.0, 106.0, 115.0, 124.0, 133.0, 141.0, 177.0])
+  == Rounding { step: 8.0, last_digit: 1.0 }
+
+expect rounding_of([80.0, 81.0, 82.0, 83.0, 99.0].map(each => each / 18.016)).step
   .is_near(0.0555, 1e-4)
+
+expect rounding_of([0.7, 0.8]).false_width() == 0.0  // Floats make this gap a little over 0.1.
+expect rounding_of([0.7, 0.9]).false_width() == 0.1
 
 expect places_for(0.0123, 3) == 4
 expect places_for(-12_300.0, 3) == -2

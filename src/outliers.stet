@@ -1,7 +1,7 @@
 // Names the pairs that lie far from the line. Nothing else depends on which they are.
 import ./line { Line }
-import ./number
-import ./study { Material, Pair, Rounding, largest_magnitude }
+import ./number { Rounding }
+import ./study { Material, Pair, largest_magnitude }
 
 const fewest_pairs = 10
 const medians_allowed = 6.0
@@ -12,7 +12,7 @@ pub data NamedPair { name: Text, pair: Pair }
 // Returns the outliers in the materials' order.
 pub fn find(materials: [Material], line: Line, rounding: Rounding) -> List<NamedPair> {
   named = materials.filter_map(material => {
-    some(NamedPair { name: material.name, pair: try material.pair(rounding) })
+    some(NamedPair { name: material.name, pair: try material.pair(rounding.step) })
   })
 
   if named.size < fewest_pairs { return [] }
@@ -29,7 +29,7 @@ pub fn find(materials: [Material], line: Line, rounding: Rounding) -> List<Named
     scale = max(line_scale, each.pair.magnitude())
     number.exceeds(distance, medians_allowed * usual_distance, scale)
       and number.exceeds(share, medians_allowed * usual_share, share_of(scale, each.pair))
-      and number.exceeds(distance, steps_allowed * rounding, scale)
+      and number.exceeds(distance, steps_allowed * rounding.step, scale)
   })
 }
 

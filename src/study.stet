@@ -1,7 +1,7 @@
 // Gathers readings by material, and turns each material into at most one pair.
 import math
 import unicode
-import ./number
+import ./number { Rounding }
 import ./range { Range, is_beyond }
 
 pub type Reading = value(F64) | beyond_range | blank
@@ -219,9 +219,9 @@ pub fn Study.inside(self, asked: Range?) -> List<Material> {
   @materials.values().filter(material => not material.is_outside(asked))
 }
 
-fn Study.rounding_step(self, asked: Range?) -> F64 {
+fn Study.rounding(self, asked: Range?) -> Rounding {
   used = @inside(asked).filter(material => material.has_pair())
-  number.rounding_step(used.flat_map(material => material.on_old.values + material.on_new.values))
+  number.rounding_of(used.flat_map(material => material.on_old.values + material.on_new.values))
 }
 
 // The pairs are sorted, so that nothing that's worked out from them depends on the order of rows.
@@ -253,14 +253,14 @@ pub fn Study.pairs(self, asked: Range? = none) -> List<Pair> {
   // No material's pair stands in for another's.
   claim is_permutation(
     result,
-    @inside(asked).filter_map(material => material.pair(@rounding_step(asked))),
+    @inside(asked).filter_map(material => material.pair(@rounding(asked).step)),
   )
 
   claim every at in 1..result.size {
     (result[at - 1].on_old, result[at - 1].on_new) <= (result[at].on_old, result[at].on_new)
   }
 
-  rounding_step = @rounding_step(asked)
+  rounding_step = @rounding(asked).step
   inside = @inside(asked)
   prove every each in inside {
     any _, material in @materials {
@@ -367,9 +367,6 @@ pub fn Study.aside_count(self, asked: Range?) -> AsideCount? {
   }
 }
 
-// The step that single readings were rounded to.
-pub type Rounding = F64 where it >= 0.0
-
 // What a comparison needs from a study.
 pub data Summary {
   pairs: List<Pair>,
@@ -408,7 +405,7 @@ pub fn Study.summary(self, asked: Range?) -> Summary {
 
   Summary {
     pairs: @pairs(asked),
-    rounding: @rounding_step(asked),
+    rounding: @rounding(asked),
     marked_places: @marked_places(asked),
     aside_count: @aside_count(asked),
     outside_pairs: @outside_pairs(asked),
