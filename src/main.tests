@@ -565,6 +565,14 @@ test "outliers are named in the file's order, with their means" with scenarios {
   expect_report("two_outliers", "70:6 126:8% 200:8%", exit_code: 3)
 }
 
+test "a scanned barcode doesn't make a curved study agree" with scenarios {
+  expect_report("barcode_curved", "126:8%", exit_code: 3)
+}
+
+test "a scanned barcode doesn't widen an interval that has width" with scenarios {
+  expect_report("barcode_straight", "70:6", exit_code: 0)
+}
+
 const with_reasons = "material,old,new,set aside\n"
 
 test "a flag for a reason, or a bad reading in a row that's set aside, stops the run"
