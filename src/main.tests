@@ -573,6 +573,59 @@ test "a scanned barcode doesn't widen an interval that has width" with scenarios
   expect_report("barcode_straight", "70:6", exit_code: 0)
 }
 
+// The materials are `spacing` apart, and then `growth` more each time. The new analyzer reads two
+// spacings higher, less `bend` at the ends, give or take `scatter`.
+table Shape | spacing: F64 | growth: Int | bend: F64 | scatter: Int {
+  shifted   | 1.0          | 0           | 0.0       | 0
+  sparse    | 3.0          | 2           | 0.0       | 0
+  converted | 3.229        | 0           | 0.0       | 0
+  scattered | 1.0          | 0           | 0.0       | 1
+  wide      | 8.0          | 0           | 0.0       | 5
+  curved    | 8.0          | 0           | 12.0      | 2
+}
+
+fn Shape.place(self, at: Int) -> F64 { @spacing * F64(20 + at) + F64(@growth * at * at) }
+
+fn Shape.rows(self, seed: u16, exponent: Int) -> List<Text> {
+  var rng = random.new(seed)
+  List.filled_by(30, at => {
+    error = F64(rng.below(2 * @scatter + 1) - @scatter) - @bend * (F64(at - 15) / 15.0).powi(2)
+    readings = [@place(at), @place(at) + 2.0 * @spacing + error]
+    "{at},{readings.map(reading => "{reading.round()}e{exponent}").join(",")}\n"
+  })
+}
+
+// Returns what a report on one level says by sides, ranks and medians, and whether it's cautioned.
+fn robust_parts(report: Str) -> (List<Text>, (F64, F64), Bool) {
+  checks = report.lines().filter(line => line.contains("cusum") or line.contains("Scatter"))
+  (
+    checks.map(line => line.words().list().join(" ")),
+    printed_ends(bias_rows(report)[0]),
+    report.contains("Caution: an interval with no width"),
+  )
+}
+
+type StrayPower = Int where 6 <= it <= 30
+
+// A million is already beyond every other reading, and floats have no trouble with it.
+test "a stray reading's size changes no check by rank, no rounding and no width" (
+  shape: Shape,
+  seed: u16,
+  power: StrayPower,
+  is_negative: Bool,
+  is_in_hundredths: Bool,
+) with scenarios {
+  (exponent, sign) = (if is_in_hundredths { -2 } else { 0 }, if is_negative { "-" } else { "" })
+  usual = "{shape.place(seed % 30).round()}e{exponent}"
+  file = file_of(shape.rows(seed, exponent)) + each("x,STRAY,{usual}\n", "x,{usual},STRAY\n")
+  arguments = "in.csv -l {shape.place(10)}e{exponent}:7e{exponent}"
+  var expected = ""
+  run(arguments, file.replace("STRAY", "{sign}1e6"), result => { expected = result.stdout })
+  run(arguments, file.replace("STRAY", "{sign}1e{power}"), result => {
+    expect robust_parts(result.stdout) == robust_parts(expected)
+  })
+}
+
 const with_reasons = "material,old,new,set aside\n"
 
 test "a flag for a reason, or a bad reading in a row that's set aside, stops the run"

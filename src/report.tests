@@ -1,6 +1,6 @@
 import random
 import ./comparison
-import ./helpers { summary_of }
+import ./helpers { Analyzers, summary_of }
 import ./study { Pair }
 
 type Decades = Int where 1 <= it <= 8
@@ -27,13 +27,17 @@ fn check_table(decades: Decades, power: Power, is_proportional: Bool, seed: u16)
     pairs.push(Pair { on_old: truth, on_new: truth + 0.2 * unit + deviation * rng.normal() })
   }
 
+  expect_table(pairs, scale: pairs[11].on_old)
+}
+
+fn expect_table(pairs: [Pair], scale: F64) {
   compared = comparison.compare(summary_of(pairs), [], 1.0)
   (some(analysis), some(range)) = (compared.analysis, compared.tested_range) else panic("no lines")
   table_text = fitted_lines(analysis, range, 1.0)
   for at, fitted in [analysis.passing_bablok, analysis.deming] {
     words = table_text.lines()[2 + at].words().list()
     numbers = words.last_items(8)
-    expect_shown(numbers[..4], fitted.estimate(line => line.intercept), range.high)
+    expect_shown(numbers[..4], fitted.estimate(line => line.intercept), scale)
     expect_shown(numbers[4..], fitted.estimate(line => line.slope), 1.0)
   }
 }
@@ -49,6 +53,11 @@ test "the table of lines shows each interval, for any range and units" (
 
 test "an intercept is still shown if its ends tie beside the largest reading" {
   check_table(decades: 8, power: 0, is_proportional: false, seed: 58681)
+}
+
+test "a stray reading doesn't round the intercepts away" {
+  pairs = Analyzers { intercept: 0.4, noise: 0.1 }.measure(20, seed: 1)
+  expect_table(pairs + [Pair { on_old: 10.0.powi(each(6..=30)), on_new: 100.0 }], scale: 420.0)
 }
 
 test "an estimate with no width shows its value, but not the error of floats" {

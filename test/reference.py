@@ -90,8 +90,9 @@ def quadratic_p(levels, residuals, weighted):
 
 
 def expect(report, pattern, values, tolerance):
-    shown = re.search(pattern, report).groups()
-    for text, value in zip(shown, values, strict=True):
+    shown = re.search(pattern, report)
+    assert shown, f"{pattern}: expected {values}\n{report}"
+    for text, value in zip(shown.groups(), values, strict=True):
         assert abs(float(text) - value) <= tolerance, f"{pattern}: expected {values}\n{report}"
 
 
@@ -218,3 +219,39 @@ for seed in range(600):
     assert re.findall(r"  Material (.*)", report) == expected, f"{seed}: expected {expected}\n{report}"
 
 assert edges_seen >= {0, 2}  # The limit on shares has its own test in src/outliers.tests.
+
+
+def rounding_of(readings):
+    values = sorted(set(readings))
+    denominator = math.lcm(*(value.denominator for value in values))
+    digit = Fraction(math.gcd(*(int(value * denominator) for value in values)), denominator)
+    gaps = [high - low for low, high in zip(values, values[1:])]
+    return min(gaps) if 2 * sum(gap <= min(gaps) + digit for gap in gaps) > len(gaps) else digit
+
+
+# However large a stray reading is, the checks and the rounding are those of exact fractions. Evenly
+# spaced materials often put the stray at the mean of the others, where Deming's line is steepest.
+for seed in range(600):
+    rng = random.Random(seed)
+    count, places = rng.choice([21, 32]), rng.choice([0, 1, 2])
+    spacing, jitter = rng.choice([(1, 0), (3.229, 0), (5, 0), (14, 6)])
+    spread, bend = rng.choice([(0, 0), (1, 0), (5, 0), (2, 12)])
+    cells = []
+    for at in range(count):
+        old = round(spacing * (20 + at)) + 2 * rng.randint(0, jitter)
+        new = old + 3 + rng.randint(-spread, spread) - round(bend * (2 * at / count - 1) ** 2)
+        cells.append([f"{old}e-{places}", f"{new}e-{places}"])
+    level = cells[count // 2][0]
+    stray = [rng.choice(cells + [[level]] * count)[0]] * 2
+    stray[rng.randrange(2)] = f"{rng.choice([1, 1, -1]) * 4006381333931}e{rng.randint(-6, 17)}"
+    cells.append(stray)
+
+    points = [tuple(map(Fraction, each)) for each in cells]
+    rounding = rounding_of(sum(points, ()))
+    report = run([f"{at},{old},{new}\n" for at, (old, new) in enumerate(cells)], "-l", f"{level}:0.1")
+    a, b = passing_bablok(points)
+    p = scatter_p([(x + y) / 2 for x, y in points], [y - a - b * x for x, y in points])
+    expect(report, r"Scatter.* p [=<] (\S+)", (p,), 0.001)
+    expect(report, r"cusum.* p [=<] (\S+)", (cusum_p(points, a, b, [rounding] * len(points)),), 0.001)
+    if not spread:
+        expect(report, r"0\.1 +Passing-Bablok +\S+ +(\S+) to (\S+)", (a - rounding / 2, a + rounding / 2), 0.001)
