@@ -31,6 +31,7 @@ that would break a rule below, the rule is kept.
 11. Whenever I set a row aside, I'm also shown the result with nothing set aside.
 12. No material outside the range that I asked for enters a fit.
 13. A material's repeats are inside or outside the range together.
+14. One reading's size never makes the other pairs look tied or on the line.
 
 ## Other rules
 - Both lines decide, so one wild material that widens only Deming's interval can leave a level
@@ -79,7 +80,12 @@ that would break a rule below, the rule is kept.
 - If the new readings don't clearly rise with the old, every tested level is inconclusive.
 - Each check finds something at p < 0.05. The cusum counts a pair as on the line if it's less than
   one and a half of its steps away. A check for curvature or scatter that can't tell withholds
-  nothing. Values that match to 11 digits tie.
+  nothing.
+- In the checks, values tie if they match to 11 digits of the pairs that they came from. For a
+  distance from the line, the intercept and the usual size of a pair count too. That's the upper
+  quartile of the pairs' larger means.
+- An interval's ends tie if they match to 11 digits of that usual size, or of its level. If every
+  pair is on the Passing-Bablok line, the largest mean counts instead of the usual size.
 - A pair's step is the readings' rounding, divided by its own number of repeats. Mere copies don't
   count: 140, 140 is as one reading, and 140, 141, 140, 141 as two. There's one rounding for both
   analyzers. It's the last digit, which is the largest amount that divides every reading used, or the

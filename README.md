@@ -94,6 +94,12 @@ than three times the readings' rounding.
 by its material's repeats, or hidden by wide scatter or by many other bad readings. And a slip on
 both analyzers can leave a pair on the line. So check the readings even if none is named.
 
+**One stray row,** such as 9999,9999 or a row of totals, can hide a bend without being named. A stray
+reading, such as a scanned barcode, stays in the fits. If it's far beyond the others, the quadratic
+term says "can't tell", so only the cusum can find a bend. But however large it is, the cusum, the
+check for scatter, the rounding and whether an interval has width come out as in exact arithmetic,
+on the first 14 digits of each reading.
+
 ## Comparing a narrower range
 
 In examples/curved.csv, the new analyzer falls behind at high concentrations. At
@@ -236,6 +242,8 @@ Only tested:
   agreement is at most 4% with 10 or 40 pairs that scatter by half a unit or more, and with 5 to 20
   whose scatter the rounding hides. It can be far more common if a bend is missed.
 - Which pairs are outliers. That's compared with exact fractions, and tried exactly on each limit.
+- That one stray reading of up to 1e30 doesn't blur the cusum, the check for scatter, the rounding
+  or an interval's width. The checks and the rounding are compared with exact fractions.
 - That a report with rows set aside matches those of the file without the rows, and without the
   reasons.
 - That a report with a range matches that of the file without the materials outside it.

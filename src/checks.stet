@@ -4,7 +4,7 @@ import ./line { Line }
 import ./number
 import ./parabola
 import ./statistics
-import ./study { Pair, largest_magnitude }
+import ./study { Pair, usual_magnitude }
 
 const significance = 0.05
 
@@ -24,7 +24,12 @@ pub fn relation(pairs: [Pair]) -> Check {
 // Do the pairs lie farther from the line at higher concentrations?
 pub fn growing_scatter(pairs: [Pair], line: Line) -> Check {
   distances = residuals(pairs, line).map(residual => residual.abs())
-  tied = number.with_ties(distances, List.filled(pairs.size, largest_magnitude(pairs)))
+  var scales = residual_scales(pairs, line)
+  for at, distance in distances {
+    if distance == 0.0 { scales[at] = 0.0 }  // A pair on the line ties with none that's off it.
+  }
+
+  tied = number.with_ties(distances, scales)
   Check { p_value: statistics.chance_of_rise(concentrations(pairs), tied) }
 }
 
@@ -33,16 +38,16 @@ pub fn growing_scatter(pairs: [Pair], line: Line) -> Check {
 pub fn cusum(pairs: [Pair], line: Line) -> Check {
   places = number.with_ties(
     pairs.map(pair => pair.on_old + line.slope * pair.on_new),
-    pairs.map(pair => pair.magnitude()),
+    pairs.map(pair => max(pair.on_old.abs(), (line.slope * pair.on_new).abs())),
   )
 
   // Rounded readings fall in rows beside a straight line, which would look like long runs. So a
   // pair that's less than one and a half rounding steps away counts as on the line.
-  scale = largest_magnitude(pairs)
+  scales = residual_scales(pairs, line)
   var steps = List<(F64, F64)>()
   for at, residual in residuals(pairs, line) {
     beyond = residual.abs() - 1.5 * pairs[at].step
-    if beyond > 0.0 or number.is_noise(beyond, scale) { steps.push((places[at], residual)) }
+    if beyond > 0.0 or number.is_noise(beyond, scales[at]) { steps.push((places[at], residual)) }
   }
 
   above = F64(steps.count(step => step.1 > 0.0))
@@ -69,6 +74,10 @@ pub fn quadratic_term(pairs: [Pair], line: Line, weighting: Weighting) -> Check 
   Check { p_value: parabola.chance_of_bend(xs, residuals(pairs, line), scales) }
 }
 
+pub fn are_all_on_line(pairs: [Pair], line: Line) -> Bool {
+  residuals(pairs, line).all(residual => residual == 0.0)
+}
+
 // This uses both readings, since one analyzer's reading shares its error with the residual.
 fn concentrations(pairs: [Pair]) -> List<F64> {
   number.with_ties(
@@ -79,9 +88,15 @@ fn concentrations(pairs: [Pair]) -> List<F64> {
 
 // A pair on the line gets exactly 0, since the checks would make much of the error of floats.
 fn residuals(pairs: [Pair], line: Line) -> List<F64> {
-  scale = largest_magnitude(pairs)
-  pairs.map(pair => {
-    residual = pair.on_new - pair.on_old - line.bias_at(pair.on_old)
-    if number.is_noise(residual, scale) { 0.0 } else { residual }
+  scales = residual_scales(pairs, line)
+  List.filled_by(pairs.size, at => {
+    residual = pairs[at].on_new - line.slope * pairs[at].on_old - line.intercept
+    if number.is_noise(residual, scales[at]) { 0.0 } else { residual }
   })
+}
+
+// Each residual has the error of the line and of its own terms, but not of any other pair.
+fn residual_scales(pairs: [Pair], line: Line) -> List<F64> {
+  of_line = max(usual_magnitude(pairs), line.intercept.abs())
+  pairs.map(pair => max(of_line, max(pair.on_new.abs(), (line.slope * pair.on_old).abs())))
 }

@@ -55,6 +55,13 @@ test "the checks by rank and sign don't depend on the units" (points: List<(Tota
   expect cusum(with_step(divided, 1.0 / divisor), same_line) == cusum(with_step(whole, 1.0), line)
 }
 
+test "a huge pair that's on the line doesn't tie the others" (points: List<(Total, Total)>) {
+  pairs = pairs_of(points.map(((x, y)) => (F64(x), F64(y))))
+  (large, huge) = (pairs + pairs_of([(1000.0, 1000.0)]), pairs + pairs_of([(1e30, 1e30)]))
+  expect growing_scatter(huge, identity) == growing_scatter(large, identity)
+  expect cusum(huge, identity) == cusum(large, identity)
+}
+
 test "only readings that rise together are related" {
   expect times_found(Analyzers { noise: 30.0 }, 20, pairs => relation(pairs)) == 1000
   expect times_found(Analyzers { slope: 0.0, noise: 3.0 }, 20, pairs => relation(pairs)) <= 90

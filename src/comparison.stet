@@ -4,6 +4,7 @@ import ./deming { ErrorRatio, Weighting }
 import ./fit { Fit }
 import ./interval { Estimate, Interval }
 import ./level { Level }
+import ./line { Line }
 import ./nearby
 import ./number { Rounding }
 import ./passing_bablok
@@ -18,6 +19,7 @@ pub data Analysis {
   growing_scatter: Check,
   cusum: Check,
   quadratic_term: Check,
+  scale: F64,  // The lines have the error that floats make in numbers this large.
 }
 
 // A reason not to trust the intervals. With any of these, no level agrees or differs.
@@ -91,9 +93,9 @@ fn fitted_bias(fitted: Fit, level: Level) -> Estimate {
 
 // A fitted bias, with half of the readings' rounding added at each end if it has no width, and then
 // rounded.
-spec fn judged_bias(fitted: Fit, level: Level, summary: Summary) -> Estimate {
+spec fn judged_bias(fitted: Fit, level: Level, summary: Summary, lines: Analysis) -> Estimate {
   bias = fitted_bias(fitted, level)
-  scale = study.largest_magnitude(summary.pairs)
+  scale = max(scale_of(summary.pairs, lines.passing_bablok.line), level.value.abs())
   if not bias.has_no_width(scale, summary.rounding.false_width()) { return level.round(bias) }
   low = bias.interval.low - summary.rounding.step / 2.0
   high = bias.interval.high + summary.rounding.step / 2.0
@@ -146,8 +148,10 @@ pub fn compare(summary: Summary, levels: [Level], ratio: ErrorRatio) -> Comparis
 
   claim every finding in result.findings {
     if finding.biases is some(biases) and result.analysis is some(lines) {
-      identical(biases.passing_bablok, judged_bias(lines.passing_bablok, finding.level, summary))
-        and identical(biases.deming, judged_bias(lines.deming, finding.level, summary))
+      identical(
+        biases.passing_bablok,
+        judged_bias(lines.passing_bablok, finding.level, summary, lines),
+      ) and identical(biases.deming, judged_bias(lines.deming, finding.level, summary, lines))
     }
   }
 
@@ -213,6 +217,17 @@ fn analyze(pairs: [Pair], ratio: ErrorRatio) -> Analysis? {
     growing_scatter,
     cusum: checks.cusum(pairs, robust.line),
     quadratic_term: checks.quadratic_term(pairs, robust.line, weighting),
+    scale: scale_of(pairs, robust.line),
+  }
+}
+
+// The largest pair sets the error of floats in Deming's line. But that only matters if all the
+// pairs are on one line, since its interval has real width otherwise, and then none is a stray.
+fn scale_of(pairs: [Pair], robust: Line) -> F64 {
+  if checks.are_all_on_line(pairs, robust) {
+    study.largest_magnitude(pairs)
+  } else {
+    study.usual_magnitude(pairs)
   }
 }
 
@@ -251,7 +266,7 @@ fn find(level: Level, summary: Summary, analysis: Analysis?, doubt: Doubt?) -> F
   lines = analysis else return Finding { level, biases: none, verdict: :inconclusive }
 
   (robust, least_squares) = (bias_at(level, lines.passing_bablok), bias_at(level, lines.deming))
-  scale = study.largest_magnitude(summary.pairs)
+  scale = max(lines.scale, level.value.abs())
   false_width = summary.rounding.false_width()
   biases = Biases {
     passing_bablok: as_printed(robust, level, scale, summary.rounding),

@@ -605,6 +605,26 @@ fn robust_parts(report: Str) -> (List<Text>, (F64, F64), Bool) {
   )
 }
 
+test "a huge code on both analyzers doesn't put the other pairs on the line" with scenarios {
+  file = curved_readings.utf8_lossy() + "x,CODE,CODE\n"
+  var expected = ""
+  run("in.csv -l 240:20", file.replace("CODE", "1e6"), result => { expected = result.stdout })
+  run("in.csv -l 240:20", file.replace("CODE", each("4006381333931", "1e30")), result => {
+    expect robust_parts(result.stdout) == robust_parts(expected)
+  })
+}
+
+test "a huge pair that's on the line keeps neither interval from being widened" with scenarios {
+  zeros = "0".repeat(each(4..=10))
+  rows = Shape.shifted.rows(seed: 0, exponent: -1) + ["x,1{zeros}.1,1{zeros}.3\n"]
+  run("in.csv -l 3:1", file_of(rows), result => {
+    for row in bias_rows(result.stdout)[..2] {
+      (low, high) = printed_ends(row)
+      expect low <= 0.15 and high >= 0.25
+    }
+  })
+}
+
 type StrayPower = Int where 6 <= it <= 30
 
 // A million is already beyond every other reading, and floats have no trouble with it.

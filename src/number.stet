@@ -58,12 +58,13 @@ pub fn with_ties(values: [F64], scales: [F64]) -> List<F64> {
   require values.size == scales.size
 
   order = List.filled_by(values.size, at => at).sorted_by(at => values[at])
-  var tied = copy values
-  for rank in 1..order.size {
-    (below, at) = (order[rank - 1], order[rank])
-    if is_noise(values[at] - values[below], max(scales[at], scales[below])) {
-      tied[at] = tied[below]
-    }
+  var tied = copy values, below = order.first() else return []
+  for at in order[1..] {
+    is_tied = is_noise(values[at] - values[below], max(scales[at], scales[below]))
+    if is_tied { tied[at] = tied[below] }
+
+    // A coarse value mustn't tie the finer ones on either side of it to each other.
+    if not is_tied or scales[at] <= scales[below] { below = at }
   }
 
   tied
@@ -91,9 +92,14 @@ pub fn rounding_of(readings: [F64]) -> Rounding {
   // Readings that were converted to other units are coarser than their digits, as 88, 97 and 106
   // are. The finest gap shows that, but only if most neighbors are that close.
   gaps = List.filled_by(values.size - 1, at => values[at + 1] - values[at])
-  finest = gaps.min() else panic("there's a gap")
-  scale = max(values[0].abs(), values[gaps.size].abs())
-  close = gaps.count(gap => gap <= finest + digit or is_noise(gap - finest - digit, scale))
+  scales = List.filled_by(gaps.size, at => max(values[at].abs(), values[at + 1].abs()))
+  finest_at = gaps.find_min_by(gap => gap) else panic("there's a gap")
+  finest = gaps[finest_at]
+  var close = 0
+  for at, gap in gaps {
+    if not exceeds(gap, finest + digit, max(scales[at], scales[finest_at])) { close += 1 }
+  }
+
   Rounding { step: if 2 * close > gaps.size { finest } else { digit }, last_digit: digit }
 }
 
@@ -166,6 +172,7 @@ expect not exceeds(0.1 + 0.2, 0.3, 0.3)
 expect exceeds(0.3000000001, 0.3, 0.3)
 expect with_ties([0.1 + 0.2, 0.300001, 0.3, -1.0], [1.0; 4]) == [0.3, 0.300001, 0.3, -1.0]
 expect with_ties([2e-20, 1e-20, 1e20], [2e-20, 1e-20, 1e20]) == [2e-20, 1e-20, 1e20]
+expect with_ties([1.0, 2.0, 3.0], [1.0, 1e20, 1.0]) == [1.0, 1.0, 3.0]
 
 type Exponent = Int where -25 <= it <= 20
 

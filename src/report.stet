@@ -121,8 +121,8 @@ fn fitted_lines(analysis: Analysis, range: Interval, ratio: ErrorRatio) -> Text 
   intercepts = fits.map(fitted => fitted.estimate(line => line.intercept))
   slopes = fits.map(fitted => fitted.estimate(line => line.slope))
 
-  scale = max(range.low.abs(), range.high.abs())
-  intercept_places = places_to_show(intercepts, scale, at_least: number.places_for(scale, 6))
+  coarsest = number.places_for(max(range.low.abs(), range.high.abs()), 6)
+  intercept_places = places_to_show(intercepts, analysis.scale, at_least: coarsest)
   slope_places = places_to_show(slopes, 1.0, at_least: 4)
   var rows: List<List<Text>> = [["Method", "Intercept", "95% interval", "Slope", "95% interval"]]
   for at, method in methods {

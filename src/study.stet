@@ -16,6 +16,13 @@ pub fn largest_magnitude(pairs: [Pair]) -> F64 {
   pairs.map(pair => pair.magnitude()).max() else 0.0
 }
 
+// The upper quartile, which a stray reading can't inflate. Judging the error of floats by the
+// largest magnitude would let one scanned barcode make all the other pairs look tied.
+pub fn usual_magnitude(pairs: [Pair]) -> F64 {
+  if pairs.is_empty() { return 0.0 }
+  pairs.map(pair => pair.magnitude()).sorted()[(pairs.size - 1) * 3 / 4]
+}
+
 // One material's readings on one analyzer.
 pub type Repeats { pub readonly values: List<F64> = [], pub readonly beyond_range: Int = 0 }
 
