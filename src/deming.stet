@@ -74,13 +74,15 @@ fn line_with_weights(pairs: [Pair], weights: [F64], ratio: ErrorRatio) -> Line? 
   new_mean = weighted_mean(pairs, weights, pair => pair.on_new)
   old_variance = weighted_mean(pairs, weights, pair => (pair.on_old - old_mean).powi(2))
   new_variance = weighted_mean(pairs, weights, pair => (pair.on_new - new_mean).powi(2))
-  covariance =
+  var covariance =
     weighted_mean(pairs, weights, pair => { (pair.on_old - old_mean) * (pair.on_new - new_mean) })
 
   gap = old_variance - ratio * new_variance
+  if gap <= 0.0 and number.is_noise(covariance, (old_variance * new_variance).sqrt()) {
+    covariance = faint_covariance(pairs, weights, old_mean) else return none  // It's vertical.
+  }
+
   root = (gap * gap + 4.0 * ratio * covariance * covariance).sqrt()
-  is_unrelated = number.is_noise(covariance, (old_variance * new_variance).sqrt())
-  if is_unrelated and gap <= 0.0 { return none }  // The line would be vertical.
 
   // The two forms are equal, and each is used where its sum doesn't cancel.
   slope = if gap > 0.0 {
@@ -90,6 +92,22 @@ fn line_with_weights(pairs: [Pair], weights: [F64], ratio: ErrorRatio) -> Line? 
   }
 
   Line { intercept: new_mean - slope * old_mean, slope }
+}
+
+// A stray new reading at the old readings' mean adds nothing to the covariance, but drags the new
+// mean so far that floats lose the other pairs. So this measures from the smallest new reading,
+// which gives the same sum. Returns none if there's really no covariance.
+fn faint_covariance(pairs: [Pair], weights: [F64], old_mean: F64) -> F64? {
+  origin = (try pairs.min_by(pair => pair.on_new.abs())).on_new
+  old_scale = weighted_mean(pairs, weights, pair => pair.on_old.abs())
+  terms = pairs.map(pair => {
+    offset = pair.on_old - old_mean
+    if number.is_noise(offset, old_scale) { 0.0 } else { offset * (pair.on_new - origin) }
+  })
+
+  total = math.dot(terms, weights)
+  scale = math.dot(terms.map(term => term.abs()), weights)
+  if number.is_noise(total, scale) { none } else { total / math.sum(weights) }
 }
 
 fn weighted_mean(pairs: [Pair], weights: [F64], value: fn(Pair) -> F64) -> F64 {

@@ -50,3 +50,11 @@ test "pairs that don't determine a line get none" {
   expect ordinary_line(pairs_of([(1.0, 1.0), (1.0, 9.0), (2.0, 1.0), (2.0, 9.0)]), 1.0) is none
   expect weighted_line(pairs_of([(0.0, 1.0), (2.0, 2.0), (3.0, 3.0)]), 1.0) is none
 }
+
+// The covariance is 2/4 and the new variance is 3/16 of the stray's square, to many digits.
+test "a stray new reading at the old mean gives a steep line, and not a vertical one" {
+  (stray, unit) = (10.0.powi(each(12..=30)), each(1.0, 0.1))
+  pairs = pairs_of([(unit, unit), (2.0 * unit, 2.0 * unit), (3.0 * unit, 3.0 * unit)])
+  line = ordinary_line(pairs + pairs_of([(2.0 * unit, stray)]), 1.0) else panic("no line")
+  expect (line.slope / (stray / unit).powi(2)).is_near(0.375, 1e-3)
+}
