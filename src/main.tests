@@ -550,6 +550,15 @@ test "ditto marks that would swallow rows stop the run" with scenarios {
   })
 }
 
+// Two clusters, where each material's repeat is named by a ditto mark, as CSV quotes it.
+test "ditto marks for names stop the run, and don't make a material" with scenarios {
+  places = List.filled_by(40, at => if at < 20 { 40 + 2 * at } else { 360 + 2 * at })
+  rows = places.map(place => "C{place},{place},{place}\n\"\"\"\",{place},{place}\n")
+  run("in.csv --level 240:8%", file_of(rows), result => {
+    expect result.exit_code == 2 and result.stdout == "" and result.stderr.contains("line 3: ")
+  })
+}
+
 test "a repeat whose name has two spaces or a no-break space is the same material" with scenarios {
   expect_report("spaced_names", "100:6", exit_code: 3)
 }
