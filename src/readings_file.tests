@@ -168,6 +168,37 @@ test "a reason that can't be seen sets nothing aside" {
   expect gathered.aside.is_empty() and gathered.pairs().size == 1
 }
 
+table Glyph     | written: Str | can_name: Bool {
+  quote         | "\"\""       | false
+  apostrophe    | "'"          | false
+  curly_quote   | "”"          | false
+  ditto         | "\u{3003}"   | false
+  dash          | "-"          | false
+  arrow         | "↑"          | false
+  space         | "\u{a0}"     | false
+  accent        | "\u{301}"    | false
+  zero_width    | "\u{200b}"   | false
+  latin         | "a"          | true
+  cyrillic      | "Ж"          | true
+  han           | "甲"         | true
+  digit         | "0"          | true
+  arabic_digit  | "٣"          | true
+  ethiopic_one  | "፩"          | true
+  roman_numeral | "Ⅳ"          | true
+}
+
+test "a name needs a letter or a digit, in any script, even if its row is set aside" (
+  first: Glyph,
+  rest: List<Glyph>,
+) {
+  glyphs = [first] + rest.first_items(3)
+  name = glyphs.map(glyph => glyph.written).join("")
+  outcome = refusal("{with_reasons},,,\n\"{name}\",1,2,{each("", "clot")}\n")
+  expect outcome.starts_with(
+    if glyphs.any(glyph => glyph.can_name) { "accepted" } else { "line 3: " }
+  )
+}
+
 test "a flag isn't a reason, though a reason may start like one" {
   flag = each("yes", "No", "TRUE", "fAlse", "0", "1", "n\u{200b}o")
   expect refusal("{with_reasons}a,1,2,\nb,1,2, {flag} \n")
