@@ -46,6 +46,7 @@ that would break a rule below, the rule is kept.
 - Materials' names are matched ignoring zero-width spaces (U+200B, U+FEFF) and soft hyphens. A name
   with nothing else is no name, and stops the run even if the row's other cells are empty. A
   reason with nothing else is blank. Columns' names don't ignore those characters.
+- A letter is what Unicode calls one. A digit is any of its numerals, so Ⅳ and ① are names.
 - The file is UTF-8, separated by commas, semicolons, tabs or bars. Numbers use a decimal point, and
   are 0 or from 1e-30 to 1e30 in size.
 - A line break is a line feed or a carriage return. One in a cell stops the run even if the row is

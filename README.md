@@ -42,10 +42,13 @@ It's CSV for one analyte, in the same units on both analyzers. Give `-` to read 
     Pool A,71,
     Pool B,512,>500
 
-Rows that name the same material are repeats, and are averaged into one pair. A cell that starts with
-`<`, `>`, `≤` or `≥` is beyond the analyzer's range, and is excluded and counted. A blank cell is no
-reading. Anything else has to be a number. A reading that starts with `<` and ends with `>`, such as
-`<NA>`, isn't a mark, and stops the run.
+Rows that name the same material are repeats, and are averaged into one pair. **They're averaged
+however unlike they are,** even if that name is "ditto". A name with no letter or digit, in any
+script, such as a ditto mark, stops the run, even if its row is set aside. Empty rows are skipped.
+
+A cell that starts with `<`, `>`, `≤` or `≥` is beyond the analyzer's range, and is excluded and
+counted. A blank cell is no reading. Anything else has to be a number. A reading that starts with `<`
+and ends with `>`, such as `<NA>`, isn't a mark, and stops the run.
 
 No cell may have a line break in it, in any column or the header, since two ditto marks (`"`) would
 otherwise swallow the rows between them. The run stops, and names the line where that row starts.

@@ -113,11 +113,12 @@ spec fn is_record_of(row: AsideRow, rows: csv.Reader) -> Bool {
 
 // Adds the reader's current row to the study, or sets it aside there.
 fn add_row(edit gathered: Study, rows: csv.Reader) {
-  // A row is refused exactly when it has something in it, but no name, a reading that isn't
-  // understood, or a mere flag for a reason.
+  // A row is refused exactly when it has something in it, but no letter or digit in its name, a
+  // reading that isn't understood, or a mere flag for a reason.
   claim fails
     == (not is_empty_row(rows)
       and (study.looks_blank(cell(rows, "material"))
+        or not has_letter_or_digit(cell(rows, "material"))
         or parse_reading(cell(rows, "old")) is none
         or parse_reading(cell(rows, "new")) is none
         or (has_reason(rows) and is_flag(study.key_of(reason_cell(rows))))))
@@ -156,6 +157,14 @@ fn add_row(edit gathered: Study, rows: csv.Reader) {
     fail Invalid { message: "line {rows.line}: the material has no name" }
   }
 
+  // Ditto marks would gather the repeats of different materials into a new one.
+  if not has_letter_or_digit(name) {
+    fail Invalid {
+      message: "line {rows.line}: the name \"{name}\" has no letter or digit. "
+        + "Name the material in each of its rows",
+    }
+  }
+
   (on_old, on_new) = (reading_in(rows, "old"), reading_in(rows, "new"))
   reason = reason_cell(rows)
   if study.looks_blank(reason) {
@@ -174,6 +183,8 @@ fn add_row(edit gathered: Study, rows: csv.Reader) {
   (old_cell, new_cell) = (cell(rows, "old"), cell(rows, "new"))
   gathered.set_aside(AsideRow { line: rows.line, name, old_cell, new_cell, on_old, on_new, reason })
 }
+
+fn has_letter_or_digit(text: Str) -> Bool { text.chars.any(char => study.is_letter_or_digit(char)) }
 
 fn reason_cell(rows: csv.Reader) -> Str {
   from rows

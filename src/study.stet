@@ -49,6 +49,12 @@ pub fn looks_blank(text: Str) -> Bool {
   text.chars.all(char => char.is_space() or is_invisible(char))
 }
 
+// Some scripts' digits aren't decimal, so every numeral counts.
+pub fn is_letter_or_digit(char: Char) -> Bool {
+  unicode.is_letter(char)
+    or unicode.category(char) is :decimal_number | :letter_number | :other_number
+}
+
 // Names with the same key are one material, as "Pool A" and "pool  a " are. "PoolA" is another.
 pub fn key_of(name: Str) -> Text {
   var visible = ""
