@@ -563,6 +563,10 @@ test "a repeat whose name has two spaces or a no-break space is the same materia
   expect_report("spaced_names", "100:6", exit_code: 3)
 }
 
+test "a repeat whose name has U+200E or U+2060 in it is the same material" with scenarios {
+  expect_report("pasted_names", "100:6", exit_code: 3)
+}
+
 test "<NA> stops the run, and isn't counted as beyond range" with scenarios {
   run("in.csv --level 100:6", file_of(["A,50,51\n", "B,100,<NA>\n", "C,150,152\n"]), result => {
     expect result.exit_code == 2 and result.stdout == ""
