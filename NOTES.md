@@ -43,10 +43,12 @@ that would break a rule below, the rule is kept.
 - Names of materials and columns ignore case and the spaces around them. Within a material's name,
   any run of white space is one space, so "PoolA" isn't "Pool A". The report uses its first spelling
   in a row that isn't set aside.
-- Materials' names are matched ignoring zero-width spaces (U+200B, U+FEFF) and soft hyphens. A name
-  with nothing else is no name, and stops the run even if the row's other cells are empty. A
-  reason with nothing else is blank. Columns' names don't ignore those characters.
-- A letter is what Unicode calls one. A digit is any of its numerals, so Ⅳ and ① are names.
+- Materials' names and reasons ignore every character that Unicode calls default ignorable, such as
+  zero-width spaces, soft hyphens and U+200E. A name with nothing else is no name, and stops the run
+  even if the row's other cells are empty. A reason with nothing else is blank. Columns' names don't
+  ignore those characters.
+- A letter is what Unicode calls one, unless it's ignorable. A digit is any of its numerals, so Ⅳ and
+  ① are names.
 - The file is UTF-8, separated by commas, semicolons, tabs or bars. Numbers use a decimal point, and
   are 0 or from 1e-30 to 1e30 in size.
 - A line break is a line feed or a carriage return. One in a cell stops the run even if the row is

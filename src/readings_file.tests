@@ -199,6 +199,19 @@ test "a name needs a letter or a digit, in any script, even if its row is set as
   )
 }
 
+test "every default ignorable character is ignored, in names and in reasons" {
+  ranges = unicode.property_ranges("Default_Ignorable_Code_Point") else panic("no such property")
+  for ends in ranges.chunks(2) {
+    for code in ends[0]..=ends[1] {
+      char = Char.of(u32(code)) else panic("not a character")
+      gathered = parse("{with_reasons}ab,1,2,\na{char}b,3,4,{char}\n").study
+      expect gathered.materials.size == 1 and gathered.aside.is_empty()
+      expect refusal("{with_reasons}-{char},1,2,\n").starts_with("line 2: ")
+      expect refusal("{with_reasons}a,1,2,n{char}o\n").starts_with("line 2: ")
+    }
+  }
+}
+
 test "a flag isn't a reason, though a reason may start like one" {
   flag = each("yes", "No", "TRUE", "fAlse", "0", "1", "n\u{200b}o")
   expect refusal("{with_reasons}a,1,2,\nb,1,2, {flag} \n")

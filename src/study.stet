@@ -42,15 +42,15 @@ pub data AsideRow {
   reason: Text,
 } where not looks_blank(reason)
 
-// These are the two zero-width spaces and the soft hyphen, which come along with pasted text.
-fn is_invisible(char: Char) -> Bool { char is '\u{200b}' | '\u{feff}' | '\u{ad}' }
-
+// Invisible characters, such as zero-width spaces, come along with pasted text.
 pub fn looks_blank(text: Str) -> Bool {
-  text.chars.all(char => char.is_space() or is_invisible(char))
+  text.chars.all(char => char.is_space() or unicode.is_default_ignorable(char))
 }
 
-// Some scripts' digits aren't decimal, so every numeral counts.
+// Some scripts' digits aren't decimal, so every numeral counts. The Hangul fillers don't, since
+// they're letters that can't be seen.
 pub fn is_letter_or_digit(char: Char) -> Bool {
+  if unicode.is_default_ignorable(char) { return false }
   unicode.is_letter(char)
     or unicode.category(char) is :decimal_number | :letter_number | :other_number
 }
@@ -59,7 +59,7 @@ pub fn is_letter_or_digit(char: Char) -> Bool {
 pub fn key_of(name: Str) -> Text {
   var visible = ""
   for char in name.chars {
-    if not is_invisible(char) { visible.push_char(char) }
+    if not unicode.is_default_ignorable(char) { visible.push_char(char) }
   }
 
   unicode.name_key(unicode.words(visible).join(" "))

@@ -147,7 +147,7 @@ test "names are one material exactly when they have the same words" (
 }
 
 test "an invisible character changes no name, wherever it falls" {
-  invisible = each("\u{200b}", "\u{feff}", "\u{ad}")
+  invisible = each("\u{200b}", "\u{feff}", "\u{ad}", "\u{200e}", "\u{34f}", "\u{3164}", "\u{e0041}")
   name = " Se\u{301}rum  A "
   at = each(0..=name.size)
   start = name.first_bytes(at)
