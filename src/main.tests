@@ -921,6 +921,10 @@ test "a range can't hide the nearest pairs that contradict a level" with scenari
   })
 }
 
+test "a range can't hide a mark that's as close as the file's second nearest pair" with scenarios {
+  expect_report("marked_outside", "42:6 237:8%", exit_code: 3, range: "40:240")
+}
+
 test "a material outside the range is no outlier, and doesn't set the rounding" with scenarios {
   arguments = "in.csv -l 140:2 -l 141:2.5 -l 139:1.8 -l 134:1.4 --range 120:160"
   run(arguments, golden_text("always_two_high.csv") + "wild,170.1,999\n", result => {
