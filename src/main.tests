@@ -911,13 +911,22 @@ test "with nothing set aside, materials are placed by all their rows" with scena
 }
 
 // The analyzers match from 10 to 600, and the last pair inside the range, at 610, reads 8 high.
-test "a range can't hide the nearest pairs that contradict a level" with scenarios {
-  (outside, exit_code) = each(("611,619", 3), ("611,611", 0), ("621,629", 0), ("611,>618", 0))
+test "a range can't hide the nearest pairs or a mark that speak against a level" with scenarios {
+  (outside, reason): (Str, Reason?) = each(
+    ("611,619", :contradicted),
+    ("611,611", none),
+    ("621,629", none),
+    ("611,>618", :marked),
+    ("620,>618", :marked),  // This is exactly as close as the second nearest pair, at 600.
+    ("621,>618", none),
+    (">500,611", :marked),
+    ("615,>618\nnearer,614,614", none),
+    ("611,619\nnext,,>618", :marked),
+  )
   rows = List.filled_by(60, at => "{at},{10 * (at + 1)},{10 * (at + 1) + at * 7 % 9 - 4}\n")
   run("in.csv -l 610:6 --range 0:610", file_of(rows) + "last,610,618\nnext,{outside}\n", result => {
-    expect result.exit_code == exit_code
-    expect result.stdout.ends_with("At 610, the nearest pairs differ by more than is allowed.\n")
-      == (exit_code == 3)
+    expect result.exit_code == if reason is none { 0 } else { 3 }
+    if reason is some(found) { expect result.stdout.ends_with("At 610, {found.words}.\n") }
   })
 }
 
@@ -949,14 +958,18 @@ test "a range gives the report of the file without the materials outside it, in 
   whole = file_of(rows)
   cut = file_of(rows.filter(row => not is_outside[row.cut(',').0.to_int() else panic("no name")]))
 
-  var levels = "-l 1e20:1", contradicted = "-l 1e20:1"
-  unmarked = vials.map(vial => Vial { ..vial, is_marked: false })
+  // The cut file has the marks inside the range, so this looks for what only the whole file shows.
+  var levels = "-l 1e20:1", marked = "-l 1e20:1", contradicted = "-l 1e20:1"
+  marked_outside = List.filled_by(vials.size, at => {
+    Vial { ..vials[at], is_marked: vials[at].is_marked and is_outside[at] }
+  })
+
   for level in low..=high {
     option = " -l {level}e{exponent}:2e{exponent}"
-    if plain_reason(unmarked, level, allowed: 2) == :contradicted {
-      contradicted.add(option)
-    } else {
-      levels.add(option)
+    match plain_reason(marked_outside, level, allowed: 2) {
+      some(:marked) => marked.add(option)
+      some(:contradicted) => contradicted.add(option)
+      else => levels.add(option)
     }
   }
 
@@ -970,5 +983,40 @@ test "a range gives the report of the file without the materials outside it, in 
     expected.insert(1, "  Range asked for: {ends.join(" to ")}, with {outside} outside it")
     expect actual == CommandResult { ..plain, stdout: expected.join("\n") + "\n" }
     expect not run_command("{narrowed} {contradicted}").stdout.contains("agrees")
+
+    // A mark comes before the nearest pairs among the reasons.
+    words = run_command("{narrowed} {marked}").stdout.words().list().join(" ")
+    expect not words.contains("agrees") and not words.contains(Reason.contradicted.words)
   })
+}
+
+type Beyond = Int where 1 <= it <= 12
+type Neighbor = matching | high | marked_pair | marked_old | marked_new
+type Neighbors = List<(Beyond, Neighbor)> where it.size <= 4
+
+fn Neighbor.at(self, place: Int) -> Vial {
+  Vial {
+    on_old: if self is :marked_old { none } else { place },
+    on_new: if self is :marked_new { none } else { place + 9 * Int(self is :high) },
+    is_marked: self is not :matching | :high,
+  }
+}
+
+// The analyzers match inside the range, so only the materials beyond its end can object.
+test "whatever speaks against a level in the whole file still does with a range" (
+  neighbors: Neighbors,
+  exponent: Exponent,
+) with scenarios {
+  side = each(1, -1)
+  vials = List.filled_by(21, at => Neighbor.matching.at(10 * at - 100))
+    + neighbors.map(((beyond, kind)) => kind.at(side * (100 + beyond)))
+  file = file_of(rows_of(vials, exponent))
+  for level in [95, 99, 100].map(each => side * each) {
+    options = "-l {level}e{exponent}:2e{exponent} --range -100e{exponent}:100e{exponent}"
+    run("in.csv {options}", file, result => {
+      reason = plain_reason(vials, level, allowed: 2)
+      expect (result.exit_code == 0) == (reason is none)
+      if reason is some(found) { expect result.stdout.ends_with("{found.words}.\n") }
+    })
+  }
 }
