@@ -1,20 +1,5 @@
 # Notes
 
-## Open questions for the owner
-The ticket for `--range` asks for the report of the file without the materials outside it. Where
-that would break a rule below, the rule is kept.
-- **Should marks and rows set aside leave the report with their material?** Here they don't. The
-  totals count every mark (rule 4), every row set aside is listed (rule 9), and the result with
-  nothing set aside is shown (rule 11).
-- **Should a reading set aside outside the range count against agreement?** Here it does (rule 10),
-  though the allowance shrinks with the range.
-- **Should a pair just outside the range be able to contradict a level?** Here it can, if it's among
-  the file's nearest to that level (rule 1). A mark outside the range stops no level from agreeing,
-  since a pair lies between them.
-- **Which materials belong in the result with nothing set aside?** Here it's what the same command
-  gives with that column blank (rule 11), so materials are placed again, by all their rows. One that
-  setting aside moved across LOW or HIGH is then in just one of the two results.
-
 ## Rules that must always hold
 1. A level never agrees unless both printed intervals fit within the bias that I allowed, a pair
    lies near it, and the materials nearest to it don't contradict it.
@@ -32,6 +17,7 @@ that would break a rule below, the rule is kept.
 12. No material outside the range that I asked for enters a fit.
 13. A material's repeats are inside or outside the range together.
 14. One reading's size never makes the other pairs look tied or on the line.
+15. A range never hides a nearby material that speaks against a level.
 
 ## Other rules
 - Both lines decide, so one wild material that widens only Deming's interval can leave a level
@@ -68,6 +54,14 @@ that would break a rule below, the rule is kept.
 - Agreement allows a number or a mark to be set aside in a twentieth of as many materials as would
   make pairs with nothing set aside, rounded down, but at least 1. Materials outside the range asked
   for add nothing to that allowance.
+- With `--range`, the totals still count every mark, every row set aside is listed, and the result
+  with nothing set aside is shown, even if those materials are outside it.
+- A reading set aside outside the range counts against agreement.
+- With `--range`, a level's nearest pairs and the marks near it are judged twice: inside the range,
+  and in the whole file. Either can stop it from agreeing, and a mark is the earlier reason.
+- The result with nothing set aside is what the same command gives with that column blank, so
+  materials are placed again, by all their rows. One that setting aside moved across LOW or HIGH is
+  in just one of the two results.
 - If `--range` is given twice, the last one counts.
 - A place that matches LOW or HIGH of `--range` to 11 digits is inside. A material whose numbers are
   all set aside has no place, so it isn't counted as outside.

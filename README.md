@@ -137,7 +137,9 @@ these:
   are all set aside has no place, so it isn't outside, and can add to it. The result with nothing set
   aside is what the same command would give with that column blank, so there each material is placed
   by all its rows.
-- **A level's nearest pairs.** The third reason below is tried on the whole file's pairs too.
+- **What's near a level.** The second and third reasons below are tried on the whole file too. So a
+  marked material outside the range counts if it's at least as close as the whole file's second
+  nearest pair.
 
 ## The verdicts
 

@@ -25,8 +25,14 @@ pub spec fn has_pair_near(level: Level, pairs: [Pair], tested: Interval) -> Bool
   }
 }
 
+// A narrower range can't hide a mark that's near the level in the whole file.
 pub spec fn has_mark_near(level: Level, summary: Summary) -> Bool {
-  any place in summary.marked_places { is_among_nearest(place, level, summary.pairs) }
+  has_mark_among(level, summary.marked_places, summary.pairs)
+    or has_mark_among(level, summary.all_marked_places, summary.pairs + summary.outside_pairs)
+}
+
+spec fn has_mark_among(level: Level, places: [F64], pairs: [Pair]) -> Bool {
+  any place in places { is_among_nearest(place, level, pairs) }
 }
 
 // A narrower range can't hide what the file's nearest pairs show.
@@ -64,10 +70,13 @@ pub fn objection(level: Level, summary: Summary, tested: Interval) -> Objection?
   tenth = (tested.high - tested.low) / 10.0
   if pairs.all(pair => is_farther(pair.on_old, level, tenth)) { return :no_pair_near }
 
-  reach = reach_of_nearest(level, pairs)
-  if summary.marked_places.any(place => not is_farther(place, level, reach)) { return :mark_nearby }
+  all_pairs = pairs + summary.outside_pairs
+  if is_mark_near(level, summary.marked_places, pairs)
+      or is_mark_near(level, summary.all_marked_places, all_pairs) {
+    return :mark_nearby
+  }
 
-  if nearest_differ(level, pairs) or nearest_differ(level, pairs + summary.outside_pairs) {
+  if nearest_differ(level, pairs) or nearest_differ(level, all_pairs) {
     return :nearest_pairs_differ
   }
 
@@ -82,6 +91,15 @@ fn reach_of_nearest(level: Level, pairs: [Pair]) -> F64 {
   }
 
   second_shortest(pairs.map(pair => (pair.on_old - level.value).abs()))
+}
+
+fn is_mark_near(level: Level, places: [F64], pairs: [Pair]) -> Bool {
+  require pairs.size >= 2
+
+  claim result == has_mark_among(level, places, pairs)
+
+  reach = reach_of_nearest(level, pairs)
+  places.any(place => not is_farther(place, level, reach))
 }
 
 fn nearest_differ(level: Level, pairs: [Pair]) -> Bool {

@@ -387,6 +387,7 @@ pub data Summary {
   marked_places: List<F64>,  // These are the places of the materials with a reading beyond range.
   aside_count: AsideCount? = none,
   outside_pairs: List<Pair> = [],  // These are never fitted, but may contradict a level near them.
+  all_marked_places: List<F64> = [],  // These include the places outside the range.
 }
 
 spec fn is_marked(rows: [Row], key: Str) -> Bool {
@@ -415,6 +416,7 @@ pub fn Study.summary(self, asked: Range?) -> Summary {
   claim result.aside_count == @aside_count(asked)
   claim identical(result.outside_pairs, @outside_pairs(asked))
   claim identical(result.marked_places, @marked_places(asked))
+  claim identical(result.all_marked_places, @marked_places(none))
 
   Summary {
     pairs: @pairs(asked),
@@ -422,6 +424,7 @@ pub fn Study.summary(self, asked: Range?) -> Summary {
     marked_places: @marked_places(asked),
     aside_count: @aside_count(asked),
     outside_pairs: @outside_pairs(asked),
+    all_marked_places: @marked_places(none),
   }
 }
 
