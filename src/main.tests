@@ -672,6 +672,14 @@ test "a flag for a reason, or a bad reading in a row that's set aside, stops the
   })
 }
 
+test "a placeholder for a reason stops the run, and sets no row aside" with scenarios {
+  placeholder = each("#N/A", "N", "-", "0.0")
+  rows = "A,70,72,\nB,120,180,Na 120 rerun\nC,100,101,{placeholder}\nD,140,141,\n"
+  run("in.csv --level 100:6", with_reasons + rows, result => {
+    expect result.exit_code == 2 and result.stdout == "" and result.stderr.contains("line 4: ")
+  })
+}
+
 test "rows that are set aside are listed, and only their marks are counted" with scenarios {
   run("in.csv -l 1:1", with_reasons + "a,<1,>9,clot\u{1b}[2J\nb,,2.50,no tube\n", result => {
     expect result.exit_code == 3
