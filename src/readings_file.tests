@@ -1,3 +1,4 @@
+import random
 import tasks
 import ./study { Pair }
 
@@ -228,4 +229,44 @@ test "a row that's set aside still needs a name, and readings that are understoo
     ("a,1,<NA>", "the new reading"),
   )
   expect refusal("{with_reasons}{cells},clot\n").starts_with("line 2: {message}")
+}
+
+table Word | letters: Str | is_reason: Bool {
+  yes      | "yes"        | false
+  no       | "no"         | false
+  truth    | "true"       | false
+  untruth  | "false"      | false
+  y        | "y"          | false
+  n        | "n"          | false
+  na       | "na"         | false
+  nan      | "nan"        | false
+  nothing  | "none"       | false
+  null     | "null"       | false
+  empty    | ""           | false
+  number   | "007"        | false
+  arabic   | "٣٠"         | false
+  sodium   | "na120"      | true
+  longer   | "nonet"      | true
+  shorter  | "nul"        | true
+  initial  | "x"          | true
+  accented | "nó"         | true
+  foreign  | "溶血"       | true
+}
+
+test "a reason is judged by its letters and digits alone, in any case" (seed: u16) {
+  word = each(Word.all)
+  var rng = random.new(seed), reason = ""
+  marks = ["", "", ".", "/", " ", "#", "-", "_", "—", "\u{200e}"]
+  for char in word.letters.chars {
+    reason.add(marks[rng.below(marks.size)])
+    reason.add(unicode.nfd(if rng.below(2) == 0 { "{char}" } else { unicode.upper("{char}") }))
+  }
+
+  if word is :empty or rng.below(2) == 0 { reason.add("?") }
+  text = "{with_reasons}a,1,2,{reason}\n"
+  if word.is_reason {
+    expect parse(text).study.aside.size == 1
+  } else {
+    expect refusal(text).starts_with("line 2: ") and refusal(text).contains("isn't a reason")
+  }
 }
