@@ -50,7 +50,8 @@
 - For outliers, amounts tie if they match to 11 digits of the largest mean in that pair or in the
   half of the pairs that's closest to the line.
 - Text under `set aside` sets that row aside, and the report is that of the file without it, but its
-  marks stay in the totals. A bare yes, no, true, false, 0 or 1 stops the run.
+  marks stay in the totals. A reason stops the run if it has no letter, or if its letters and digits
+  alone spell yes, no, true, false, y, n, na, nan, none or null, in any case.
 - Agreement allows a number or a mark to be set aside in a twentieth of as many materials as would
   make pairs with nothing set aside, rounded down, but at least 1. Materials outside the range asked
   for add nothing to that allowance.

@@ -85,8 +85,10 @@ with that column blank, and ends:
 - A material counts once if a number or a mark of its own is set aside, even if it was rerun.
   Agreement allows a twentieth of the pairs that there would be with nothing set aside, rounded
   down, but at least 1.
-- A reason that's just yes, no, true, false, 0 or 1 stops the run. A row that's set aside still needs
-  a name, and readings that are understood.
+- A placeholder for a reason stops the run. That's one with no letter, or whose letters and digits
+  alone spell yes, no, true, false, y, n, na, nan, none or null, in any case. So `-` and `n.a.` stop
+  it, and `Na 120 rerun` is a reason. A blank cell keeps its row.
+- A row that's set aside still needs a name, and readings that are understood.
 
 A pair's distance is its new mean's vertical distance from the Passing-Bablok line, and its share is
 that divided by the larger of its two means, ignoring signs. With ten or more pairs, it's an outlier
@@ -226,8 +228,8 @@ Proved for every input, of a run that finishes:
 - **Rows.** From the first row that's taken to the end of the file, none is skipped or taken twice.
   Each that isn't empty goes into the study, is set aside or stops the run. A line break in a cell
   stops the run. Otherwise a row that's valid CSV and isn't empty stops it exactly when it has no
-  name, a bare yes, no, true, false, 0 or 1 for a reason, or a reading that isn't blank, marked, 0 or
-  a number from 1e-30 to 1e30 in size.
+  letter or digit in its name, a placeholder for a reason, or a reading that isn't blank, marked, 0
+  or a number from 1e-30 to 1e30 in size.
 
 The compiler also checks that parsing, comparing and reporting use no clock, file or fresh random
 number, so the same file always gets the same report.
@@ -235,8 +237,8 @@ number, so the same file always gets the same report.
 Only tested:
 - Getting the cells from the file: finding the separator, checking the header, starting at the row
   just under it, and taking each cell from the right column, so that old is old and new is new.
-- Trimming cells, matching names and flags, telling that a name or a reason is blank, and naming the
-  right line.
+- Trimming cells, matching names, telling that a name or a reason is blank, picking out its letters
+  and digits, and naming the right line.
 - That matching to 11 digits gets decimals right when they tie, or lie exactly on a limit or on an
   end of the range.
 - The statistics themselves: the means, lines, intervals and checks. They're compared with plain

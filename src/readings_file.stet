@@ -7,7 +7,11 @@ import ./study { AsideRow, Reading, Row, Study }
 
 const columns: List<Text> = ["material", "old", "new"]
 const reason_column = "set aside"
-const bare_flags: List<Text> = ["yes", "no", "true", "false", "0", "1"]
+
+const placeholders: List<Text> = [
+  "yes", "no", "true", "false", "y", "n", "na", "nan", "none", "null",
+]
+
 const range_marks: List<Text> = ["<", ">", "≤", "≥"]
 
 // The report names the unused columns, in case one of them holds flags that the user meant to
@@ -97,8 +101,18 @@ spec fn is_empty_row(rows: csv.Reader) -> Bool {
 
 spec fn has_reason(rows: csv.Reader) -> Bool { not study.looks_blank(reason_cell(rows)) }
 
-spec fn is_flag(key: Str) -> Bool {
-  key == "yes" or key == "no" or key == "true" or key == "false" or key == "0" or key == "1"
+spec fn is_placeholder(spelled: Str) -> Bool {
+  not has_letter(spelled)
+    or spelled == "yes"
+    or spelled == "no"
+    or spelled == "true"
+    or spelled == "false"
+    or spelled == "y"
+    or spelled == "n"
+    or spelled == "na"
+    or spelled == "nan"
+    or spelled == "none"
+    or spelled == "null"
 }
 
 spec fn is_record_of(row: AsideRow, rows: csv.Reader) -> Bool {
@@ -114,14 +128,14 @@ spec fn is_record_of(row: AsideRow, rows: csv.Reader) -> Bool {
 // Adds the reader's current row to the study, or sets it aside there.
 fn add_row(edit gathered: Study, rows: csv.Reader) {
   // A row is refused exactly when it has something in it, but no letter or digit in its name, a
-  // reading that isn't understood, or a mere flag for a reason.
+  // reading that isn't understood, or a placeholder for a reason.
   claim fails
     == (not is_empty_row(rows)
       and (study.looks_blank(cell(rows, "material"))
         or not has_letter_or_digit(cell(rows, "material"))
         or parse_reading(cell(rows, "old")) is none
         or parse_reading(cell(rows, "new")) is none
-        or (has_reason(rows) and is_flag(study.key_of(reason_cell(rows))))))
+        or (has_reason(rows) and is_placeholder(letters_and_digits(reason_cell(rows))))))
 
   // Otherwise, if it has no reason, it's added once, with each cell under its own analyzer.
   claim if is_empty_row(rows) or has_reason(rows) { identical(gathered.rows, old gathered.rows) }
@@ -172,8 +186,9 @@ fn add_row(edit gathered: Study, rows: csv.Reader) {
     return
   }
 
-  // Whoever writes "no" here means to keep the row, and "yes" doesn't say why.
-  if bare_flags.has(study.key_of(reason)) {
+  // Whoever writes "no", "#N/A" or "-" here means to keep the row, and "yes" doesn't say why.
+  spelled = letters_and_digits(reason)
+  if not has_letter(spelled) or placeholders.has(spelled) {
     fail Invalid {
       message: "line {rows.line}: \"{reason}\" isn't a reason to set a row aside. "
         + "Say why, or leave the cell blank to keep the row",
@@ -184,7 +199,27 @@ fn add_row(edit gathered: Study, rows: csv.Reader) {
   gathered.set_aside(AsideRow { line: rows.line, name, old_cell, new_cell, on_old, on_new, reason })
 }
 
-fn has_letter_or_digit(text: Str) -> Bool { text.chars.any(char => study.is_letter_or_digit(char)) }
+// Some scripts' digits aren't decimal, so every numeral counts. The Hangul fillers don't, since
+// they're letters that can't be seen.
+fn is_letter_or_digit(char: Char) -> Bool {
+  if unicode.is_default_ignorable(char) { return false }
+  unicode.is_letter(char)
+    or unicode.category(char) is :decimal_number | :letter_number | :other_number
+}
+
+fn has_letter_or_digit(text: Str) -> Bool { text.chars.any(char => is_letter_or_digit(char)) }
+
+fn has_letter(text: Str) -> Bool { text.chars.any(char => unicode.is_letter(char)) }
+
+// Returns them in lower case, so "#N/A" and "n.a." both give "na".
+fn letters_and_digits(text: Str) -> Text {
+  var kept = ""
+  for char in study.key_of(text).chars {
+    if is_letter_or_digit(char) { kept.push_char(char) }
+  }
+
+  kept
+}
 
 fn reason_cell(rows: csv.Reader) -> Str {
   from rows

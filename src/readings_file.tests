@@ -218,7 +218,7 @@ test "a flag isn't a reason, though a reason may start like one" {
   expect refusal("{with_reasons}a,1,2,\nb,1,2, {flag} \n")
     == "line 3: \"{flag}\" isn't a reason to set a row aside. "
       + "Say why, or leave the cell blank to keep the row"
-  expect parse("{with_reasons}b,1,2,{flag} 2\n").study.aside.size == 1
+  expect parse("{with_reasons}b,1,2,{flag} tube\n").study.aside.size == 1
 }
 
 test "a row that's set aside still needs a name, and readings that are understood" {

@@ -47,14 +47,6 @@ pub fn looks_blank(text: Str) -> Bool {
   text.chars.all(char => char.is_space() or unicode.is_default_ignorable(char))
 }
 
-// Some scripts' digits aren't decimal, so every numeral counts. The Hangul fillers don't, since
-// they're letters that can't be seen.
-pub fn is_letter_or_digit(char: Char) -> Bool {
-  if unicode.is_default_ignorable(char) { return false }
-  unicode.is_letter(char)
-    or unicode.category(char) is :decimal_number | :letter_number | :other_number
-}
-
 // Names with the same key are one material, as "Pool A" and "pool  a " are. "PoolA" is another.
 pub fn key_of(name: Str) -> Text {
   var visible = ""
