@@ -229,6 +229,8 @@ fn Study.rounding(self, asked: Range?) -> Rounding {
   number.rounding_of(used.flat_map(material => material.on_old.values + material.on_new.values))
 }
 
+fn Study.rounding_step(self, asked: Range?) -> F64 { @rounding(asked).step }
+
 // The pairs are sorted, so that nothing that's worked out from them depends on the order of rows.
 // Pairs with equal means may still differ in step, which only the cusum reads, and it sorts again.
 pub fn Study.pairs(self, asked: Range? = none) -> List<Pair> {
@@ -258,14 +260,14 @@ pub fn Study.pairs(self, asked: Range? = none) -> List<Pair> {
   // No material's pair stands in for another's.
   claim is_permutation(
     result,
-    @inside(asked).filter_map(material => material.pair(@rounding(asked).step)),
+    @inside(asked).filter_map(material => material.pair(@rounding_step(asked))),
   )
 
   claim every at in 1..result.size {
     (result[at - 1].on_old, result[at - 1].on_new) <= (result[at].on_old, result[at].on_new)
   }
 
-  rounding_step = @rounding(asked).step
+  rounding_step = @rounding_step(asked)
   inside = @inside(asked)
   prove every each in inside {
     any _, material in @materials {
