@@ -62,6 +62,16 @@ test "a huge pair that's on the line doesn't tie the others" (points: List<(Tota
   expect cusum(huge, identity) == cusum(large, identity)
 }
 
+test "the quadratic term can't tell, beside a stray reading that's far beyond the others" (
+  seed: u16,
+) {
+  stray = each(1.0, -1.0) * 4.006381333931 * 10.0.powi(each(10..=29))
+  pairs =
+    Analyzers { noise: 3.0 }.measure(32, seed) + pairs_of([each((100.0, stray), (stray, 100.0))])
+  expect quadratic_term(pairs, identity, :ordinary).p_value is none
+  expect stray < 0.0 or quadratic_term(pairs, identity, :weighted).p_value is none
+}
+
 test "only readings that rise together are related" {
   expect times_found(Analyzers { noise: 30.0 }, 20, pairs => relation(pairs)) == 1000
   expect times_found(Analyzers { slope: 0.0, noise: 3.0 }, 20, pairs => relation(pairs)) <= 90

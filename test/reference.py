@@ -253,5 +253,7 @@ for seed in range(600):
     p = scatter_p([(x + y) / 2 for x, y in points], [y - a - b * x for x, y in points])
     expect(report, r"Scatter.* p [=<] (\S+)", (p,), 0.001)
     expect(report, r"cusum.* p [=<] (\S+)", (cusum_p(points, a, b, [rounding] * len(points)),), 0.001)
+    if max(map(abs, points[-1])) > 1e12:
+        assert re.search(r"quadratic term +can't tell", report), report
     if not spread:
         expect(report, r"0\.1 +Passing-Bablok +\S+ +(\S+) to (\S+)", (a - rounding / 2, a + rounding / 2), 0.001)
