@@ -31,7 +31,9 @@ pub fn chance_of_bend(xs: [F64], ys: [F64], scales: [F64]) -> F64? {
 // Returns the part of a vector that's at right angles to these unit vectors, with a length of 1.
 fn unit_part(take vector: List<F64>, units: [List<F64>]) -> List<F64>? {
   whole = length(vector)
-  rest = without(vector, units)
+
+  // If little remains, as beside a stray point, floats leave it askew. A second pass mends that.
+  rest = without(without(vector, units), units)
   remaining = length(rest)
   if number.is_noise(remaining, whole) { none } else { rest.map(each => each / remaining) }
 }
