@@ -1,5 +1,12 @@
 # Notes
 
+## Open question for the owner
+- **Should a stray reading count beyond its 14th digit?** The ticket asks for what exact arithmetic
+  gives. Here every reading is taken to 14 significant digits, which is what clears a spreadsheet's
+  5.1000000000000005. So among readings in fives, a stray of 20 digits that ends in 1 leaves the last
+  digit at 5, where all its digits would make that 1. And with about five pairs, the stray can set
+  the slope itself, and the checks then tie values that match to 11 digits.
+
 ## Rules that must always hold
 1. A level never agrees unless both printed intervals fit within the bias that I allowed, a pair
    lies near it, and the materials nearest to it don't contradict it.

@@ -103,7 +103,8 @@ both analyzers can leave a pair on the line. So check the readings even if none 
 reading, such as a scanned barcode, stays in the fits. If it's far beyond the others, the quadratic
 term says "can't tell", so only the cusum can find a bend. But however large it is, the cusum, the
 check for scatter, the rounding and whether an interval has width come out as in exact arithmetic,
-on the first 14 digits of each reading.
+on the first 14 digits of each reading. The exception is a study so small that the stray sets
+Passing-Bablok's slope.
 
 ## Comparing a narrower range
 
