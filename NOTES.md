@@ -89,8 +89,8 @@
 - In the checks, values tie if they match to 11 digits of the pairs that they came from. For a
   distance from the line, the intercept and the usual size of a pair count too. That's the upper
   quartile of the pairs' larger means.
-- An interval's ends tie if they match to 11 digits of that usual size, or of its level. If every
-  pair is on the Passing-Bablok line, the largest mean counts instead of the usual size.
+- An interval's ends tie if they match to 11 digits of its level or of the largest mean. That mean
+  counts as at most 1,000 times the usual size, unless every pair is on the Passing-Bablok line.
 - A pair's step is the readings' rounding, divided by its own number of repeats. Mere copies don't
   count: 140, 140 is as one reading, and 140, 141, 140, 141 as two. There's one rounding for both
   analyzers. It's the last digit, which is the largest amount that divides every reading used, or the

@@ -221,15 +221,15 @@ fn analyze(pairs: [Pair], ratio: ErrorRatio) -> Analysis? {
   }
 }
 
-// The largest pair sets the error of floats in Deming's line. But that only matters if all the
-// pairs are on one line, since its interval has real width otherwise, and then none is a stray.
+// The largest pair sets the error of floats in the lines, but a stray mustn't make a real width
+// pass for that error. If every pair is on the line, there's no stray.
 fn scale_of(pairs: [Pair], robust: Line) -> F64 {
-  if checks.are_all_on_line(pairs, robust) {
-    study.largest_magnitude(pairs)
-  } else {
-    study.usual_magnitude(pairs)
-  }
+  largest = study.largest_magnitude(pairs)
+  if checks.are_all_on_line(pairs, robust) { return largest }
+  min(largest, stray_factor * study.usual_magnitude(pairs))
 }
+
+const stray_factor = 1000.0  // This leaves a width 8 digits of the usual pair to show in.
 
 // Where weights can't be used, the ordinary line is less precise, but its jackknife still holds.
 fn fit_deming(pairs: [Pair], ratio: ErrorRatio, growing_scatter: Check) -> (Weighting, Fit)? {

@@ -638,6 +638,20 @@ test "a huge pair that's on the line keeps neither interval from being widened" 
   })
 }
 
+// A resample's slope may come from two close means in thirds, which magnifies their error.
+test "means in thirds don't give width to an interval that has none" with scenarios {
+  var rows = List<Text>()
+  for at, total in [678, 2810, 466, 1059, 613, 364, 363, 1594, 383, 439] {
+    for on_old in [total / 3, (total + 1) / 3, (total + 2) / 3] {
+      rows.push("{at},{on_old},{2 * on_old + if at == 3 { 4 } else { 2 }}\n")
+    }
+  }
+
+  run("in.csv -l 531:5", file_of(rows), result => {
+    expect printed_ends(bias_rows(result.stdout)[0]) == (532.5, 533.5)
+  })
+}
+
 type StrayPower = Int where 6 <= it <= 30
 
 // A million is already beyond every other reading, and floats have no trouble with it.

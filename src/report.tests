@@ -27,7 +27,7 @@ fn check_table(decades: Decades, power: Power, is_proportional: Bool, seed: u16)
     pairs.push(Pair { on_old: truth, on_new: truth + 0.2 * unit + deviation * rng.normal() })
   }
 
-  expect_table(pairs, scale: pairs[8].magnitude())
+  expect_table(pairs, scale: pairs[11].magnitude())
 }
 
 fn expect_table(pairs: [Pair], scale: F64) {
