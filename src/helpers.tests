@@ -3,6 +3,12 @@ import random
 import ./number { Rounding }
 import ./study { Pair, Summary }
 
+// Each row ends with its own line feed.
+pub fn file_of(rows: [Text]) -> Text { "material,old,new\n" + rows.join("") }
+
+// The header of a file that can set rows aside.
+pub const with_reasons = "material,old,new,set aside\n"
+
 pub fn pairs_of(points: [(F64, F64)]) -> List<Pair> {
   points.map(((on_old, on_new)) => Pair { on_old, on_new })
 }

@@ -1,12 +1,16 @@
 // These tests run the real main on a simulated machine.
 import random
 import server/scenarios { CommandResult, run_command }
+import ./helpers { file_of, with_reasons }
 
-// Runs the command on a machine whose only file is in.csv.
-fn run(arguments: Str, file: Str, check: fn(CommandResult)) {
+// Runs the command on a machine whose only file is in.csv. Standard input has the same text.
+fn run(arguments: Str, file: Str) -> CommandResult {
+  var ended: CommandResult? = none
   scenarios.run(main, autostart: false, files: [("in.csv", file)], () => {
-    check(run_command(arguments, input: file))
+    ended = run_command(arguments, input: file)
   })
+
+  ended else panic("the scene runs the command")
 }
 
 const untidy = """
@@ -20,28 +24,27 @@ const untidy = """
   """
 
 test "the report accounts for every material and every excluded reading" with scenarios {
-  run(each("in.csv", "-") + " -l 11:1", untidy, result => {
-    expect result.stdout == """
-      Readings
-        2 pairs from 4 materials, 2 of them averaged from repeats
-        3 readings excluded as beyond range: 1 old, 2 new
-        Material b uses its other readings: 1 new reading beyond range
-        Material c is left out: 1 old reading beyond range, 1 new reading beyond range
-        Material d\u{fffd}[2J is left out: no new reading
-        Columns not used: note
-        Tested range: 11 to 485 on the old analyzer
-        Caution: with fewer than 40 pairs, the checks can miss real faults
+  result = run(each("in.csv", "-") + " -l 11:1", untidy)
+  expect result.stdout == """
+    Readings
+      2 pairs from 4 materials, 2 of them averaged from repeats
+      3 readings excluded as beyond range: 1 old, 2 new
+      Material b uses its other readings: 1 new reading beyond range
+      Material c is left out: 1 old reading beyond range, 1 new reading beyond range
+      Material d\u{fffd}[2J is left out: no new reading
+      Columns not used: note
+      Tested range: 11 to 485 on the old analyzer
+      Caution: with fewer than 40 pairs, the checks can miss real faults
 
-      Bias (new minus old)
-        Level  Allowed  Method  Bias  95% interval  Verdict
-           11        1                              inconclusive
+    Bias (new minus old)
+      Level  Allowed  Method  Bias  95% interval  Verdict
+         11        1                              inconclusive
 
-      Conclusion: UNDECIDED
-        The lines can't be fitted. They need at least three pairs, at different
-        concentrations, with new readings that rise with the old.
+    Conclusion: UNDECIDED
+      The lines can't be fitted. They need at least three pairs, at different
+      concentrations, with new readings that rise with the old.
 
-      """
-  })
+    """
 }
 
 test "a file that's missing or wrong gets a message and no report" with scenarios {
@@ -49,15 +52,14 @@ test "a file that's missing or wrong gets a message and no report" with scenario
     ("x.csv", "agreement: \"x.csv\": no such file or folder\n"),
     ("in.csv", "agreement: in.csv: line 2: the material has no name\n"),
   )
-  run("{file} -l 1:1", "material,old,new\n,1,2\n", result => {
-    expect result == CommandResult { exit_code: 2, stderr: message }
-  })
+  result = run("{file} -l 1:1", "material,old,new\n,1,2\n")
+  expect result == CommandResult { exit_code: 2, stderr: message }
 }
 
 // The new analyzer reads 2% high, on materials from 10 to 400.
 fn two_percent_high() -> Text {
   rows = List.filled_by(40, at => "m{at},{10 * (at + 1)},{102 * (at + 1)}e-1\n")
-  "material,old,new\n" + rows.join("")
+  file_of(rows)
 }
 
 test "the exit code and the last lines give the conclusion" with scenarios {
@@ -78,93 +80,69 @@ test "the exit code and the last lines give the conclusion" with scenarios {
     ("-l 50:3 -l 401:50", 3, "UNDECIDED", "The tested range doesn't reach 401."),
     ("--level -5:3", 3, "UNDECIDED", "The tested range doesn't reach -5."),
   )
-  run("in.csv {levels}", two_percent_high(), result => {
-    expect result.exit_code == exit_code
-    expect result.stdout.ends_with("Conclusion: {conclusion}\n  {reason}\n")
-  })
+  result = run("in.csv {levels}", two_percent_high())
+  expect result.exit_code == exit_code
+  expect result.stdout.ends_with("Conclusion: {conclusion}\n  {reason}\n")
 }
 
 test "repeating five materials ten times doesn't narrow the intervals" with scenarios {
-  header = "material,old,new\n"
-  rows = "a,10,11\nb,20,19\nc,30,32\nd,40,39\ne,50,50.5\n"
-  (single, repeated) = (header + rows, header + rows.repeat(10))
-  scenarios.run(
-    main,
-    autostart: false,
-    files: [("once", single.bytes), ("often", repeated.bytes)],
-    () => {
-      once = run_command("once -l 30:1")
-      often = run_command("often -l 30:1")
-      expect often.stdout == once.stdout.replace("0 of them averaged", "5 of them averaged")
-      expect often.exit_code == 3
-    },
-  )
+  rows: List<Text> = ["a,10,11\n", "b,20,19\n", "c,30,32\n", "d,40,39\n", "e,50,50.5\n"]
+  once = run("in.csv -l 30:1", file_of(rows))
+  often = run("in.csv -l 30:1", file_of([rows.join("").repeat(10)]))
+  expect often.stdout == once.stdout.replace("0 of them averaged", "5 of them averaged")
+  expect often.exit_code == 3
 }
 
 test "a level without a proper allowed bias, or a bad ratio, is refused" with scenarios {
   options = each("", "-l 70", "-l 70:0", "-l 0:5%", "-l 70:6 --error-ratio 0")
-  run("in.csv {options}", two_percent_high(), result => {
-    expect result.exit_code == 2 and result.stdout == ""
-    expect result.stderr.contains(
-      if options.contains("ratio") { "--error-ratio" } else { "--level" }
-    )
-  })
+  result = run("in.csv {options}", two_percent_high())
+  expect result.exit_code == 2 and result.stdout == ""
+  expect result.stderr.contains(if options.contains("ratio") { "--error-ratio" } else { "--level" })
 }
 
 const glucose_readings: [u8] = embed "../examples/glucose.csv"
 const glucose_report: [u8] = embed "../examples/glucose.txt"
 
 test "the README's example" with scenarios {
-  run(
-    "in.csv --level 70:6 --level 126:8% --level 200:2% --level 600:8%",
-    glucose_readings.utf8_lossy(),
-    result => {
-      expect result == CommandResult { exit_code: 3, stdout: glucose_report.utf8_lossy() }
-    },
-  )
+  arguments = "in.csv --level 70:6 --level 126:8% --level 200:2% --level 600:8%"
+  expect run(arguments, glucose_readings.utf8_lossy())
+    == CommandResult { exit_code: 3, stdout: glucose_report.utf8_lossy() }
 }
 
 test "the README's outlier is named, rerun and set aside" with scenarios {
+  arguments = "in.csv --level 70:6 --level 126:8%"
   slipped = glucose_readings.utf8_lossy().replace("M19,110,113", "M19,110,1130")
-  run("in.csv --level 70:6 --level 126:8%", slipped, result => {
-    expect result.exit_code == 3
-    expect sections_of(result.stdout)["Outliers (still in the fits)"]
-      == "  Material M19: old 110, new 1130"
-  })
+  named = run(arguments, slipped)
+  expect named.exit_code == 3
+  expect sections_of(named.stdout)["Outliers (still in the fits)"]
+    == "  Material M19: old 110, new 1130"
 
   rows = slipped.lines()[1..]
     .map(row => if row.ends_with("1130") { "{row},decimal slip\n" } else { "{row},\n" })
-  run(
-    "in.csv --level 70:6 --level 126:8%",
-    with_reasons + rows.join("") + "M19,110,113,\n",
-    result => {
-      sections = sections_of(result.stdout)
-      expect result.exit_code == 0
-      expect sections["Set aside"]
-        == "  Line 23, material M19 (old 110, new 1130): decimal slip\n"
-          + "  Materials with a reading set aside: 1, where agreement allows 2"
-      expect sections["Bias with nothing set aside"].ends_with("the result is UNDECIDED")
-    },
-  )
+  rerun = run(arguments, with_reasons + rows.join("") + "M19,110,113,\n")
+  sections = sections_of(rerun.stdout)
+  expect rerun.exit_code == 0
+  expect sections["Set aside"]
+    == "  Line 23, material M19 (old 110, new 1130): decimal slip\n"
+      + "  Materials with a reading set aside: 1, where agreement allows 2"
+  expect sections["Bias with nothing set aside"].ends_with("the result is UNDECIDED")
 }
 
 test "the report says why the verdicts were withheld" with scenarios {
   curved = List.filled_by(20, at => "{at},{10 * at},{10 * at + at * at / 10}\n")
   stuck = List.filled_by(20, at => "{at},{10 * at},100\n")
   (rows, reason) = each((curved, "The relation is curved"), (stuck, "don't clearly rise"))
-  run("in.csv -l 100:50", "material,old,new\n" + rows.join(""), result => {
-    expect result.exit_code == 3 and result.stdout.contains(reason)
-  })
+  result = run("in.csv -l 100:50", file_of(rows))
+  expect result.exit_code == 3 and result.stdout.contains(reason)
 }
 
 test "an interval with no width brings a caution" with scenarios {
   // The new analyzer reads 2 higher, except on every `unusual`th material.
   (unusual, is_cautioned) = each((100, true), (10, true), (2, false))
   rows = List.filled_by(20, at => "{at},{130 + at},{132 + at + Int((at + 1) % unusual == 0)}\n")
-  run("in.csv -l 140:3", "material,old,new\n" + rows.join(""), result => {
-    expect result.exit_code == 0
-    expect result.stdout.contains("Caution: an interval with no width") == is_cautioned
-  })
+  result = run("in.csv -l 140:3", file_of(rows))
+  expect result.exit_code == 0
+  expect result.stdout.contains("Caution: an interval with no width") == is_cautioned
 }
 
 // Returns the ends of the interval in a row of the table of biases.
@@ -199,22 +177,19 @@ test "the printed verdict follows from the printed intervals" with scenarios {
   )
   hundredths = List.filled_by(80, at => 310 + at)
   levels = hundredths.map(allowed => "-l 200:{allowed}e-2").join(" ")
-  run("in.csv {levels}", "material,old,new\n" + rows.join(""), result => {
-    lines = bias_rows(result.stdout)
-    var seen = Set<Text>()
-    for at, allowed in hundredths {
-      limit = F64.from_decimal(allowed, -2)
-      word = verdict_by_intervals(lines[2 * at..], limit)
-      expect lines[2 * at].trim().starts_with("200 ") and lines[2 * at].contains(" {limit}  ")
-      expect lines[2 * at].ends_with(word)
-      seen.add(word)
-    }
+  result = run("in.csv {levels}", file_of(rows))
+  lines = bias_rows(result.stdout)
+  var seen = Set<Text>()
+  for at, allowed in hundredths {
+    limit = F64.from_decimal(allowed, -2)
+    word = verdict_by_intervals(lines[2 * at..], limit)
+    expect lines[2 * at].trim().starts_with("200 ") and lines[2 * at].contains(" {limit}  ")
+    expect lines[2 * at].ends_with(word)
+    seen.add(word)
+  }
 
-    expect seen.size == 3
-  })
+  expect seen.size == 3
 }
-
-fn file_of(rows: [Text]) -> Text { "material,old,new\n" + rows.join("") }
 
 // A dilution series in tenths. The new analyzer reads 10 higher, give or take an S-shaped 3.
 test "a bend is found in materials that are far apart" with scenarios {
@@ -224,17 +199,15 @@ test "a bend is found in materials that are far apart" with scenarios {
   })
 
   // The materials around 500 all read 13 higher.
-  run("in.csv -l 500:12.5", file_of(rows), result => {
-    expect result.exit_code == 3 and result.stdout.contains("The relation is curved")
-  })
+  result = run("in.csv -l 500:12.5", file_of(rows))
+  expect result.exit_code == 3 and result.stdout.contains("The relation is curved")
 }
 
 // Sodium in whole numbers, where the difference steps from -1 to 0 to 1 along a straight line.
 test "running one material again doesn't make a straight line look curved" with scenarios {
   rows = List.filled_by(120, at => "{at},{130 + at / 6},{129 + at / 6 + (at + 75) / 90}\n")
-  run("in.csv -l 140:3", file_of(rows) + each("", "60,140,141\n"), result => {
-    expect result.exit_code == 0
-  })
+  result = run("in.csv -l 140:3", file_of(rows) + each("", "60,140,141\n"))
+  expect result.exit_code == 0
 }
 
 // A precise analyzer that reports whole numbers.
@@ -254,9 +227,8 @@ test "a straight line is seldom called curved, whichever materials are run again
       }
     }
 
-    run("in.csv -l 140:3", file_of(rows), result => {
-      if result.stdout.contains("The relation is curved") { curved += 1 }
-    })
+    result = run("in.csv -l 140:3", file_of(rows))
+    if result.stdout.contains("The relation is curved") { curved += 1 }
   }
 
   expect curved <= 10
@@ -265,9 +237,8 @@ test "a straight line is seldom called curved, whichever materials are run again
 test "an interval with no width brings a caution between two printed digits too" with scenarios {
   // In triplicate, the new analyzer always reads 2⅓ higher.
   rows = List.filled_by(24, at => "{at / 3},{130 + at / 3},{132 + at / 3 + Int(at % 3 == 0)}\n")
-  run("in.csv -l 135:3", file_of(rows), result => {
-    expect result.stdout.contains("Caution: an interval with no width")
-  })
+  result = run("in.csv -l 135:3", file_of(rows))
+  expect result.stdout.contains("Caution: an interval with no width")
 }
 
 type Thousandths = Int where -9999 <= it <= 9999
@@ -285,9 +256,8 @@ test "the caution goes by the readings, whatever the level and the allowed bias"
     "{at},{30 * at},{30 * at * (1000 + Int(gain)) + shift + scatter}e-3\n"
   })
 
-  run("in.csv -l {level}.5:1e{exponent}", file_of(rows), result => {
-    expect result.stdout.contains("Caution: an interval with no width") == not is_scattered
-  })
+  result = run("in.csv -l {level}.5:1e{exponent}", file_of(rows))
+  expect result.stdout.contains("Caution: an interval with no width") == not is_scattered
 }
 
 // hCG from 2 to 260,000. The new analyzer reads 0.4 higher, give or take 1%.
@@ -297,21 +267,19 @@ test "a wide range doesn't round the intercept away" with scenarios {
     "{at},{on_old},{on_old * (99 + at % 3) + 40}e-2\n"
   })
 
-  run("in.csv -l 5:1", file_of(rows), result => {
-    row = result.stdout.lines().first_where(line => line.contains("Weighted Deming"))
-      else panic("no line")
-    (low, high) = printed_ends(row)
-    expect 0.0 < low < 0.4 < high < 1.0
-  })
+  result = run("in.csv -l 5:1", file_of(rows))
+  row = result.stdout.lines().first_where(line => line.contains("Weighted Deming"))
+    else panic("no line")
+  (low, high) = printed_ends(row)
+  expect 0.0 < low < 0.4 < high < 1.0
 }
 
 // Three readings fall in rising order by chance one time in six.
 test "three pairs in order aren't strong evidence that the readings rise together" with scenarios {
-  run("in.csv -l 2:1", file_of(["a,1,1.1\n", "b,2,2.3\n", "c,3,3.1\n"]), result => {
-    row = result.stdout.lines().first_where(line => line.contains("New readings rise"))
-      else panic("no check")
-    expect row.contains("not found") and row.ends_with("p = 0.167")
-  })
+  result = run("in.csv -l 2:1", file_of(["a,1,1.1\n", "b,2,2.3\n", "c,3,3.1\n"]))
+  row = result.stdout.lines().first_where(line => line.contains("New readings rise"))
+    else panic("no check")
+  expect row.contains("not found") and row.ends_with("p = 0.167")
 }
 
 const golden = embed "golden/"
@@ -325,9 +293,8 @@ fn golden_text(name: Str) -> Text {
 fn expect_report(name: Str, levels: Str, exit_code: u8, range: Str? = none) {
   var options = levels.words().map(level => "--level {level}").join(" ")
   if range is some(ends) { options.add(" --range {ends}") }
-  run("in.csv {options}", golden_text("{name}.csv"), result => {
-    expect result == CommandResult { exit_code, stdout: golden_text("{name}.txt") }
-  })
+  result = run("in.csv {options}", golden_text("{name}.csv"))
+  expect result == CommandResult { exit_code, stdout: golden_text("{name}.txt") }
 }
 
 test "sodium that reads 2 high in every pair doesn't agree where 2 is allowed" with scenarios {
@@ -364,17 +331,16 @@ test "the intervals hold a bias that rounding hides, in any units and with any r
   })
 
   level = "{125 * step}e{exponent}:{allowed * step}e{exponent - 3}"
-  run("in.csv -l {level}", file_of(rows), result => {
-    for row in bias_rows(result.stdout)[..2] {
-      (low, high) = printed_ends(row)
-      expect low <= F64.from_decimal(bias * step, exponent - 3) <= high
-      expect low == F64.from_decimal((10 * shown - 5) * step, exponent - 1)
-      expect high == F64.from_decimal((10 * shown + 5) * step, exponent - 1)
-    }
+  result = run("in.csv -l {level}", file_of(rows))
+  for row in bias_rows(result.stdout)[..2] {
+    (low, high) = printed_ends(row)
+    expect low <= F64.from_decimal(bias * step, exponent - 3) <= high
+    expect low == F64.from_decimal((10 * shown - 5) * step, exponent - 1)
+    expect high == F64.from_decimal((10 * shown + 5) * step, exponent - 1)
+  }
 
-    expect (result.exit_code == 0) == (1000 * shown.abs() + 500 <= allowed)
-    expect (result.exit_code == 1) == (1000 * shown.abs() - 500 > allowed)
-  })
+  expect (result.exit_code == 0) == (1000 * shown.abs() + 500 <= allowed)
+  expect (result.exit_code == 1) == (1000 * shown.abs() - 500 > allowed)
 }
 
 test "phosphate that always reads 0.2 high doesn't agree in mmol/L either" with scenarios {
@@ -402,14 +368,13 @@ test "converting the readings doesn't reveal a bias that their rounding hid" (
   })
 
   hidden = step / 2 - 150
-  run("in.csv -l {40 * step}e{exponent - 2}:1e{exponent}", file_of(rows), result => {
-    expect result.stdout.contains("Caution: an interval with no width")
-    for row in bias_rows(result.stdout)[..2] {
-      (low, high) = printed_ends(row)
-      expect low <= F64.from_decimal(shift * step - hidden, exponent - 2)
-      expect high >= F64.from_decimal(shift * step + hidden, exponent - 2)
-    }
-  })
+  result = run("in.csv -l {40 * step}e{exponent - 2}:1e{exponent}", file_of(rows))
+  expect result.stdout.contains("Caution: an interval with no width")
+  for row in bias_rows(result.stdout)[..2] {
+    (low, high) = printed_ends(row)
+    expect low <= F64.from_decimal(shift * step - hidden, exponent - 2)
+    expect high >= F64.from_decimal(shift * step + hidden, exponent - 2)
+  }
 }
 
 test "a level in a wide gap between the materials doesn't agree" with scenarios {
@@ -501,33 +466,32 @@ test "a level agrees only if the materials near it bear that out, in any units" 
   vials = draw_vials(edit rng, start)
   levels = List.filled_by(41, at => Int(start) + at)
   options = levels.map(level => "-l {level}e{exponent}:2e{exponent}").join(" ")
-  run("in.csv {options}", file_of(rows_of(vials, exponent)), result => {
-    lines = bias_rows(result.stdout)
-    if result.stdout.contains("The relation is curved") {
-      expect not lines.any(line => line.ends_with("agrees") or line.starts_with("  At "))
-      return
+  result = run("in.csv {options}", file_of(rows_of(vials, exponent)))
+  lines = bias_rows(result.stdout)
+  if result.stdout.contains("The relation is curved") {
+    expect not lines.any(line => line.ends_with("agrees") or line.starts_with("  At "))
+    return
+  }
+
+  var named = List.filled(Reason.all.size, List<Text>())
+  for at, level in levels {
+    reason: Reason? = match verdict_by_intervals(lines[2 * at..], F64.from_decimal(2, exponent)) {
+      "agrees" => plain_reason(vials, level, allowed: 2)
+      "differs" => :larger
+      else => :either
     }
 
-    var named = List.filled(Reason.all.size, List<Text>())
-    for at, level in levels {
-      reason: Reason? = match verdict_by_intervals(lines[2 * at..], F64.from_decimal(2, exponent)) {
-        "agrees" => plain_reason(vials, level, allowed: 2)
-        "differs" => :larger
-        else => :either
-      }
-
-      expect lines[2 * at].ends_with("agrees") == (reason is none)
-      expect lines[2 * at].ends_with("differs") == (reason == :larger)
-      if reason is some(found) {
-        named[Int(found)].push(F64.from_decimal(level, exponent).without_exponent())
-      }
+    expect lines[2 * at].ends_with("agrees") == (reason is none)
+    expect lines[2 * at].ends_with("differs") == (reason == :larger)
+    if reason is some(found) {
+      named[Int(found)].push(F64.from_decimal(level, exponent).without_exponent())
     }
+  }
 
-    sentences = Reason.all
-      .filter(each => not named[Int(each)].is_empty())
-      .map(each => "At {named[Int(each)].join(" and ")}, {each.words}.")
-    expect result.stdout.words().list().join(" ").ends_with(sentences.join(" "))
-  })
+  sentences = Reason.all
+    .filter(each => not named[Int(each)].is_empty())
+    .map(each => "At {named[Int(each)].join(" and ")}, {each.words}.")
+  expect result.stdout.words().list().join(" ").ends_with(sentences.join(" "))
 }
 
 const dittoed = """
@@ -542,21 +506,19 @@ const dittoed = """
   """
 
 test "ditto marks that would swallow rows stop the run" with scenarios {
-  run("in.csv --level 100:6", dittoed, result => {
-    expect result == CommandResult {
-      exit_code: 2,
-      stderr: "agreement: in.csv: line 3: a cell has a line break in it. Look for a stray quote\n",
-    }
-  })
+  result = run("in.csv --level 100:6", dittoed)
+  expect result == CommandResult {
+    exit_code: 2,
+    stderr: "agreement: in.csv: line 3: a cell has a line break in it. Look for a stray quote\n",
+  }
 }
 
 // Two clusters, where each material's repeat is named by a ditto mark, as CSV quotes it.
 test "ditto marks for names stop the run, and don't make a material" with scenarios {
   places = List.filled_by(40, at => if at < 20 { 40 + 2 * at } else { 360 + 2 * at })
   rows = places.map(place => "C{place},{place},{place}\n\"\"\"\",{place},{place}\n")
-  run("in.csv --level 240:8%", file_of(rows), result => {
-    expect result.exit_code == 2 and result.stdout == "" and result.stderr.contains("line 3: ")
-  })
+  result = run("in.csv --level 240:8%", file_of(rows))
+  expect result.exit_code == 2 and result.stdout == "" and result.stderr.contains("line 3: ")
 }
 
 test "a repeat whose name has two spaces or a no-break space is the same material" with scenarios {
@@ -568,10 +530,9 @@ test "a repeat whose name has U+200E or U+2060 in it is the same material" with 
 }
 
 test "<NA> stops the run, and isn't counted as beyond range" with scenarios {
-  run("in.csv --level 100:6", file_of(["A,50,51\n", "B,100,<NA>\n", "C,150,152\n"]), result => {
-    expect result.exit_code == 2 and result.stdout == ""
-    expect result.stderr.contains("line 3: the new reading \"<NA>\" isn't a number")
-  })
+  result = run("in.csv --level 100:6", file_of(["A,50,51\n", "B,100,<NA>\n", "C,150,152\n"]))
+  expect result.exit_code == 2 and result.stdout == ""
+  expect result.stderr.contains("line 3: the new reading \"<NA>\" isn't a number")
 }
 
 test "outliers are named in the file's order, with their means" with scenarios {
@@ -620,22 +581,19 @@ fn robust_parts(report: Str) -> (List<Text>, (F64, F64), Bool) {
 
 test "a huge code on both analyzers doesn't put the other pairs on the line" with scenarios {
   file = curved_readings.utf8_lossy() + "x,CODE,CODE\n"
-  var expected = ""
-  run("in.csv -l 240:20", file.replace("CODE", "1e6"), result => { expected = result.stdout })
-  run("in.csv -l 240:20", file.replace("CODE", each("4006381333931", "1e30")), result => {
-    expect robust_parts(result.stdout) == robust_parts(expected)
-  })
+  large = run("in.csv -l 240:20", file.replace("CODE", "1e6"))
+  huge = run("in.csv -l 240:20", file.replace("CODE", each("4006381333931", "1e30")))
+  expect robust_parts(huge.stdout) == robust_parts(large.stdout)
 }
 
 test "a huge pair that's on the line keeps neither interval from being widened" with scenarios {
   zeros = "0".repeat(each(4..=10))
   rows = Shape.shifted.rows(seed: 0, exponent: -1) + ["x,1{zeros}.1,1{zeros}.3\n"]
-  run("in.csv -l 3:1", file_of(rows), result => {
-    for row in bias_rows(result.stdout)[..2] {
-      (low, high) = printed_ends(row)
-      expect low <= 0.15 and high >= 0.25
-    }
-  })
+  result = run("in.csv -l 3:1", file_of(rows))
+  for row in bias_rows(result.stdout)[..2] {
+    (low, high) = printed_ends(row)
+    expect low <= 0.15 and high >= 0.25
+  }
 }
 
 // A resample's slope may come from two close means in thirds, which magnifies their error.
@@ -647,9 +605,8 @@ test "means in thirds don't give width to an interval that has none" with scenar
     }
   }
 
-  run("in.csv -l 531:5", file_of(rows), result => {
-    expect printed_ends(bias_rows(result.stdout)[0]) == (532.5, 533.5)
-  })
+  result = run("in.csv -l 531:5", file_of(rows))
+  expect printed_ends(bias_rows(result.stdout)[0]) == (532.5, 533.5)
 }
 
 type StrayPower = Int where 6 <= it <= 30
@@ -666,50 +623,43 @@ test "a stray reading's size changes no check by rank, no rounding and no width"
   usual = "{shape.place(seed % 30).round()}e{exponent}"
   file = file_of(shape.rows(seed, exponent)) + each("x,STRAY,{usual}\n", "x,{usual},STRAY\n")
   arguments = "in.csv -l {shape.place(10)}e{exponent}:7e{exponent}"
-  var expected = ""
-  run(arguments, file.replace("STRAY", "{sign}1e6"), result => { expected = result.stdout })
-  run(arguments, file.replace("STRAY", "{sign}1e{power}"), result => {
-    expect robust_parts(result.stdout) == robust_parts(expected)
-  })
+  large = run(arguments, file.replace("STRAY", "{sign}1e6"))
+  huge = run(arguments, file.replace("STRAY", "{sign}1e{power}"))
+  expect robust_parts(huge.stdout) == robust_parts(large.stdout)
 }
 
-const with_reasons = "material,old,new,set aside\n"
-
-test "a flag for a reason, or a bad reading in a row that's set aside, stops the run"
+test "a placeholder for a reason, or a bad reading in a row that's set aside, stops the run"
     with scenarios {
   (rows, line) = each(
     ("A,70,72,no label\nB,100,101,\nC,140,139, No \nD,200,203,\n", "line 4"),
     ("A,70,72,\nB,100,QNS,short sample\nC,140,139,\nD,200,203,\n", "line 3"),
   )
-  run("in.csv --level 100:6", with_reasons + rows, result => {
-    expect result.exit_code == 2 and result.stdout == "" and result.stderr.contains(line)
-  })
+  result = run("in.csv --level 100:6", with_reasons + rows)
+  expect result.exit_code == 2 and result.stdout == "" and result.stderr.contains(line)
 }
 
 test "a placeholder for a reason stops the run, and sets no row aside" with scenarios {
   placeholder = each("#N/A", "N", "-", "0.0")
   rows = "A,70,72,\nB,120,180,Na 120 rerun\nC,100,101,{placeholder}\nD,140,141,\n"
-  run("in.csv --level 100:6", with_reasons + rows, result => {
-    expect result.exit_code == 2 and result.stdout == "" and result.stderr.contains("line 4: ")
-  })
+  result = run("in.csv --level 100:6", with_reasons + rows)
+  expect result.exit_code == 2 and result.stdout == "" and result.stderr.contains("line 4: ")
 }
 
 test "rows that are set aside are listed, and only their marks are counted" with scenarios {
-  run("in.csv -l 1:1", with_reasons + "a,<1,>9,clot\u{1b}[2J\nb,,2.50,no tube\n", result => {
-    expect result.exit_code == 3
-    expect result.stdout.starts_with("""
-      Readings
-        0 pairs from 0 materials, 0 of them averaged from repeats
-        2 readings excluded as beyond range: 1 old, 1 new
-        Caution: with fewer than 40 pairs, the checks can miss real faults
+  result = run("in.csv -l 1:1", with_reasons + "a,<1,>9,clot\u{1b}[2J\nb,,2.50,no tube\n")
+  expect result.exit_code == 3
+  expect result.stdout.starts_with("""
+    Readings
+      0 pairs from 0 materials, 0 of them averaged from repeats
+      2 readings excluded as beyond range: 1 old, 1 new
+      Caution: with fewer than 40 pairs, the checks can miss real faults
 
-      Set aside
-        Line 2, material a (old <1, new >9): clot\u{fffd}[2J
-        Line 3, material b (old blank, new 2.50): no tube
-        Materials with a reading set aside: 2, where agreement allows 1
+    Set aside
+      Line 2, material a (old <1, new >9): clot\u{fffd}[2J
+      Line 3, material b (old blank, new 2.50): no tube
+      Materials with a reading set aside: 2, where agreement allows 1
 
-      """)
-  })
+    """)
 }
 
 test "a blank column of reasons adds no section, and an outlier may agree" with scenarios {
@@ -721,12 +671,11 @@ test "a level agrees only if at most one material, or a twentieth, is set aside"
   (count, allowed) = each((12, 1), (39, 1), (40, 2), (59, 2), (60, 3))
   aside = allowed + each(0, 1)
   rows = List.filled_by(count, at => "{at},{at},{at},{if at < aside { "clot" } else { "" }}\n")
-  run("in.csv -l 9:1", with_reasons + rows.join(""), result => {
-    expect result.stdout.contains("set aside: {aside}, where agreement allows {allowed}\n")
-    expect result.exit_code == if aside > allowed { 3 } else { 0 }
-    expect result.stdout.ends_with("At 9, too many materials were set aside to show agreement.\n")
-      == (aside > allowed)
-  })
+  result = run("in.csv -l 9:1", with_reasons + rows.join(""))
+  expect result.stdout.contains("set aside: {aside}, where agreement allows {allowed}\n")
+  expect result.exit_code == if aside > allowed { 3 } else { 0 }
+  expect result.stdout.ends_with("At 9, too many materials were set aside to show agreement.\n")
+    == (aside > allowed)
 }
 
 test "a rerun replaces a reading that's set aside" with scenarios {
@@ -780,11 +729,11 @@ test "rows that are set aside give the reports of the files without them and wit
   materials = 1 + rng.below(25)
   rows = List.filled_by(2 * materials, _ => draw_cells(edit rng, materials))
   aside = Set.of(List.filled_by(1 + rng.below(3), _ => rng.below(rows.size)))
-  var marked: Text = with_reasons, without: Text = with_reasons, whole: Text = with_reasons
+  var reasoned: Text = with_reasons, without: Text = with_reasons, whole: Text = with_reasons
   var listed = "", names = Set<Text>()
   for at, cells in rows {
     whole.add("{cells.join(",")},\n")
-    marked.add("{cells.join(",")},{if aside.has(at) { "clot {at}" } else { "" }}\n")
+    reasoned.add("{cells.join(",")},{if aside.has(at) { "clot {at}" } else { "" }}\n")
     if not aside.has(at) {
       without.add("{cells.join(",")},\n")
       continue
@@ -795,34 +744,31 @@ test "rows that are set aside give the reports of the files without them and wit
     if cells[1..].join("") != "" { names.add(cells[0].lower_ascii()) }
   }
 
-  files = [("marked", marked.bytes), ("without", without.bytes), ("whole", whole.bytes)]
-  scenarios.run(main, autostart: false, files: files, () => {
-    options = "-l 20:3 -l 50:0.3 -l 100:30 --error-ratio 2"
-    (actual, plain) = (run_command("marked {options}"), run_command("without {options}"))
-    kept = sections_of(run_command("whole {options}").stdout)
-    var found = sections_of(actual.stdout), expected = sections_of(plain.stdout)
+  arguments = "in.csv -l 20:3 -l 50:0.3 -l 100:30 --error-ratio 2"
+  (actual, plain) = (run(arguments, reasoned), run(arguments, without))
+  kept = sections_of(run(arguments, whole).stdout)
+  var found = sections_of(actual.stdout), expected = sections_of(plain.stdout)
 
-    // No study here has the 40 pairs that would allow a second material.
-    expect found.swap_remove("Set aside")
-      == "{listed}  Materials with a reading set aside: {names.size}, where agreement allows 1"
-    outcome = kept.keys().last()?.trim_prefix("Conclusion: ") else panic("no conclusion")
-    expect found.swap_remove("Bias with nothing set aside")
-      == "{kept["Bias (new minus old)"]}\n  With nothing set aside, the result is {outcome}"
-    totals = [expected, kept].map(each => copy each["Readings"].lines()[1])
-    expected["Readings"] = expected["Readings"].replace(totals[0], totals[1])
+  // No study here has the 40 pairs that would allow a second material.
+  expect found.swap_remove("Set aside")
+    == "{listed}  Materials with a reading set aside: {names.size}, where agreement allows 1"
+  outcome = kept.keys().last()?.trim_prefix("Conclusion: ") else panic("no conclusion")
+  expect found.swap_remove("Bias with nothing set aside")
+    == "{kept["Bias (new minus old)"]}\n  With nothing set aside, the result is {outcome}"
+  totals = [expected, kept].map(each => copy each["Readings"].lines()[1])
+  expected["Readings"] = expected["Readings"].replace(totals[0], totals[1])
 
-    if names.size > 1 and plain.stdout.contains("agrees") {
-      title = "Bias (new minus old)"
-      expect found[title] == expected[title].replace("agrees", "inconclusive")
-      expect actual.exit_code == if plain.exit_code == 1 { 1 } else { 3 }
-      found.retain((key, _) => key != title and not key.starts_with("Conclusion"))
-      expected.retain((key, _) => key != title and not key.starts_with("Conclusion"))
-    } else {
-      expect actual.exit_code == plain.exit_code
-    }
+  if names.size > 1 and plain.stdout.contains("agrees") {
+    title = "Bias (new minus old)"
+    expect found[title] == expected[title].replace("agrees", "inconclusive")
+    expect actual.exit_code == if plain.exit_code == 1 { 1 } else { 3 }
+    found.retain((key, _) => key != title and not key.starts_with("Conclusion"))
+    expected.retain((key, _) => key != title and not key.starts_with("Conclusion"))
+  } else {
+    expect actual.exit_code == plain.exit_code
+  }
 
-    expect found == expected
-  })
+  expect found == expected
 }
 
 const curved_readings: [u8] = embed "../examples/curved.csv"
@@ -830,13 +776,10 @@ const curved_report: [u8] = embed "../examples/curved.txt"
 
 test "the README's curved study agrees over a narrower range" with scenarios {
   arguments = "in.csv --level 70:6 --level 126:8% --level 200:8%"
-  run(arguments, curved_readings.utf8_lossy(), result => {
-    expect result.exit_code == 3 and result.stdout.contains("The relation is curved")
-  })
-
-  run("{arguments} --range 40:250", curved_readings.utf8_lossy(), result => {
-    expect result == CommandResult { exit_code: 0, stdout: curved_report.utf8_lossy() }
-  })
+  whole = run(arguments, curved_readings.utf8_lossy())
+  expect whole.exit_code == 3 and whole.stdout.contains("The relation is curved")
+  expect run("{arguments} --range 40:250", curved_readings.utf8_lossy())
+    == CommandResult { exit_code: 0, stdout: curved_report.utf8_lossy() }
 }
 
 test "a level beyond the pairs that remain gets no verdict, even inside the range" with scenarios {
@@ -861,29 +804,27 @@ test "a range may leave too few pairs for the lines" with scenarios {
 
 test "a range that isn't a number and a higher one stops the run" with scenarios {
   ends = each("5:5", "40:", ":40", "40", "9:-9", "0:5%", "")
-  run("in.csv --level 3:1 --range {ends}", golden_text("none_outside.csv"), result => {
-    expect result.exit_code == 2 and result.stdout == ""
-    expect result.stderr.lines()[0].contains("--range")
-  })
+  result = run("in.csv --level 3:1 --range {ends}", golden_text("none_outside.csv"))
+  expect result.exit_code == 2 and result.stdout == ""
+  expect result.stderr.lines()[0].contains("--range")
 }
 
 test "the help lists --range" with scenarios {
-  run("--help", "", result => { expect result.stdout.contains("--range LOW:HIGH") })
+  expect run("--help", "").stdout.contains("--range LOW:HIGH")
 }
 
 test "the marks of a material outside the range are still in the totals" with scenarios {
-  run("in.csv -l 11:1 --range 100:200", untidy, result => {
-    expect result.exit_code == 3
-    expect result.stdout.starts_with("""
-      Readings
-        Range asked for: 100 to 200, with 3 materials outside it
-        0 pairs from 1 material, 0 of them averaged from repeats
-        3 readings excluded as beyond range: 1 old, 2 new
-        Material c is left out: 1 old reading beyond range, 1 new reading beyond range
-        Columns not used: note
+  result = run("in.csv -l 11:1 --range 100:200", untidy)
+  expect result.exit_code == 3
+  expect result.stdout.starts_with("""
+    Readings
+      Range asked for: 100 to 200, with 3 materials outside it
+      0 pairs from 1 material, 0 of them averaged from repeats
+      3 readings excluded as beyond range: 1 old, 2 new
+      Material c is left out: 1 old reading beyond range, 1 new reading beyond range
+      Columns not used: note
 
-      """)
-  })
+    """)
 }
 
 // The analyzers match on materials at 1 to 60, each named for its place.
@@ -892,25 +833,23 @@ fn sixty_matched() -> Text {
 }
 
 test "a row that's set aside outside the range stays on the record" with scenarios {
-  run("in.csv -l 9:1 --range 1:40", sixty_matched() + "50,50,500,slip\n", result => {
-    sections = sections_of(result.stdout)
-    expect result.exit_code == 0
-    expect sections["Set aside"]
-      == "  Line 62, material 50 (old 50, new 500): slip\n"
-        + "  Materials with a reading set aside: 1, where agreement allows 2"
-    expect sections["Bias with nothing set aside"]
-      == sections["Bias (new minus old)"]
-        + "\n  With nothing set aside, the result is INTERCHANGEABLE"
-  })
+  result = run("in.csv -l 9:1 --range 1:40", sixty_matched() + "50,50,500,slip\n")
+  sections = sections_of(result.stdout)
+  expect result.exit_code == 0
+  expect sections["Set aside"]
+    == "  Line 62, material 50 (old 50, new 500): slip\n"
+      + "  Materials with a reading set aside: 1, where agreement allows 2"
+  expect sections["Bias with nothing set aside"]
+    == sections["Bias (new minus old)"]
+      + "\n  With nothing set aside, the result is INTERCHANGEABLE"
 }
 
 test "a range shrinks the allowance, and hides no material that's set aside" with scenarios {
   (high, allowed) = each((39, 1), (40, 2))
   second = each("6,6,6", "6,600,6", "50,50,50")
-  run("in.csv -l 9:1 --range 1:{high}", sixty_matched() + "5,5,5,clot\n{second},clot\n", result => {
-    expect result.stdout.contains("set aside: 2, where agreement allows {allowed}\n")
-    expect result.exit_code == if allowed == 2 { 0 } else { 3 }
-  })
+  result = run("in.csv -l 9:1 --range 1:{high}", sixty_matched() + "5,5,5,clot\n{second},clot\n")
+  expect result.stdout.contains("set aside: 2, where agreement allows {allowed}\n")
+  expect result.exit_code == if allowed == 2 { 0 } else { 3 }
 }
 
 test "with nothing set aside, materials are placed by all their rows" with scenarios {
@@ -920,16 +859,11 @@ test "with nothing set aside, materials are placed by all their rows" with scena
     ("41,1,400", "UNDECIDED"),           // This brings its material inside.
   )
   arguments = "in.csv -l 9:1 --range 1:40"
-  var whole = ""
-  run(arguments, sixty_matched() + "{row},\n", result => {
-    whole = sections_of(result.stdout)["Bias (new minus old)"]
-  })
-
-  run(arguments, sixty_matched() + "{row},slip\n", result => {
-    expect result.exit_code == 0 and result.stdout.contains("with 20 materials outside it")
-    expect sections_of(result.stdout)["Bias with nothing set aside"]
-      == "{whole}\n  With nothing set aside, the result is {outcome}"
-  })
+  whole = sections_of(run(arguments, sixty_matched() + "{row},\n").stdout)["Bias (new minus old)"]
+  result = run(arguments, sixty_matched() + "{row},slip\n")
+  expect result.exit_code == 0 and result.stdout.contains("with 20 materials outside it")
+  expect sections_of(result.stdout)["Bias with nothing set aside"]
+    == "{whole}\n  With nothing set aside, the result is {outcome}"
 }
 
 // The analyzers match from 10 to 600, and the last pair inside the range, at 610, reads 8 high.
@@ -946,10 +880,9 @@ test "a range can't hide the nearest pairs or a mark that speak against a level"
     ("611,619\nnext,,>618", :marked),
   )
   rows = List.filled_by(60, at => "{at},{10 * (at + 1)},{10 * (at + 1) + at * 7 % 9 - 4}\n")
-  run("in.csv -l 610:6 --range 0:610", file_of(rows) + "last,610,618\nnext,{outside}\n", result => {
-    expect result.exit_code == if reason is none { 0 } else { 3 }
-    if reason is some(found) { expect result.stdout.ends_with("At 610, {found.words}.\n") }
-  })
+  result = run("in.csv -l 610:6 --range 0:610", file_of(rows) + "last,610,618\nnext,{outside}\n")
+  expect result.exit_code == if reason is none { 0 } else { 3 }
+  if reason is some(found) { expect result.stdout.ends_with("At 610, {found.words}.\n") }
 }
 
 test "a range can't hide a mark that's as close as the file's second nearest pair" with scenarios {
@@ -958,10 +891,9 @@ test "a range can't hide a mark that's as close as the file's second nearest pai
 
 test "a material outside the range is no outlier, and doesn't set the rounding" with scenarios {
   arguments = "in.csv -l 140:2 -l 141:2.5 -l 139:1.8 -l 134:1.4 --range 120:160"
-  run(arguments, golden_text("always_two_high.csv") + "wild,170.1,999\n", result => {
-    expect result.stdout.replace("  Range asked for: 120 to 160, with 1 material outside it\n", "")
-      == golden_text("always_two_high.txt")
-  })
+  result = run(arguments, golden_text("always_two_high.csv") + "wild,170.1,999\n")
+  expect result.stdout.replace("  Range asked for: 120 to 160, with 1 material outside it\n", "")
+    == golden_text("always_two_high.txt")
 }
 
 // A material on either end of the range has one repeat on each side of it.
@@ -997,19 +929,17 @@ test "a range gives the report of the file without the materials outside it, in 
 
   ends = [low, high].map(end => F64.from_decimal(end, exponent).without_exponent())
   outside = is_outside.count(each => each).with_noun("material")
-  scenarios.run(main, autostart: false, files: [("whole", whole.bytes), ("cut", cut.bytes)], () => {
-    narrowed = "whole --range {low}e{exponent}:{high}e{exponent}"
-    (actual, plain) = (run_command("{narrowed} {levels}"), run_command("cut {levels}"))
-    var expected = plain.stdout.lines().map(line => copy line)
-    expected[2] = run_command("whole -l 1:1").stdout.lines()[2]  // This has the totals of marks.
-    expected.insert(1, "  Range asked for: {ends.join(" to ")}, with {outside} outside it")
-    expect actual == CommandResult { ..plain, stdout: expected.join("\n") + "\n" }
-    expect not run_command("{narrowed} {contradicted}").stdout.contains("agrees")
+  narrowed = "in.csv --range {low}e{exponent}:{high}e{exponent}"
+  (actual, plain) = (run("{narrowed} {levels}", whole), run("in.csv {levels}", cut))
+  var expected = plain.stdout.lines().map(line => copy line)
+  expected[2] = run("in.csv -l 1:1", whole).stdout.lines()[2]  // This has the totals of marks.
+  expected.insert(1, "  Range asked for: {ends.join(" to ")}, with {outside} outside it")
+  expect actual == CommandResult { ..plain, stdout: expected.join("\n") + "\n" }
+  expect not run("{narrowed} {contradicted}", whole).stdout.contains("agrees")
 
-    // A mark comes before the nearest pairs among the reasons.
-    words = run_command("{narrowed} {marked}").stdout.words().list().join(" ")
-    expect not words.contains("agrees") and not words.contains(Reason.contradicted.words)
-  })
+  // A mark comes before the nearest pairs among the reasons.
+  words = run("{narrowed} {marked}", whole).stdout.words().list().join(" ")
+  expect not words.contains("agrees") and not words.contains(Reason.contradicted.words)
 }
 
 type Beyond = Int where 1 <= it <= 12
@@ -1035,10 +965,9 @@ test "whatever speaks against a level in the whole file still does with a range"
   file = file_of(rows_of(vials, exponent))
   for level in [95, 99, 100].map(each => side * each) {
     options = "-l {level}e{exponent}:2e{exponent} --range -100e{exponent}:100e{exponent}"
-    run("in.csv {options}", file, result => {
-      reason = plain_reason(vials, level, allowed: 2)
-      expect (result.exit_code == 0) == (reason is none)
-      if reason is some(found) { expect result.stdout.ends_with("{found.words}.\n") }
-    })
+    result = run("in.csv {options}", file)
+    reason = plain_reason(vials, level, allowed: 2)
+    expect (result.exit_code == 0) == (reason is none)
+    if reason is some(found) { expect result.stdout.ends_with("{found.words}.\n") }
   }
 }

@@ -1,5 +1,6 @@
 import random
 import tasks
+import ./helpers { with_reasons }
 import ./study { Pair }
 
 expect parse_reading("5.2") == :value(5.2)
@@ -34,7 +35,7 @@ test "what can't be understood is refused, with its line" {
   expect refusal([0xff, 0xfe]) == "it isn't UTF-8 text. Save it as CSV UTF-8"
 }
 
-test "anything in angle brackets is a placeholder, and not a reading" (inside: Text) {
+test "nothing in angle brackets is a reading" (inside: Text) {
   expect parse_reading("<{inside}>") is none
 }
 
@@ -55,14 +56,14 @@ table Cell  | written: Str | value: F64? {
   empty     | ""           | none
   low       | "<0.5"       | none
   high      | "≥500"       | none
-  flagged   | "5.2 H"      | none
+  suffixed  | "5.2 H"      | none
   underflow | "1e-400"     | none
   bracketed | " <NA> "     | none
 }
 
 fn Cell.is_marked(self) -> Bool { self is :low | :high }
 
-fn Cell.is_bad(self) -> Bool { self is :flagged | :underflow | :bracketed }
+fn Cell.is_bad(self) -> Bool { self is :suffixed | :underflow | :bracketed }
 
 type Rows = List<(Cell, Cell)> where it.size <= 5
 
@@ -161,8 +162,6 @@ test "a row with a reason is kept apart from the study, as it was written" {
   ]
 }
 
-const with_reasons = "material,old,new,set aside\n"
-
 test "a reason that can't be seen sets nothing aside" {
   gathered =
     parse(with_reasons + "a,1,2," + each("", " \u{a0}", "\u{200b}", "\u{ad} \u{feff}")).study
@@ -213,12 +212,12 @@ test "every default ignorable character is ignored, in names and in reasons" {
   }
 }
 
-test "a flag isn't a reason, though a reason may start like one" {
-  flag = each("yes", "No", "TRUE", "fAlse", "0", "1", "n\u{200b}o")
-  expect refusal("{with_reasons}a,1,2,\nb,1,2, {flag} \n")
-    == "line 3: \"{flag}\" isn't a reason to set a row aside. "
+test "a placeholder isn't a reason, though a reason may start like one" {
+  placeholder = each("yes", "No", "TRUE", "fAlse", "0", "1", "n\u{200b}o")
+  expect refusal("{with_reasons}a,1,2,\nb,1,2, {placeholder} \n")
+    == "line 3: \"{placeholder}\" isn't a reason to set a row aside. "
       + "Say why, or leave the cell blank to keep the row"
-  expect parse("{with_reasons}b,1,2,{flag} tube\n").study.aside.size == 1
+  expect parse("{with_reasons}b,1,2,{placeholder} tube\n").study.aside.size == 1
 }
 
 test "a row that's set aside still needs a name, and readings that are understood" {
