@@ -36,10 +36,9 @@ pub fn golden_text(name: Str) -> Text {
 }
 
 // Runs the command on golden/NAME.csv, and expects the report in golden/NAME.txt.
-pub fn expect_report(name: Str, levels: Str, exit_code: u8, range: Str? = none) {
-  var options = levels.words().map(level => "--level {level}").join(" ")
-  if range is some(ends) { options.add(" --range {ends}") }
-  result = run("in.csv {options}", golden_text("{name}.csv"))
+pub fn expect_report(name: Str, levels: Str, exit_code: u8, other_options: Str = "") {
+  options = levels.words().map(level => "--level {level}").join(" ")
+  result = run("in.csv {options} {other_options}", golden_text("{name}.csv"))
   expect result == CommandResult { exit_code, stdout: golden_text("{name}.txt") }
 }
 

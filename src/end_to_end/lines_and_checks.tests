@@ -2,7 +2,7 @@
 import random
 import server/scenarios
 import ../helpers { file_of }
-import ./command { bias_rows, printed_ends, run, verdict_by_intervals }
+import ./command { bias_rows, expect_report, printed_ends, run, verdict_by_intervals }
 
 // A precise analyzer that reports whole numbers.
 fn rough(edit rng: random.Rng, truth: F64) -> F64 { (truth + 0.3 * rng.normal()).round() }
@@ -31,6 +31,14 @@ test "the printed verdict follows from the printed intervals" with scenarios {
   expect seen.size == 3
 }
 
+test "an error ratio is used for Deming's line, and is on the report" with scenarios {
+  expect_report("error_ratio", "70:6 126:8%", exit_code: 3, "--error-ratio 4")
+}
+
+test "a mean of 0 turns off Deming's weights, and the report says so" with scenarios {
+  expect_report("unweighted_zero", "25:10%", exit_code: 3)
+}
+
 // hCG from 2 to 260,000. The new analyzer reads 0.4 higher, give or take 1%.
 test "a wide range doesn't round the intercept away" with scenarios {
   rows = List.filled_by(18, at => {
@@ -51,6 +59,14 @@ test "the report says why the verdicts were withheld" with scenarios {
   (rows, reason) = each((curved, "The relation is curved"), (stuck, "don't clearly rise"))
   result = run("in.csv -l 100:50", file_of(rows))
   expect result.exit_code == 3 and result.stdout.contains(reason)
+}
+
+test "a stuck analyzer doesn't agree, though both intervals fit" with scenarios {
+  expect_report("stuck_analyzer", "100:6", exit_code: 3)
+}
+
+test "three pairs leave Passing-Bablok's intervals unbounded" with scenarios {
+  expect_report("three_pairs", "100:20", exit_code: 3)
 }
 
 // Three readings fall in rising order by chance one time in six.

@@ -11,23 +11,23 @@ fn sixty_matched() -> Text {
 }
 
 test "a level beyond the pairs that remain gets no verdict, even inside the range" with scenarios {
-  expect_report("curved_and_high", "70:6 126:8% 248:8% 300:8%", exit_code: 1, range: "30:250.0")
+  expect_report("curved_and_high", "70:6 126:8% 248:8% 300:8%", exit_code: 1, "--range 30:250.0")
 }
 
 test "repeats are inside or outside the range together, by their mean" with scenarios {
-  expect_report("mean_on_the_end", "0.07:0.03", exit_code: 0, range: "0:0.15")
+  expect_report("mean_on_the_end", "0.07:0.03", exit_code: 0, "--range 0:0.15")
 }
 
 test "a material with no pair is outside by its place, if it has one" with scenarios {
-  expect_report("unpaired_places", "-2:1 3:1", exit_code: 0, range: "-10:8")
+  expect_report("unpaired_places", "-2:1 3:1", exit_code: 0, "--range -10:8")
 }
 
 test "the range is on the report even with nothing outside it" with scenarios {
-  expect_report("none_outside", "3:1", exit_code: 0, range: "-30:30")
+  expect_report("none_outside", "3:1", exit_code: 0, "--range -30:30")
 }
 
 test "a range may leave too few pairs for the lines" with scenarios {
-  expect_report("two_inside", "1:1", exit_code: 3, range: "0:2")
+  expect_report("two_inside", "1:1", exit_code: 3, "--range 0:2")
 }
 
 test "a material outside the range is no outlier, and doesn't set the rounding" with scenarios {
@@ -107,6 +107,10 @@ test "a row that's set aside outside the range stays on the record" with scenari
   expect sections["Bias with nothing set aside"]
     == sections["Bias (new minus old)"]
       + "\n  With nothing set aside, the result is INTERCHANGEABLE"
+}
+
+test "rows set aside outside the range can keep a level from agreeing" with scenarios {
+  expect_report("aside_outside", "126:8%", exit_code: 3, "--range 40:230")
 }
 
 test "a range shrinks the allowance, and hides no material that's set aside" with scenarios {

@@ -86,7 +86,7 @@ test "a range can't hide the nearest pairs or a mark that speak against a level"
 }
 
 test "a range can't hide a mark that's as close as the file's second nearest pair" with scenarios {
-  expect_report("marked_outside", "42:6 237:8%", exit_code: 3, range: "40:240")
+  expect_report("marked_outside", "42:6 237:8%", exit_code: 3, "--range 40:240")
 }
 
 // The analyzers match inside the range, so only the materials beyond its end can object.

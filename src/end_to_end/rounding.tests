@@ -18,6 +18,10 @@ test "only the interval that has no width is widened" with scenarios {
   expect_report("mostly_two_high", "140:2.2 135:4", exit_code: 3)
 }
 
+test "a spreadsheet's 5.1000000000000005 doesn't make the rounding finer" with scenarios {
+  expect_report("seventeen_digits", "4:0.22 5:0.25", exit_code: 3)
+}
+
 // The materials are prepared at whole steps and don't scatter, so the readings show only the whole
 // steps of the bias. The true bias and the allowed one are in thousandths of a step.
 test "the intervals hold a bias that rounding hides, in any units and with any repeats" (

@@ -1,7 +1,7 @@
 // How the file's rows become materials, and what stops the run.
 import server/scenarios { CommandResult }
 import ../helpers { file_of }
-import ./command { expect_report, run, untidy }
+import ./command { expect_report, golden_text, run, untidy }
 
 const dittoed = """
   material,old,new,note
@@ -38,6 +38,11 @@ test "the report accounts for every material and every excluded reading" with sc
     """
 }
 
+test "a spreadsheet's export is read from standard input" with scenarios {
+  expect run("- -l 4:0.3", golden_text("spreadsheet_export.csv"))
+    == CommandResult { exit_code: 1, stdout: golden_text("spreadsheet_export.txt") }
+}
+
 test "repeating five materials ten times doesn't narrow the intervals" with scenarios {
   rows: List<Text> = ["a,10,11\n", "b,20,19\n", "c,30,32\n", "d,40,39\n", "e,50,50.5\n"]
   once = run("in.csv -l 30:1", file_of(rows))
@@ -52,6 +57,11 @@ test "a repeat whose name has two spaces or a no-break space is the same materia
 
 test "a repeat whose name has U+200E or U+2060 in it is the same material" with scenarios {
   expect_report("pasted_names", "100:6", exit_code: 3)
+}
+
+test "a missing column stops the run, and is named" with scenarios {
+  result = run("in.csv --level 100:6", "material,old,result\nA,70,72\nB,100,101\nC,140,139\n")
+  expect result.exit_code == 2 and result.stdout == "" and result.stderr.contains("\"new\"")
 }
 
 test "ditto marks that would swallow rows stop the run" with scenarios {
