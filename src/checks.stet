@@ -2,9 +2,9 @@
 import ./deming { Weighting }
 import ./line { Line }
 import ./number
+import ./pair { Pair, usual_magnitude }
 import ./parabola
 import ./statistics
-import ./study { Pair, usual_magnitude }
 
 const significance = 0.05
 

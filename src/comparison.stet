@@ -7,8 +7,9 @@ import ./level { Level }
 import ./line { Line }
 import ./nearby
 import ./number { Rounding }
+import ./pair { Pair, largest_magnitude, usual_magnitude }
 import ./passing_bablok
-import ./study { Pair, Summary }
+import ./study { Summary }
 import ./verdict { Conclusion, Objection, Verdict }
 
 pub data Analysis {
@@ -224,9 +225,9 @@ fn analyze(pairs: [Pair], ratio: ErrorRatio) -> Analysis? {
 // The largest pair sets the error of floats in the lines, but a stray mustn't make a real width
 // pass for that error. If every pair is on the line, there's no stray.
 fn scale_of(pairs: [Pair], robust: Line) -> F64 {
-  largest = study.largest_magnitude(pairs)
+  largest = largest_magnitude(pairs)
   if checks.are_all_on_line(pairs, robust) { return largest }
-  min(largest, stray_factor * study.usual_magnitude(pairs))
+  min(largest, stray_factor * usual_magnitude(pairs))
 }
 
 const stray_factor = 1000.0  // This leaves a width 8 digits of the usual pair to show in.

@@ -3,7 +3,7 @@ import math
 import ./fit { Fit }
 import ./line { Line }
 import ./number
-import ./study { Pair }
+import ./pair { Pair }
 
 // The variance of the old analyzer's errors, divided by that of the new one's.
 pub type ErrorRatio = F64 where 1e-6 <= it <= 1e6, "has to be from 0.000001 to 1000000"

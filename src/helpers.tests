@@ -1,7 +1,8 @@
 // What the tests of several modules share.
 import random
 import ./number { Rounding }
-import ./study { Pair, Summary }
+import ./pair { Pair }
+import ./study { Summary }
 
 // Each row ends with its own line feed.
 pub fn file_of(rows: [Text]) -> Text { "material,old,new\n" + rows.join("") }

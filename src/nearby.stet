@@ -2,7 +2,8 @@
 import ./interval { Interval }
 import ./level { Level }
 import ./number
-import ./study { Pair, Summary }
+import ./pair { Pair }
+import ./study { Summary }
 import ./verdict { Objection }
 
 // Amounts that match to 11 digits of the numbers that they came from tie.

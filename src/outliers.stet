@@ -1,7 +1,8 @@
 // Names the pairs that lie far from the line. Nothing else depends on which they are.
 import ./line { Line }
 import ./number { Rounding }
-import ./study { Material, Pair, largest_magnitude }
+import ./pair { Pair, largest_magnitude }
+import ./study { Material }
 
 const fewest_pairs = 10
 const medians_allowed = 6.0

@@ -3,7 +3,7 @@ import random
 import ./fit { Fit }
 import ./line { Line }
 import ./number
-import ./study { Pair }
+import ./pair { Pair }
 
 // The slope between two pairs, which are named by their positions. It's infinite if it's vertical.
 data Slope { value: F64, first: u32, second: u32 }

@@ -1,7 +1,7 @@
 import random
 import tasks
 import ./helpers { with_reasons }
-import ./study { Pair }
+import ./pair { Pair }
 
 expect parse_reading("5.2") == :value(5.2)
 expect parse_reading("-3") == :value(-3.0)

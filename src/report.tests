@@ -1,7 +1,7 @@
 import random
 import ./comparison
 import ./helpers { Analyzers, summary_of }
-import ./study { Pair }
+import ./pair { Pair }
 
 type Decades = Int where 1 <= it <= 8
 type Power = Int where -6 <= it <= 6

@@ -2,26 +2,10 @@
 import math
 import unicode
 import ./number { Rounding }
+import ./pair { Pair }
 import ./range { Range, is_beyond }
 
 pub type Reading = value(F64) | beyond_range | blank
-
-// One material's mean reading on each analyzer. Rounding makes the means move by `step`.
-pub data Pair { on_old: F64, on_new: F64, step: F64 = 0.0 }
-  where on_old.is_finite() and on_new.is_finite()
-
-pub fn Pair.magnitude(self) -> F64 { max(@on_old.abs(), @on_new.abs()) }
-
-pub fn largest_magnitude(pairs: [Pair]) -> F64 {
-  pairs.map(pair => pair.magnitude()).max() else 0.0
-}
-
-// The upper quartile, which a stray reading can't inflate. Judging the error of floats by the
-// largest magnitude would let one scanned barcode make all the other pairs look tied.
-pub fn usual_magnitude(pairs: [Pair]) -> F64 {
-  if pairs.is_empty() { return 0.0 }
-  pairs.map(pair => pair.magnitude()).sorted()[(pairs.size - 1) * 3 / 4]
-}
 
 // One material's readings on one analyzer.
 pub type Repeats { pub readonly values: List<F64> = [], pub readonly beyond_range: Int = 0 }
