@@ -3,15 +3,11 @@
 import csv
 import unicode
 import ./number
+import ./spelling
 import ./study { AsideRow, Reading, Row, Study }
 
 const columns: List<Text> = ["material", "old", "new"]
 const reason_column = "set aside"
-
-const placeholders: List<Text> = [
-  "yes", "no", "true", "false", "y", "n", "na", "nan", "none", "null",
-]
-
 const range_marks: List<Text> = ["<", ">", "≤", "≥"]
 
 // The report names the unused columns, in case one of them holds flags that the user meant to
@@ -92,28 +88,18 @@ fn next_row(edit rows: csv.Reader) -> Bool {
 }
 
 fn line_break_in(rows: csv.Reader) -> Invalid {
-  Invalid { message: "line {rows.line}: a cell has a line break in it. Look for a stray quote" }
+  invalid_row(rows, "a cell has a line break in it. Look for a stray quote")
+}
+
+fn invalid_row(rows: csv.Reader, problem: Str) -> Invalid {
+  Invalid { message: "line {rows.line}: {problem}" }
 }
 
 spec fn is_empty_row(rows: csv.Reader) -> Bool {
   every each in rows.row { unicode.trim(each).is_empty() }
 }
 
-spec fn has_reason(rows: csv.Reader) -> Bool { not study.looks_blank(reason_cell(rows)) }
-
-spec fn is_placeholder(spelled: Str) -> Bool {
-  not has_letter(spelled)
-    or spelled == "yes"
-    or spelled == "no"
-    or spelled == "true"
-    or spelled == "false"
-    or spelled == "y"
-    or spelled == "n"
-    or spelled == "na"
-    or spelled == "nan"
-    or spelled == "none"
-    or spelled == "null"
-}
+spec fn has_reason(rows: csv.Reader) -> Bool { not spelling.looks_blank(reason_cell(rows)) }
 
 spec fn is_record_of(row: AsideRow, rows: csv.Reader) -> Bool {
   row.line == rows.line
@@ -131,11 +117,11 @@ fn add_row(edit gathered: Study, rows: csv.Reader) {
   // reading that isn't understood, or a placeholder for a reason.
   claim fails
     == (not is_empty_row(rows)
-      and (study.looks_blank(cell(rows, "material"))
-        or not has_letter_or_digit(cell(rows, "material"))
+      and (spelling.looks_blank(cell(rows, "material"))
+        or not spelling.can_be_name(cell(rows, "material"))
         or parse_reading(cell(rows, "old")) is none
         or parse_reading(cell(rows, "new")) is none
-        or (has_reason(rows) and is_placeholder(letters_and_digits(reason_cell(rows))))))
+        or (has_reason(rows) and spelling.is_placeholder(reason_cell(rows)))))
 
   // Otherwise, if it has no reason, it's added once, with each cell under its own analyzer.
   claim if is_empty_row(rows) or has_reason(rows) { identical(gathered.rows, old gathered.rows) }
@@ -144,7 +130,7 @@ fn add_row(edit gathered: Study, rows: csv.Reader) {
       and parse_reading(cell(rows, "new")) is some(on_new)
       and identical(
         gathered.rows,
-        old gathered.rows + [Row { key: study.key_of(cell(rows, "material")), on_old, on_new }],
+        old gathered.rows + [Row { key: spelling.key_of(cell(rows, "material")), on_old, on_new }],
       )
   }
 
@@ -166,59 +152,49 @@ fn add_row(edit gathered: Study, rows: csv.Reader) {
 
   // Spreadsheets write rows of empty cells below a table.
   if rows.row.all(each => unicode.trim(each).is_empty()) { return }
-  name = cell(rows, "material")
-  if study.looks_blank(name) {
-    fail Invalid { message: "line {rows.line}: the material has no name" }
-  }
-
-  // Ditto marks would gather the repeats of different materials into a new one.
-  if not has_letter_or_digit(name) {
-    fail Invalid {
-      message: "line {rows.line}: the name \"{name}\" has no letter or digit. "
-        + "Name the material in each of its rows",
-    }
-  }
-
+  name = name_in(rows)
   (on_old, on_new) = (reading_in(rows, "old"), reading_in(rows, "new"))
-  reason = reason_cell(rows)
-  if study.looks_blank(reason) {
+  reason = reason_in(rows) else {
     gathered.add(name, on_old, on_new)
     return
-  }
-
-  // Whoever writes "no", "#N/A" or "-" here means to keep the row, and "yes" doesn't say why.
-  spelled = letters_and_digits(reason)
-  if not has_letter(spelled) or placeholders.has(spelled) {
-    fail Invalid {
-      message: "line {rows.line}: \"{reason}\" isn't a reason to set a row aside. "
-        + "Say why, or leave the cell blank to keep the row",
-    }
   }
 
   (old_cell, new_cell) = (cell(rows, "old"), cell(rows, "new"))
   gathered.set_aside(AsideRow { line: rows.line, name, old_cell, new_cell, on_old, on_new, reason })
 }
 
-// Some scripts' digits aren't decimal, so every numeral counts. The Hangul fillers don't, since
-// they're letters that can't be seen.
-fn is_letter_or_digit(char: Char) -> Bool {
-  if unicode.is_default_ignorable(char) { return false }
-  unicode.is_letter(char)
-    or unicode.category(char) is :decimal_number | :letter_number | :other_number
+fn name_in(rows: csv.Reader) -> Str {
+  from rows
+
+  name = cell(rows, "material")
+  if spelling.looks_blank(name) { fail invalid_row(rows, "the material has no name") }
+  if spelling.can_be_name(name) { return name }
+  fail invalid_row(
+    rows,
+    "the name \"{name}\" has no letter or digit. Name the material in each of its rows",
+  )
 }
 
-fn has_letter_or_digit(text: Str) -> Bool { text.chars.any(char => is_letter_or_digit(char)) }
+fn reading_in(rows: csv.Reader, column: Str) -> Reading {
+  text = cell(rows, column)
+  parse_reading(text) else fail invalid_row(
+    rows,
+    "the {column} reading \"{text}\" isn't a number such as 5.2, or a mark such as <0.5 or >500",
+  )
+}
 
-fn has_letter(text: Str) -> Bool { text.chars.any(char => unicode.is_letter(char)) }
+// Returns none if the row is to be kept.
+fn reason_in(rows: csv.Reader) -> Str? {
+  from rows
 
-// Returns them in lower case, so "#N/A" and "n.a." both give "na".
-fn letters_and_digits(text: Str) -> Text {
-  var kept = ""
-  for char in study.key_of(text).chars {
-    if is_letter_or_digit(char) { kept.push_char(char) }
-  }
-
-  kept
+  reason = reason_cell(rows)
+  if spelling.looks_blank(reason) { return none }
+  if not spelling.is_placeholder(reason) { return reason }
+  fail invalid_row(
+    rows,
+    "\"{reason}\" isn't a reason to set a row aside. "
+      + "Say why, or leave the cell blank to keep the row",
+  )
 }
 
 fn reason_cell(rows: csv.Reader) -> Str {
@@ -231,14 +207,6 @@ fn cell(rows: csv.Reader, column: Str) -> Str {
   from rows
 
   unicode.trim(rows.get(column) else panic("the header has this column"))
-}
-
-fn reading_in(rows: csv.Reader, column: Str) -> Reading {
-  text = cell(rows, column)
-  parse_reading(text) else fail Invalid {
-    message: "line {rows.line}: the {column} reading \"{text}\" isn't a number such as 5.2, "
-      + "or a mark such as <0.5 or >500",
-  }
 }
 
 spec fn is_bracketed(text: Str) -> Bool { text.starts_with("<") and text.ends_with(">") }

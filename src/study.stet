@@ -1,9 +1,9 @@
 // Gathers readings by material, and turns each material into at most one pair.
 import math
-import unicode
 import ./number { Rounding }
 import ./pair { Pair }
 import ./range { Range, is_beyond }
+import ./spelling { key_of, looks_blank }
 
 pub type Reading = value(F64) | beyond_range | blank
 
@@ -25,21 +25,6 @@ pub data AsideRow {
   on_new: Reading,
   reason: Text,
 } where not looks_blank(reason)
-
-// Invisible characters, such as zero-width spaces, come along with pasted text.
-pub fn looks_blank(text: Str) -> Bool {
-  text.chars.all(char => char.is_space() or unicode.is_default_ignorable(char))
-}
-
-// Names with the same key are one material, as "Pool A" and "pool  a " are. "PoolA" is another.
-pub fn key_of(name: Str) -> Text {
-  var visible = ""
-  for char in name.chars {
-    if not unicode.is_default_ignorable(char) { visible.push_char(char) }
-  }
-
-  unicode.name_key(unicode.words(visible).join(" "))
-}
 
 pub type Study {
   pub readonly materials: Map<Text, Material> = Map(),
