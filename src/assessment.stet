@@ -1,38 +1,42 @@
 // Works out all that the report says of a study.
+import ./asked_range { AskedRange }
 import ./comparison { Comparison }
 import ./deming { ErrorRatio }
 import ./level { Level }
 import ./outliers { NamedPair }
-import ./range { Range }
 import ./study { Study }
 
 pub data Assessment {
-  asked: Range?,
+  asked_range: AskedRange?,
   compared: Comparison,
   outliers: List<NamedPair>,
   with_nothing_set_aside: Comparison?,  // This is only shown, and decides nothing.
 }
 
-pub fn assess(gathered: Study, levels: [Level], ratio: ErrorRatio, asked: Range?) -> Assessment
-    uses nothing {
-  claim identical(result.asked, asked)
+pub fn assess(
+  gathered: Study,
+  levels: [Level],
+  ratio: ErrorRatio,
+  asked_range: AskedRange?,
+) -> Assessment uses nothing {
+  claim identical(result.asked_range, asked_range)
 
   // The verdicts come from the study alone, whichever outliers are named.
-  claim identical(result.compared, comparison.compare(gathered.summary(asked), levels, ratio))
+  claim identical(result.compared, comparison.compare(gathered.summary(asked_range), levels, ratio))
 
   // Whenever a row is set aside, there's also the comparison that keeps it.
   claim (result.with_nothing_set_aside is none) == gathered.aside.is_empty()
   claim if result.with_nothing_set_aside is some(whole) {
     identical(
       whole,
-      comparison.compare(gathered.with_nothing_set_aside().summary(asked), levels, ratio),
+      comparison.compare(gathered.with_nothing_set_aside().summary(asked_range), levels, ratio),
     )
   }
 
-  summary = gathered.summary(asked)
+  summary = gathered.summary(asked_range)
   compared = comparison.compare(summary, levels, ratio)
   named: List<NamedPair> = if compared.analysis is some(analysis) {
-    outliers.find(gathered.inside(asked), analysis.passing_bablok.line, summary.rounding)
+    outliers.find(gathered.inside(asked_range), analysis.passing_bablok.line, summary.rounding)
   } else {
     []
   }
@@ -40,8 +44,8 @@ pub fn assess(gathered: Study, levels: [Level], ratio: ErrorRatio, asked: Range?
   with_nothing_set_aside: Comparison? = if gathered.aside.is_empty() {
     none
   } else {
-    comparison.compare(gathered.with_nothing_set_aside().summary(asked), levels, ratio)
+    comparison.compare(gathered.with_nothing_set_aside().summary(asked_range), levels, ratio)
   }
 
-  Assessment { asked, compared, outliers: named, with_nothing_set_aside }
+  Assessment { asked_range, compared, outliers: named, with_nothing_set_aside }
 }

@@ -52,8 +52,8 @@ spec fn both_fit(finding: Finding) -> Bool {
 }
 
 spec fn is_borne_out(level: Level, summary: Summary) -> Bool {
-  range_of(summary.pairs) is some(range)
-    and nearby.has_pair_near(level, summary.pairs, range)
+  tested_range_of(summary.pairs) is some(tested_range)
+    and nearby.has_pair_near(level, summary.pairs, tested_range)
     and not nearby.has_mark_near(level, summary)
     and not nearby.is_contradicted(level, summary)
 }
@@ -203,7 +203,7 @@ pub fn compare(summary: Summary, levels: [Level], ratio: ErrorRatio) -> Comparis
   doubt = doubt_about(analysis)
   findings = levels.map(level => find(level, summary, analysis, doubt))
   conclusion = verdict.conclude(findings.map(finding => finding.verdict))
-  Comparison { tested_range: range_of(summary.pairs), analysis, doubt, findings, conclusion }
+  Comparison { tested_range: tested_range_of(summary.pairs), analysis, doubt, findings, conclusion }
 }
 
 fn analyze(pairs: [Pair], ratio: ErrorRatio) -> Analysis? {
@@ -249,7 +249,7 @@ fn doubt_about(analysis: Analysis?) -> Doubt? {
 }
 
 // Decision levels were set with the old analyzer, so the range is in its readings.
-fn range_of(pairs: [Pair]) -> Interval? {
+fn tested_range_of(pairs: [Pair]) -> Interval? {
   readings = pairs.map(pair => pair.on_old)
   Interval { low: try readings.min(), high: try readings.max() }
 }
@@ -262,8 +262,8 @@ fn find(level: Level, summary: Summary, analysis: Analysis?, doubt: Doubt?) -> F
   }
 
   untested = Finding { level, biases: none, verdict: none }
-  range = range_of(summary.pairs) else return untested
-  if not range.has(level.value) { return untested }
+  tested_range = tested_range_of(summary.pairs) else return untested
+  if not tested_range.has(level.value) { return untested }
   lines = analysis else return Finding { level, biases: none, verdict: :inconclusive }
 
   (robust, least_squares) = (bias_at(level, lines.passing_bablok), bias_at(level, lines.deming))
@@ -279,15 +279,15 @@ fn find(level: Level, summary: Summary, analysis: Analysis?, doubt: Doubt?) -> F
   if doubt is not none { return Finding { level, biases, verdict: :inconclusive } }
   intervals = [biases.passing_bablok.interval, biases.deming.interval]
   judged = verdict.judge(intervals, level.allowed)
-  if judged is :agrees and objection_to(level, summary, range) is some(objection) {
+  if judged is :agrees and objection_to(level, summary, tested_range) is some(objection) {
     return Finding { level, biases, verdict: :inconclusive, objection }
   }
 
   Finding { level, biases, verdict: judged }
 }
 
-fn objection_to(level: Level, summary: Summary, range: Interval) -> Objection? {
-  if nearby.objection(level, summary, range) is some(objection) { return objection }
+fn objection_to(level: Level, summary: Summary, tested_range: Interval) -> Objection? {
+  if nearby.objection(level, summary, tested_range) is some(objection) { return objection }
   count = try summary.aside_count
   if count.materials > count.allowed { :too_many_set_aside } else { none }
 }

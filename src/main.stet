@@ -2,10 +2,10 @@
 import cli
 import io
 import system
+import ./asked_range { AskedRange }
 import ./assessment
 import ./deming { ErrorRatio }
 import ./level { Level }
-import ./range { Range }
 import ./readings_file
 import ./report
 import ./verdict { Conclusion }
@@ -20,7 +20,7 @@ data Options {
   // the old analyzer's error variance divided by the new one's, for Deming's line
   error_ratio: ErrorRatio = 1.0,
   // compare only the materials from LOW to HIGH, such as 40:250
-  range: Range?,
+  asked_range: AskedRange?,
 }
 
 type Levels = List<Level> where it.size > 0
@@ -29,7 +29,7 @@ Options is cli.Cli {
   file as "FILE",
   levels as "-l --level LEVEL:BIAS",
   error_ratio as "--error-ratio RATIO",
-  range as "--range LOW:HIGH"
+  asked_range as "--range LOW:HIGH"
 }
 
 const trouble_exit_code: u8 = 2
@@ -46,13 +46,13 @@ fn complain(message: Str) -> u8 {
 
 fn main() -> u8 {
   // What's compared is the file's study, with the levels, ratio and range that were asked for.
-  claim before assessment.assess(gathered, levels, ratio, range) {
+  claim before assessment.assess(gathered, levels, ratio, asked_range) {
     last readings_file.parse returned parsed
       and identical(gathered, parsed.study)
-      and last cli.read<Options> returned asked
-      and identical(levels, asked.levels[..])
-      and identical(ratio, asked.error_ratio)
-      and identical(range, asked.range)
+      and last cli.read<Options> returned given
+      and identical(levels, given.levels[..])
+      and identical(ratio, given.error_ratio)
+      and identical(asked_range, given.asked_range)
   }
 
   // Nothing is reported on but that file and that assessment.
@@ -78,7 +78,8 @@ fn main() -> u8 {
     return complain("{options.file.text()}: {e.message}")
   }
 
-  assessed = assessment.assess(contents.study, options.levels, options.error_ratio, options.range)
+  assessed =
+    assessment.assess(contents.study, options.levels, options.error_ratio, options.asked_range)
   io.write_stdout(report.write(contents, assessed, options.error_ratio)) catch e {
     return complain("the report is incomplete: {e}")
   }

@@ -20,9 +20,9 @@ spec fn is_among_nearest(place: F64, level: Level, pairs: [Pair]) -> Bool {
   pairs.count(pair => not is_within(place, level, (pair.on_old - level.value).abs())) < 2
 }
 
-pub spec fn has_pair_near(level: Level, pairs: [Pair], tested: Interval) -> Bool {
+pub spec fn has_pair_near(level: Level, pairs: [Pair], tested_range: Interval) -> Bool {
   any pair in pairs {
-    is_within(pair.on_old, level, (tested.high - tested.low) / 10.0)
+    is_within(pair.on_old, level, (tested_range.high - tested_range.low) / 10.0)
   }
 }
 
@@ -54,21 +54,21 @@ spec fn is_contradicted_by(level: Level, pairs: [Pair]) -> Bool {
 }
 
 // Returns the first reason that applies.
-pub fn objection(level: Level, summary: Summary, tested: Interval) -> Objection? {
+pub fn objection(level: Level, summary: Summary, tested_range: Interval) -> Objection? {
   require summary.pairs.size >= 2
 
   claim match result {
-    some(:no_pair_near) => not has_pair_near(level, summary.pairs, tested)
+    some(:no_pair_near) => not has_pair_near(level, summary.pairs, tested_range)
     some(:mark_nearby) =>
-      has_pair_near(level, summary.pairs, tested) and has_mark_near(level, summary)
+      has_pair_near(level, summary.pairs, tested_range) and has_mark_near(level, summary)
     some(:too_many_set_aside) => false
-    else => has_pair_near(level, summary.pairs, tested)
+    else => has_pair_near(level, summary.pairs, tested_range)
       and not has_mark_near(level, summary)
       and (result is some(:nearest_pairs_differ)) == is_contradicted(level, summary)
   }
 
   pairs = summary.pairs
-  tenth = (tested.high - tested.low) / 10.0
+  tenth = (tested_range.high - tested_range.low) / 10.0
   if pairs.all(pair => is_farther(pair.on_old, level, tenth)) { return :no_pair_near }
 
   all_pairs = pairs + summary.outside_pairs

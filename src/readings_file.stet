@@ -8,7 +8,7 @@ import ./study { AsideRow, Reading, Row, Study }
 
 const columns: List<Text> = ["material", "old", "new"]
 const reason_column = "set aside"
-const range_marks: List<Text> = ["<", ">", "≤", "≥"]
+const marks: List<Text> = ["<", ">", "≤", "≥"]
 
 // The report names the unused columns, in case one of them holds flags that the user meant to
 // count.
@@ -215,7 +215,7 @@ spec fn is_bracketed(text: Str) -> Bool { text.starts_with("<") and text.ends_wi
 // other program's placeholder.
 fn parse_reading(text: Str) -> Reading? {
   claim (result is some(:blank)) == text.is_empty()
-  claim (result is some(:beyond_range))
+  claim (result is some(:marked))
     == ((text.starts_with("<") and not is_bracketed(text))
       or text.starts_with(">")
       or text.starts_with("≤")
@@ -226,6 +226,6 @@ fn parse_reading(text: Str) -> Reading? {
 
   if text.is_empty() { return :blank }
   if text.starts_with("<") and text.ends_with(">") { return none }
-  if range_marks.any(mark => text.starts_with(mark)) { return :beyond_range }
+  if marks.any(mark => text.starts_with(mark)) { return :marked }
   :value(try number.read(text))
 }

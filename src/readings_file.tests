@@ -6,8 +6,8 @@ import ./pair { Pair }
 expect parse_reading("5.2") == :value(5.2)
 expect parse_reading("-3") == :value(-3.0)
 expect parse_reading("") == :blank
-expect parse_reading(each("<0.5", "> 500", ">=500", "≤1", "≥9", "<LoQ", ">")) == :beyond_range
-expect parse_reading(each("<", "<<", ">>", "≤1>", "<1>0")) == :beyond_range
+expect parse_reading(each("<0.5", "> 500", ">=500", "≤1", "≥9", "<LoQ", ">")) == :marked
+expect parse_reading(each("<", "<<", ">>", "≤1>", "<1>0")) == :marked
 expect parse_reading(each("5,2", "5.2 H", "500>", "n/a", "-", "NaN", "1e999", "1e-400")) is none
 
 test "columns are found by name, whatever the separator" {
@@ -156,7 +156,7 @@ test "a row with a reason is kept apart from the study, as it was written" {
       old_cell: "3.0",
       new_cell: "<4",
       on_old: :value(3.0),
-      on_new: :beyond_range,
+      on_new: :marked,
       reason: "short sample",
     },
   ]

@@ -2,6 +2,7 @@
 import printf
 import unicode
 import unicode/wrapping
+import ./asked_range { AskedRange }
 import ./assessment { Assessment }
 import ./checks { Check }
 import ./comparison { Analysis, Comparison, Doubt }
@@ -10,7 +11,6 @@ import ./interval { Estimate, Interval }
 import ./level { Level }
 import ./number
 import ./outliers { NamedPair }
-import ./range { Range }
 import ./readings_file { Contents }
 import ./study { AsideCount, AsideRow, Material, Repeats }
 import ./verdict { Conclusion, Objection, Verdict }
@@ -19,7 +19,7 @@ const advised_pairs = 40  // CLSI EP09 asks for this many in a laboratory's own 
 
 pub fn write(contents: Contents, assessed: Assessment, ratio: ErrorRatio) -> Text uses nothing {
   // What was set aside is on the report, and so is the result without that.
-  claim if contents.study.aside_count(assessed.asked) is some(count) {
+  claim if contents.study.aside_count(assessed.asked_range) is some(count) {
     result.contains(rows_set_aside(contents.study.aside, count))
   }
 
@@ -28,13 +28,13 @@ pub fn write(contents: Contents, assessed: Assessment, ratio: ErrorRatio) -> Tex
   }
 
   compared = assessed.compared
-  var sections: List<Text> = [readings(contents, assessed.asked, compared.tested_range)]
-  if contents.study.aside_count(assessed.asked) is some(count) {
+  var sections: List<Text> = [readings(contents, assessed.asked_range, compared.tested_range)]
+  if contents.study.aside_count(assessed.asked_range) is some(count) {
     sections.push(rows_set_aside(contents.study.aside, count))
   }
 
-  if compared.analysis is some(analysis) and compared.tested_range is some(range) {
-    sections.push(fitted_lines(analysis, range, ratio))
+  if compared.analysis is some(analysis) and compared.tested_range is some(tested_range) {
+    sections.push(fitted_lines(analysis, tested_range, ratio))
     sections.push(checks_made(analysis))
   }
 
@@ -45,8 +45,8 @@ pub fn write(contents: Contents, assessed: Assessment, ratio: ErrorRatio) -> Tex
   sections.join("\n")
 }
 
-fn readings(contents: Contents, asked: Range?, tested_range: Interval?) -> Text {
-  materials = contents.study.inside(asked)
+fn readings(contents: Contents, asked_range: AskedRange?, tested_range: Interval?) -> Text {
+  materials = contents.study.inside(asked_range)
   used = materials.filter(material => material.has_pair())
   repeated = used.count(each => each.on_old.values.size > 1 or each.on_new.values.size > 1)
   excluded = contents.study.excluded()
@@ -57,7 +57,7 @@ fn readings(contents: Contents, asked: Range?, tested_range: Interval?) -> Text 
     "{(excluded.on_old + excluded.on_new).with_noun("reading")} excluded as beyond range: "
       + "{excluded.on_old} old, {excluded.on_new} new",
   ]
-  if asked is some(range) {
+  if asked_range is some(range) {
     lines.insert(0, range_asked_for(range, outside: contents.study.materials.size - materials.size))
   }
 
@@ -66,8 +66,8 @@ fn readings(contents: Contents, asked: Range?, tested_range: Interval?) -> Text 
     lines.push("Columns not used: {contents.unused_columns.join(", ")}")
   }
 
-  if tested_range is some(range) {
-    lines.push("Tested range: {exact(range.low)} to {exact(range.high)} on the old analyzer")
+  if tested_range is some(ends) {
+    lines.push("Tested range: {exact(ends.low)} to {exact(ends.high)} on the old analyzer")
   }
 
   if used.size < advised_pairs {
@@ -77,7 +77,7 @@ fn readings(contents: Contents, asked: Range?, tested_range: Interval?) -> Text 
   section("Readings", lines)
 }
 
-fn range_asked_for(range: Range, outside: Int) -> Text {
+fn range_asked_for(range: AskedRange, outside: Int) -> Text {
   "Range asked for: {exact(range.low)} to {exact(range.high)}, "
     + "with {outside.with_noun("material")} outside it"
 }
@@ -90,8 +90,8 @@ fn remark_on(material: Material) -> Text? {
 }
 
 fn gap_in(repeats: Repeats, analyzer: Str) -> Text? {
-  if repeats.beyond_range > 0 {
-    return "{repeats.beyond_range.with_noun("{analyzer} reading")} beyond range"
+  if repeats.marks > 0 {
+    return "{repeats.marks.with_noun("{analyzer} reading")} beyond range"
   }
 
   if repeats.values.is_empty() { "no {analyzer} reading" } else { none }
@@ -112,7 +112,7 @@ fn or_blank(cell: Str) -> Text {
   if cell.is_empty() { "blank" } else { cell }
 }
 
-fn fitted_lines(analysis: Analysis, range: Interval, ratio: ErrorRatio) -> Text {
+fn fitted_lines(analysis: Analysis, tested_range: Interval, ratio: ErrorRatio) -> Text {
   methods = [
     "Passing-Bablok",
     if analysis.weighting is :weighted { "Weighted Deming" } else { "Deming" },
@@ -121,7 +121,7 @@ fn fitted_lines(analysis: Analysis, range: Interval, ratio: ErrorRatio) -> Text 
   intercepts = fits.map(fitted => fitted.estimate(line => line.intercept))
   slopes = fits.map(fitted => fitted.estimate(line => line.slope))
 
-  coarsest = number.places_for(max(range.low.abs(), range.high.abs()), 6)
+  coarsest = number.places_for(max(tested_range.low.abs(), tested_range.high.abs()), 6)
   intercept_places = places_to_show(intercepts, analysis.scale, at_least: coarsest)
   slope_places = places_to_show(slopes, 1.0, at_least: 4)
   var rows: List<List<Text>> = [["Method", "Intercept", "95% interval", "Slope", "95% interval"]]

@@ -32,8 +32,9 @@ fn check_table(decades: Decades, power: Power, is_proportional: Bool, seed: u16)
 
 fn expect_table(pairs: [Pair], scale: F64) {
   compared = comparison.compare(summary_of(pairs), [], 1.0)
-  (some(analysis), some(range)) = (compared.analysis, compared.tested_range) else panic("no lines")
-  table_text = fitted_lines(analysis, range, 1.0)
+  (some(analysis), some(tested_range)) =
+    (compared.analysis, compared.tested_range) else panic("no lines")
+  table_text = fitted_lines(analysis, tested_range, 1.0)
   for at, fitted in [analysis.passing_bablok, analysis.deming] {
     words = table_text.lines()[2 + at].words().list()
     numbers = words.last_items(8)

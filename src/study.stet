@@ -1,14 +1,15 @@
 // Gathers readings by material, and turns each material into at most one pair.
 import math
+import ./asked_range { AskedRange, falls_outside }
 import ./number { Rounding }
 import ./pair { Pair }
-import ./range { Range, is_beyond }
 import ./spelling { key_of, looks_blank }
 
-pub type Reading = value(F64) | beyond_range | blank
+// A marked reading, such as >500, is beyond its analyzer's range.
+pub type Reading = value(F64) | marked | blank
 
 // One material's readings on one analyzer.
-pub type Repeats { pub readonly values: List<F64> = [], pub readonly beyond_range: Int = 0 }
+pub type Repeats { pub readonly values: List<F64> = [], pub readonly marks: Int = 0 }
 
 pub data Material { name: Text, on_old: Repeats = Repeats {}, on_new: Repeats = Repeats {} }
 
@@ -42,17 +43,15 @@ pub type Study {
     identical(material.on_new.values[..], new_numbers(@rows, key))
   }
   claim every key, material in @materials {
-    material.on_old.beyond_range
-        == @rows.count(row => row.key == key and row.on_old is :beyond_range)
-      and material.on_new.beyond_range
-        == @rows.count(row => row.key == key and row.on_new is :beyond_range)
+    material.on_old.marks == @rows.count(row => row.key == key and row.on_old is :marked)
+      and material.on_new.marks == @rows.count(row => row.key == key and row.on_new is :marked)
   }
 
   // Every marked reading is in the totals.
-  claim @materials.values().sum(material => material.on_old.beyond_range)
-    == @rows.count(row => row.on_old is :beyond_range)
-  claim @materials.values().sum(material => material.on_new.beyond_range)
-    == @rows.count(row => row.on_new is :beyond_range)
+  claim @materials.values().sum(material => material.on_old.marks)
+    == @rows.count(row => row.on_old is :marked)
+  claim @materials.values().sum(material => material.on_new.marks)
+    == @rows.count(row => row.on_new is :marked)
 
 spec fn old_numbers(rows: [Row], key: Str) -> [F64] {
   rows.filter_map(row => if row.key == key and row.on_old is :value(value) {
@@ -73,16 +72,16 @@ spec fn new_numbers(rows: [Row], key: Str) -> [F64] {
 pub fn Study.new() -> Study { Study {} }
 
 fn Repeats.add(edit self, reading: Reading) {
-  // Only a number is ever kept for the fits, and each reading beyond range is counted.
+  // Only a number is ever kept for the fits, and each mark is counted.
   claim identical(
     @values,
     if reading is :value(value) { old @values + [value] } else { old @values },
   )
-  claim @beyond_range == old @beyond_range + if reading is :beyond_range { 1 } else { 0 }
+  claim @marks == old @marks + if reading is :marked { 1 } else { 0 }
 
   match reading {
     :value(value) => @values.push(value)
-    :beyond_range => @beyond_range += 1
+    :marked => @marks += 1
     :blank => {}
   }
 }
@@ -116,23 +115,23 @@ pub fn Material.has_pair(self) -> Bool {
 fn Material.place(self) -> F64? { mean_of(@on_old.values) else mean_of(@on_new.values) }
 
 // This goes by a material's mean, so its repeats are inside or outside together.
-spec fn lies_outside(material: Material, asked: Range?) -> Bool {
-  asked is some(range)
+spec fn lies_outside(material: Material, asked_range: AskedRange?) -> Bool {
+  asked_range is some(range)
     and (mean_of(material.on_old.values) else mean_of(material.on_new.values)) is some(place)
-    and is_beyond(place, range)
+    and falls_outside(place, range)
 }
 
 // Nothing is outside if no range was asked for, and nor is a material with no place.
-fn Material.is_outside(self, asked: Range?) -> Bool {
-  claim result == lies_outside(self, asked)
+fn Material.is_outside(self, asked_range: AskedRange?) -> Bool {
+  claim result == lies_outside(self, asked_range)
 
-  asked is some(range) and @place() is some(place) and range.excludes(place)
+  asked_range is some(range) and @place() is some(place) and range.excludes(place)
 }
 
-// Returns none unless the material has both a reading beyond range and a place that's compared.
-fn Material.marked_place(self, asked: Range?) -> F64? {
-  if @on_old.beyond_range == 0 and @on_new.beyond_range == 0 { return none }
-  if @is_outside(asked) { none } else { @place() }
+// Returns none unless the material has both a mark and a place that's compared.
+fn Material.marked_place(self, asked_range: AskedRange?) -> F64? {
+  if @on_old.marks == 0 and @on_new.marks == 0 { return none }
+  if @is_outside(asked_range) { none } else { @place() }
 }
 
 pub fn Material.pair(self, rounding_step: F64) -> Pair? {
@@ -179,42 +178,42 @@ spec fn is_pair_of(pair: Pair, rows: [Row], key: Str) -> Bool {
     and identical(mean_of(new_numbers(rows, key)), some(pair.on_new))
 }
 
-fn Study.has_outside(self, key: Str, asked: Range?) -> Bool {
-  claim result == (@materials.has(key) and lies_outside(@materials[key], asked))
+fn Study.has_outside(self, key: Str, asked_range: AskedRange?) -> Bool {
+  claim result == (@materials.has(key) and lies_outside(@materials[key], asked_range))
 
-  @materials.get(key) is some(material) and material.is_outside(asked)
+  @materials.get(key) is some(material) and material.is_outside(asked_range)
 }
 
 // Returns the materials that are compared, in the file's order.
-pub fn Study.inside(self, asked: Range?) -> List<Material> {
-  claim identical(result, @materials.values().filter(each => not lies_outside(each, asked)))
-  claim if asked is none { identical(result, @materials.values()) }
+pub fn Study.inside(self, asked_range: AskedRange?) -> List<Material> {
+  claim identical(result, @materials.values().filter(each => not lies_outside(each, asked_range)))
+  claim if asked_range is none { identical(result, @materials.values()) }
 
-  @materials.values().filter(material => not material.is_outside(asked))
+  @materials.values().filter(material => not material.is_outside(asked_range))
 }
 
-fn Study.rounding(self, asked: Range?) -> Rounding {
-  used = @inside(asked).filter(material => material.has_pair())
+fn Study.rounding(self, asked_range: AskedRange?) -> Rounding {
+  used = @inside(asked_range).filter(material => material.has_pair())
   number.rounding_of(used.flat_map(material => material.on_old.values + material.on_new.values))
 }
 
-fn Study.rounding_step(self, asked: Range?) -> F64 { @rounding(asked).step }
+fn Study.rounding_step(self, asked_range: AskedRange?) -> F64 { @rounding(asked_range).step }
 
 // The pairs are sorted, so that nothing that's worked out from them depends on the order of rows.
 // Pairs with equal means may still differ in step, which only the cusum reads, and it sorts again.
-pub fn Study.pairs(self, asked: Range? = none) -> List<Pair> {
+pub fn Study.pairs(self, asked_range: AskedRange? = none) -> List<Pair> {
   // There's one pair for each material inside the range that has a number from both analyzers.
-  claim result.size == @inside(asked).count(material => material.has_pair())
+  claim result.size == @inside(asked_range).count(material => material.has_pair())
 
   // It's the mean of the numbers in that material's rows, with old as old and new as new.
   claim every pair in result {
     any key, material in @materials {
-      is_pair_of(pair, @rows, key) and not lies_outside(material, asked)
+      is_pair_of(pair, @rows, key) and not lies_outside(material, asked_range)
     }
   }
 
   claim every key, material in @materials {
-    if not lies_outside(material, asked)
+    if not lies_outside(material, asked_range)
         and old_numbers(@rows, key).size > 0
         and new_numbers(@rows, key).size > 0 {
       any pair in result { is_pair_of(pair, @rows, key) }
@@ -222,30 +221,30 @@ pub fn Study.pairs(self, asked: Range? = none) -> List<Pair> {
   }
 
   // The harm: a pair from beyond the range that was asked for.
-  claim if asked is some(range) {
-    every pair in result { not is_beyond(pair.on_old, range) }
+  claim if asked_range is some(range) {
+    every pair in result { not falls_outside(pair.on_old, range) }
   }
 
   // No material's pair stands in for another's.
   claim is_permutation(
     result,
-    @inside(asked).filter_map(material => material.pair(@rounding_step(asked))),
+    @inside(asked_range).filter_map(material => material.pair(@rounding_step(asked_range))),
   )
 
   claim every at in 1..result.size {
     (result[at - 1].on_old, result[at - 1].on_new) <= (result[at].on_old, result[at].on_new)
   }
 
-  rounding_step = @rounding_step(asked)
-  inside = @inside(asked)
+  rounding_step = @rounding_step(asked_range)
+  inside = @inside(asked_range)
   prove every each in inside {
     any _, material in @materials {
-      identical(each, material) and not lies_outside(material, asked)
+      identical(each, material) and not lies_outside(material, asked_range)
     }
   }
 
   prove every _, material in @materials {
-    if not lies_outside(material, asked) {
+    if not lies_outside(material, asked_range) {
       any each in inside { identical(each, material) }
     }
   }
@@ -253,7 +252,7 @@ pub fn Study.pairs(self, asked: Range? = none) -> List<Pair> {
   pairs = inside.filter_map(material => material.pair(rounding_step))
   prove every pair in pairs {
     any key, material in @materials {
-      is_pair_of(pair, @rows, key) and not lies_outside(material, asked)
+      is_pair_of(pair, @rows, key) and not lies_outside(material, asked_range)
     }
   }
 
@@ -261,20 +260,21 @@ pub fn Study.pairs(self, asked: Range? = none) -> List<Pair> {
 }
 
 // These have no step, since no check reads them.
-fn Study.outside_pairs(self, asked: Range?) -> List<Pair> {
+fn Study.outside_pairs(self, asked_range: AskedRange?) -> List<Pair> {
   // The range hides no pair from the levels near it.
   claim every key, material in @materials {
-    if lies_outside(material, asked)
+    if lies_outside(material, asked_range)
         and old_numbers(@rows, key).size > 0
         and new_numbers(@rows, key).size > 0 {
       any pair in result { is_pair_of(pair, @rows, key) }
     }
   }
 
-  claim result.size == @materials.values().count(each => each.is_outside(asked) and each.has_pair())
+  claim result.size
+    == @materials.values().count(each => each.is_outside(asked_range) and each.has_pair())
 
   @materials.values()
-    .filter(material => material.is_outside(asked))
+    .filter(material => material.is_outside(asked_range))
     .filter_map(material => material.pair(0.0))
 }
 
@@ -309,11 +309,11 @@ pub data AsideCount { materials: Int, allowed: Int }
 const pairs_per_material_aside = 20
 
 spec fn has_reading(row: AsideRow) -> Bool {
-  row.on_old is :value(_) | :beyond_range or row.on_new is :value(_) | :beyond_range
+  row.on_old is :value(_) | :marked or row.on_new is :value(_) | :marked
 }
 
 // Returns none if no row is set aside.
-pub fn Study.aside_count(self, asked: Range?) -> AsideCount? {
+pub fn Study.aside_count(self, asked_range: AskedRange?) -> AsideCount? {
   claim (result is none) == @aside.is_empty()
 
   // A material counts once if a number or a mark of its own is set aside, wherever its place is.
@@ -327,7 +327,7 @@ pub fn Study.aside_count(self, asked: Range?) -> AsideCount? {
   claim if result is some(count) {
     whole = @with_nothing_set_aside().materials.entry_list()
     count.allowed == max(
-      whole.count(each => each.value.has_pair() and not @has_outside(each.key, asked)) / 20,
+      whole.count(each => each.value.has_pair() and not @has_outside(each.key, asked_range)) / 20,
       1,
     )
   }
@@ -336,7 +336,7 @@ pub fn Study.aside_count(self, asked: Range?) -> AsideCount? {
   with_reading = @aside.filter(row => row.on_old is not :blank or row.on_new is not :blank)
   pairs = @with_nothing_set_aside().materials
     .entry_list()
-    .count(each => each.value.has_pair() and not @has_outside(each.key, asked))
+    .count(each => each.value.has_pair() and not @has_outside(each.key, asked_range))
   AsideCount {
     materials: Set.of(with_reading.map(row => key_of(row.name))).size,
     allowed: max(pairs / pairs_per_material_aside, 1),
@@ -347,46 +347,48 @@ pub fn Study.aside_count(self, asked: Range?) -> AsideCount? {
 pub data Summary {
   pairs: List<Pair>,
   rounding: Rounding,
-  marked_places: List<F64>,  // These are the places of the materials with a reading beyond range.
+  marked_places: List<F64>,  // These are the places of the materials with a mark.
   aside_count: AsideCount? = none,
   outside_pairs: List<Pair> = [],  // These are never fitted, but may contradict a level near them.
   all_marked_places: List<F64> = [],  // These include the places outside the range.
 }
 
 spec fn is_marked(rows: [Row], key: Str) -> Bool {
-  rows.count(row => row.key == key and row.on_old is :beyond_range) > 0
-    or rows.count(row => row.key == key and row.on_new is :beyond_range) > 0
+  rows.count(row => row.key == key and row.on_old is :marked) > 0
+    or rows.count(row => row.key == key and row.on_new is :marked) > 0
 }
 
-fn Study.marked_places(self, asked: Range?) -> List<F64> {
+fn Study.marked_places(self, asked_range: AskedRange?) -> List<F64> {
   // A marked material inside the range has its place listed, whether or not it makes a pair. No
   // other place is listed.
   claim identical(
     result,
     @materials.keys()
-      .filter_map(key => if is_marked(@rows, key) and not lies_outside(@materials[key], asked) {
-        mean_of(old_numbers(@rows, key)) else mean_of(new_numbers(@rows, key))
-      } else {
-        none
-      }),
+      .filter_map(
+        key => if is_marked(@rows, key) and not lies_outside(@materials[key], asked_range) {
+          mean_of(old_numbers(@rows, key)) else mean_of(new_numbers(@rows, key))
+        } else {
+          none
+        }
+      ),
   )
 
-  @materials.keys().filter_map(key => @materials[key].marked_place(asked))
+  @materials.keys().filter_map(key => @materials[key].marked_place(asked_range))
 }
 
-pub fn Study.summary(self, asked: Range?) -> Summary {
-  claim identical(result.pairs, @pairs(asked))
-  claim result.aside_count == @aside_count(asked)
-  claim identical(result.outside_pairs, @outside_pairs(asked))
-  claim identical(result.marked_places, @marked_places(asked))
+pub fn Study.summary(self, asked_range: AskedRange?) -> Summary {
+  claim identical(result.pairs, @pairs(asked_range))
+  claim result.aside_count == @aside_count(asked_range)
+  claim identical(result.outside_pairs, @outside_pairs(asked_range))
+  claim identical(result.marked_places, @marked_places(asked_range))
   claim identical(result.all_marked_places, @marked_places(none))
 
   Summary {
-    pairs: @pairs(asked),
-    rounding: @rounding(asked),
-    marked_places: @marked_places(asked),
-    aside_count: @aside_count(asked),
-    outside_pairs: @outside_pairs(asked),
+    pairs: @pairs(asked_range),
+    rounding: @rounding(asked_range),
+    marked_places: @marked_places(asked_range),
+    aside_count: @aside_count(asked_range),
+    outside_pairs: @outside_pairs(asked_range),
     all_marked_places: @marked_places(none),
   }
 }
@@ -398,17 +400,15 @@ pub fn Study.excluded(self) -> Excluded {
   // Every marked reading is counted, whether or not its material makes a pair, and even if its row
   // is set aside.
   claim result.on_old
-    == @rows.count(row => row.on_old is :beyond_range)
-      + @aside.count(row => row.on_old is :beyond_range)
+    == @rows.count(row => row.on_old is :marked) + @aside.count(row => row.on_old is :marked)
   claim result.on_new
-    == @rows.count(row => row.on_new is :beyond_range)
-      + @aside.count(row => row.on_new is :beyond_range)
+    == @rows.count(row => row.on_new is :marked) + @aside.count(row => row.on_new is :marked)
 
   materials = @materials.values()
   Excluded {
-    on_old: materials.sum(material => material.on_old.beyond_range)
-      + @aside.count(row => row.on_old is :beyond_range),
-    on_new: materials.sum(material => material.on_new.beyond_range)
-      + @aside.count(row => row.on_new is :beyond_range),
+    on_old: materials.sum(material => material.on_old.marks)
+      + @aside.count(row => row.on_old is :marked),
+    on_new: materials.sum(material => material.on_new.marks)
+      + @aside.count(row => row.on_new is :marked),
   }
 }

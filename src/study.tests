@@ -14,11 +14,11 @@ test "repeats of a material make one pair of means, however its name is typed" {
 
 test "a reading beyond range is counted, and the material's other readings are kept" {
   var study = Study {}
-  study.add("a", :value(490.0), :beyond_range)
+  study.add("a", :value(490.0), :marked)
   study.add("a", :value(480.0), :value(495.0))
-  study.add("b", :value(600.0), :beyond_range)
+  study.add("b", :value(600.0), :marked)
   expect study.pairs() == [Pair { on_old: 485.0, on_new: 495.0, step: 2.5 }]
-  expect study.materials.values().map(material => material.on_new.beyond_range) == [1, 1]
+  expect study.materials.values().map(material => material.on_new.marks) == [1, 1]
 }
 
 test "equal means tie, though one comes from larger readings" {
@@ -34,7 +34,7 @@ test "a pair's step is the readings' rounding, made finer only by its own repeat
   var study = Study {}
   study.add("once", :value(130.0), :value(133.0))
   study.add("twice", :value(140.0), :value(150.0))
-  study.add("twice", :value(141.0), :beyond_range)
+  study.add("twice", :value(141.0), :marked)
   for _ in 0..3 { study.add("copied", :value(145.0), :value(145.0)) }
   study.add("unpaired", :value(0.25), :blank)
   expect study.pairs().map(pair => pair.step) == [1.0, 0.5, 1.0]
@@ -46,7 +46,7 @@ type Cell = number(u8) | marked | empty
 fn Cell.reading(self) -> Reading {
   match self {
     :number(n) => :value(F64(n))
-    :marked => :beyond_range
+    :marked => :marked
     :empty => :blank
   }
 }
@@ -75,8 +75,8 @@ test "the pairs and the counts match a plain model" (rows: List<(Name, Cell, Cel
   }
 
   materials = study.materials.values()
-  expect materials.sum(each => each.on_old.beyond_range) == rows.count(row => row.1 is :marked)
-  expect materials.sum(each => each.on_new.beyond_range) == rows.count(row => row.2 is :marked)
+  expect materials.sum(each => each.on_old.marks) == rows.count(row => row.1 is :marked)
+  expect materials.sum(each => each.on_new.marks) == rows.count(row => row.2 is :marked)
   expect study.excluded() == Excluded {
     on_old: rows.count(row => row.1 is :marked),
     on_new: rows.count(row => row.2 is :marked),
