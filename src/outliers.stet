@@ -1,8 +1,8 @@
 // Names the pairs that lie far from the line. Nothing else depends on which they are.
 import ./line { Line }
+import ./material { Material }
 import ./number { Rounding }
 import ./pair { Pair, largest_magnitude }
-import ./study { Material }
 
 const fewest_pairs = 10
 const medians_allowed = 6.0

@@ -2,9 +2,10 @@
 // column of reasons for setting rows aside.
 import csv
 import unicode
+import ./material { Reading }
 import ./number
 import ./spelling
-import ./study { AsideRow, Reading, Row, Study }
+import ./study { AsideRow, Row, Study }
 
 const columns: List<Text> = ["material", "old", "new"]
 const reason_column = "set aside"

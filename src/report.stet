@@ -9,10 +9,11 @@ import ./comparison { Analysis, Comparison, Doubt }
 import ./deming { ErrorRatio }
 import ./interval { Estimate, Interval }
 import ./level { Level }
+import ./material { Material, Repeats }
 import ./number
 import ./outliers { NamedPair }
 import ./readings_file { Contents }
-import ./study { AsideCount, AsideRow, Material, Repeats }
+import ./study { AsideCount, AsideRow }
 import ./verdict { Conclusion, Objection, Verdict }
 
 const advised_pairs = 40  // CLSI EP09 asks for this many in a laboratory's own comparison.
