@@ -4,10 +4,11 @@ import ./comparison { Comparison }
 import ./deming { ErrorRatio }
 import ./level { Level }
 import ./outliers { NamedPair }
-import ./study { Study }
+import ./study { AsideCount, Study }
 
 pub data Assessment {
   asked_range: AskedRange?,
+  aside_count: AsideCount?,
   compared: Comparison,
   outliers: List<NamedPair>,
   with_nothing_set_aside: Comparison?,  // This is only shown, and decides nothing.
@@ -20,6 +21,7 @@ pub fn assess(
   asked_range: AskedRange?,
 ) -> Assessment uses nothing {
   claim identical(result.asked_range, asked_range)
+  claim result.aside_count == gathered.aside_count(asked_range)
 
   // The verdicts come from the study alone, whichever outliers are named.
   claim identical(result.compared, comparison.compare(gathered.summary(asked_range), levels, ratio))
@@ -47,5 +49,11 @@ pub fn assess(
     comparison.compare(gathered.with_nothing_set_aside().summary(asked_range), levels, ratio)
   }
 
-  Assessment { asked_range, compared, outliers: named, with_nothing_set_aside }
+  Assessment {
+    asked_range,
+    aside_count: summary.aside_count,
+    compared,
+    outliers: named,
+    with_nothing_set_aside,
+  }
 }

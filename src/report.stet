@@ -20,7 +20,7 @@ const advised_pairs = 40  // CLSI EP09 asks for this many in a laboratory's own 
 
 pub fn write(contents: Contents, assessed: Assessment, ratio: ErrorRatio) -> Text uses nothing {
   // What was set aside is on the report, and so is the result without that.
-  claim if contents.study.aside_count(assessed.asked_range) is some(count) {
+  claim if assessed.aside_count is some(count) {
     result.contains(rows_set_aside(contents.study.aside, count))
   }
 
@@ -30,7 +30,7 @@ pub fn write(contents: Contents, assessed: Assessment, ratio: ErrorRatio) -> Tex
 
   compared = assessed.compared
   var sections: List<Text> = [readings(contents, assessed.asked_range, compared.tested_range)]
-  if contents.study.aside_count(assessed.asked_range) is some(count) {
+  if assessed.aside_count is some(count) {
     sections.push(rows_set_aside(contents.study.aside, count))
   }
 
