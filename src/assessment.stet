@@ -1,10 +1,11 @@
 // Works out all that the report says of a study.
+import ./allowance { AsideCount }
 import ./asked_range { AskedRange }
 import ./comparison { Comparison }
 import ./deming { ErrorRatio }
 import ./level { Level }
 import ./outliers { NamedPair }
-import ./study { AsideCount, Study }
+import ./study { Study }
 
 pub data Assessment {
   asked_range: AskedRange?,
@@ -21,7 +22,7 @@ pub fn assess(
   asked_range: AskedRange?,
 ) -> Assessment uses nothing {
   claim identical(result.asked_range, asked_range)
-  claim result.aside_count == gathered.aside_count(asked_range)
+  claim result.aside_count == allowance.aside_count(gathered, asked_range)
 
   // The verdicts come from the study alone, whichever outliers are named.
   claim identical(result.compared, comparison.compare(gathered.summary(asked_range), levels, ratio))

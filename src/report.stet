@@ -2,6 +2,7 @@
 import printf
 import unicode
 import unicode/wrapping
+import ./allowance { AsideCount }
 import ./asked_range { AskedRange }
 import ./assessment { Assessment }
 import ./checks { Check }
@@ -13,7 +14,7 @@ import ./material { Material, Repeats }
 import ./number
 import ./outliers { NamedPair }
 import ./readings_file { Contents }
-import ./study { AsideCount, AsideRow }
+import ./study { AsideRow }
 import ./verdict { Conclusion, Objection, Verdict }
 
 const advised_pairs = 40  // CLSI EP09 asks for this many in a laboratory's own comparison.

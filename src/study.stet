@@ -1,4 +1,5 @@
 // Gathers readings by material, and turns each material into at most one pair.
+import ./allowance { AsideCount }
 import ./asked_range { AskedRange, falls_outside }
 import ./material { Material, Reading, lies_outside, mean_of }
 import ./number { Rounding }
@@ -95,12 +96,6 @@ pub fn Study.set_aside(edit self, take row: AsideRow) {
 spec fn is_pair_of(pair: Pair, rows: [Row], key: Str) -> Bool {
   identical(mean_of(old_numbers(rows, key)), some(pair.on_old))
     and identical(mean_of(new_numbers(rows, key)), some(pair.on_new))
-}
-
-fn Study.has_outside(self, key: Str, asked_range: AskedRange?) -> Bool {
-  claim result == (@materials.has(key) and lies_outside(@materials[key], asked_range))
-
-  @materials.get(key) is some(material) and material.is_outside(asked_range)
 }
 
 // Returns the materials that are compared, in the file's order.
@@ -222,46 +217,6 @@ spec fn as_added(row: AsideRow) -> Row {
   Row { key: key_of(row.name), on_old: row.on_old, on_new: row.on_new }
 }
 
-// How many materials have a reading set aside, and how many may have if a level is to agree.
-pub data AsideCount { materials: Int, allowed: Int }
-
-const pairs_per_material_aside = 20
-
-spec fn has_reading(row: AsideRow) -> Bool {
-  row.on_old is :value(_) | :marked or row.on_new is :value(_) | :marked
-}
-
-// Returns none if no row is set aside.
-pub fn Study.aside_count(self, asked_range: AskedRange?) -> AsideCount? {
-  claim (result is none) == @aside.is_empty()
-
-  // A material counts once if a number or a mark of its own is set aside, wherever its place is.
-  claim if result is some(count) {
-    count.materials
-      == Set.of(@aside.filter(row => has_reading(row)).map(row => key_of(row.name))).size
-  }
-
-  // What's allowed goes by the pairs that there would be with nothing set aside, in the file
-  // without the materials that are outside the range.
-  claim if result is some(count) {
-    whole = @with_nothing_set_aside().materials.entry_list()
-    count.allowed == max(
-      whole.count(each => each.value.has_pair() and not @has_outside(each.key, asked_range)) / 20,
-      1,
-    )
-  }
-
-  if @aside.is_empty() { return none }
-  with_reading = @aside.filter(row => row.on_old is not :blank or row.on_new is not :blank)
-  pairs = @with_nothing_set_aside().materials
-    .entry_list()
-    .count(each => each.value.has_pair() and not @has_outside(each.key, asked_range))
-  AsideCount {
-    materials: Set.of(with_reading.map(row => key_of(row.name))).size,
-    allowed: max(pairs / pairs_per_material_aside, 1),
-  }
-}
-
 // What a comparison needs from a study.
 pub data Summary {
   pairs: List<Pair>,
@@ -297,7 +252,7 @@ fn Study.marked_places(self, asked_range: AskedRange?) -> List<F64> {
 
 pub fn Study.summary(self, asked_range: AskedRange?) -> Summary {
   claim identical(result.pairs, @pairs(asked_range))
-  claim result.aside_count == @aside_count(asked_range)
+  claim result.aside_count == allowance.aside_count(self, asked_range)
   claim identical(result.outside_pairs, @outside_pairs(asked_range))
   claim identical(result.marked_places, @marked_places(asked_range))
   claim identical(result.all_marked_places, @marked_places(none))
@@ -306,7 +261,7 @@ pub fn Study.summary(self, asked_range: AskedRange?) -> Summary {
     pairs: @pairs(asked_range),
     rounding: @rounding(asked_range),
     marked_places: @marked_places(asked_range),
-    aside_count: @aside_count(asked_range),
+    aside_count: allowance.aside_count(self, asked_range),
     outside_pairs: @outside_pairs(asked_range),
     all_marked_places: @marked_places(none),
   }

@@ -40,10 +40,10 @@ test "a pair's step is the readings' rounding, made finer only by its own repeat
   expect study.pairs().map(pair => pair.step) == [1.0, 0.5, 1.0]
 }
 
-type Name = a | b | c
-type Cell = number(u8) | marked | empty
+pub type Name = a | b | c
+pub type Cell = number(u8) | marked | empty
 
-fn Cell.reading(self) -> Reading {
+pub fn Cell.reading(self) -> Reading {
   match self {
     :number(n) => :value(F64(n))
     :marked => :marked
@@ -144,26 +144,4 @@ test "names are one material exactly when they have the same words" (
 
   expect study.pairs().map(pair => pair.on_old)
     == Label.all.filter(label => labels.has(label)).map(label => F64(Int(label)))
-}
-
-test "a material counts once if a number or a mark of its own is set aside" (
-  rows: List<(Name, Cell, Cell)>,
-) {
-  var study = Study {}
-  for line, (name, on_old, on_new) in rows {
-    study.set_aside(AsideRow {
-      line,
-      name: if line % 2 == 0 { name.name } else { name.name.upper_ascii() },
-      old_cell: "",
-      new_cell: "",
-      on_old: on_old.reading(),
-      on_new: on_new.reading(),
-      reason: "clot",
-    })
-  }
-
-  materials =
-    Name.all.count(name => rows.any(row => row.0 == name and row != (name, :empty, :empty)))
-  expect study.aside_count(none)
-    == if rows.is_empty() { none } else { some(AsideCount { materials, allowed: 1 }) }
 }
