@@ -5,7 +5,9 @@ import ./comparison { Comparison }
 import ./deming { ErrorRatio }
 import ./level { Level }
 import ./outliers { NamedPair }
+import ./selection
 import ./study { Study }
+import ./summary { summarize }
 
 pub data Assessment {
   asked_range: AskedRange?,
@@ -16,38 +18,39 @@ pub data Assessment {
 }
 
 pub fn assess(
-  gathered: Study,
+  study: Study,
   levels: [Level],
   ratio: ErrorRatio,
   asked_range: AskedRange?,
 ) -> Assessment uses nothing {
   claim identical(result.asked_range, asked_range)
-  claim result.aside_count == allowance.aside_count(gathered, asked_range)
+  claim result.aside_count == allowance.aside_count(study, asked_range)
 
   // The verdicts come from the study alone, whichever outliers are named.
-  claim identical(result.compared, comparison.compare(gathered.summary(asked_range), levels, ratio))
+  claim identical(result.compared, comparison.compare(summarize(study, asked_range), levels, ratio))
 
   // Whenever a row is set aside, there's also the comparison that keeps it.
-  claim (result.with_nothing_set_aside is none) == gathered.aside.is_empty()
+  claim (result.with_nothing_set_aside is none) == study.aside.is_empty()
   claim if result.with_nothing_set_aside is some(whole) {
     identical(
       whole,
-      comparison.compare(gathered.with_nothing_set_aside().summary(asked_range), levels, ratio),
+      comparison.compare(summarize(study.with_nothing_set_aside(), asked_range), levels, ratio),
     )
   }
 
-  summary = gathered.summary(asked_range)
+  summary = summarize(study, asked_range)
   compared = comparison.compare(summary, levels, ratio)
   named: List<NamedPair> = if compared.analysis is some(analysis) {
-    outliers.find(gathered.inside(asked_range), analysis.passing_bablok.line, summary.rounding)
+    materials = selection.materials_inside(study, asked_range)
+    outliers.find(materials, analysis.passing_bablok.line, summary.rounding)
   } else {
     []
   }
 
-  with_nothing_set_aside: Comparison? = if gathered.aside.is_empty() {
+  with_nothing_set_aside: Comparison? = if study.aside.is_empty() {
     none
   } else {
-    comparison.compare(gathered.with_nothing_set_aside().summary(asked_range), levels, ratio)
+    comparison.compare(summarize(study.with_nothing_set_aside(), asked_range), levels, ratio)
   }
 
   Assessment {

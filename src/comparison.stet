@@ -9,7 +9,7 @@ import ./nearby
 import ./number { Rounding }
 import ./pair { Pair, largest_magnitude, usual_magnitude }
 import ./passing_bablok
-import ./study { Summary }
+import ./summary { Summary }
 import ./verdict { Conclusion, Objection, Verdict }
 
 pub data Analysis {

@@ -2,7 +2,8 @@
 import random
 import ./number { Rounding }
 import ./pair { Pair }
-import ./study { Summary }
+import ./study { Study }
+import ./summary { Summary, summarize }
 
 // Each row ends with its own line feed.
 pub fn file_of(rows: [Text]) -> Text { "material,old,new\n" + rows.join("") }
@@ -13,6 +14,8 @@ pub const with_reasons = "material,old,new,set aside\n"
 pub fn pairs_of(points: [(F64, F64)]) -> List<Pair> {
   points.map(((on_old, on_new)) => Pair { on_old, on_new })
 }
+
+pub fn pairs_in(study: Study) -> List<Pair> { summarize(study, none).pairs }
 
 // A study of just these pairs, which have no repeats.
 pub fn summary_of(pairs: [Pair]) -> Summary {

@@ -3,7 +3,7 @@ import ./interval { Interval }
 import ./level { Level }
 import ./number
 import ./pair { Pair }
-import ./study { Summary }
+import ./summary { Summary }
 import ./verdict { Objection }
 
 // Amounts that match to 11 digits of the numbers that they came from tie.

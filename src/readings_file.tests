@@ -1,6 +1,6 @@
 import random
 import tasks
-import ./helpers { with_reasons }
+import ./helpers { pairs_in, with_reasons }
 import ./pair { Pair }
 
 expect parse_reading("5.2") == :value(5.2)
@@ -14,7 +14,7 @@ test "columns are found by name, whatever the separator" {
   separator = each(",", ";", "\t")
   text = "\u{feff}New,Day, Material ,OLD\r\n 2.5 ,Monday,a,2\r\n,,,\r\n".replace(",", separator)
   contents = parse(text)
-  expect contents.study.pairs() == [Pair { on_old: 2.0, on_new: 2.5, step: 0.5 }]
+  expect pairs_in(contents.study) == [Pair { on_old: 2.0, on_new: 2.5, step: 0.5 }]
   expect contents.unused_columns == ["day"]
 }
 
@@ -84,7 +84,7 @@ test "a file is refused at its first bad cell, or else every cell is accounted f
   expect gathered.materials.size == rows.size
   expect gathered.excluded().on_old == rows.count(row => row.0.is_marked())
   expect gathered.excluded().on_new == rows.count(row => row.1.is_marked())
-  expect gathered.pairs().map(pair => (pair.on_old, pair.on_new))
+  expect pairs_in(gathered).map(pair => (pair.on_old, pair.on_new))
     == rows.filter_map(((x, y)) => some((try x.value, try y.value))).sorted()
 }
 
@@ -113,7 +113,7 @@ test "wherever quotes fall, each line is a row of its own or the run stops there
   if quotings.find_where(((_, quoting)) => quoting is :opening | :closing) is some(at) {
     expect refusal(lines.join("")).starts_with("line {at + 1}: ")
   } else {
-    expect parse(lines.join("")).study.pairs().size == 4
+    expect pairs_in(parse(lines.join("")).study).size == 4
   }
 }
 
@@ -148,7 +148,7 @@ test "a name with only invisible characters is no name" {
 test "a row with a reason is kept apart from the study, as it was written" {
   contents = parse("material, Set Aside ,old,new\na,,1,2\n\n A , short sample , 3.0 ,<4\n")
   expect contents.unused_columns.is_empty()
-  expect contents.study.pairs() == [Pair { on_old: 1.0, on_new: 2.0, step: 1.0 }]
+  expect pairs_in(contents.study) == [Pair { on_old: 1.0, on_new: 2.0, step: 1.0 }]
   expect contents.study.aside == [
     AsideRow {
       line: 4,
@@ -165,7 +165,7 @@ test "a row with a reason is kept apart from the study, as it was written" {
 test "a reason that can't be seen sets nothing aside" {
   gathered =
     parse(with_reasons + "a,1,2," + each("", " \u{a0}", "\u{200b}", "\u{ad} \u{feff}")).study
-  expect gathered.aside.is_empty() and gathered.pairs().size == 1
+  expect gathered.aside.is_empty() and pairs_in(gathered).size == 1
 }
 
 table Glyph     | written: Str | can_name: Bool {

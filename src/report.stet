@@ -14,6 +14,7 @@ import ./material { Material, Repeats }
 import ./number
 import ./outliers { NamedPair }
 import ./readings_file { Contents }
+import ./selection
 import ./study { AsideRow }
 import ./verdict { Conclusion, Objection, Verdict }
 
@@ -48,7 +49,7 @@ pub fn write(contents: Contents, assessed: Assessment, ratio: ErrorRatio) -> Tex
 }
 
 fn readings(contents: Contents, asked_range: AskedRange?, tested_range: Interval?) -> Text {
-  materials = contents.study.inside(asked_range)
+  materials = selection.materials_inside(contents.study, asked_range)
   used = materials.filter(material => material.has_pair())
   repeated = used.count(each => each.on_old.values.size > 1 or each.on_new.values.size > 1)
   excluded = contents.study.excluded()

@@ -1,9 +1,5 @@
-// Gathers readings by material, and turns each material into at most one pair.
-import ./allowance { AsideCount }
-import ./asked_range { AskedRange, falls_outside }
-import ./material { Material, Reading, lies_outside, mean_of }
-import ./number { Rounding }
-import ./pair { Pair }
+// Gathers the file's rows by material, and keeps a record of those that are set aside.
+import ./material { Material, Reading }
 import ./spelling { key_of, looks_blank }
 
 // A row as it was added, with the key of its material.
@@ -46,7 +42,7 @@ pub type Study {
   claim @materials.values().sum(material => material.on_new.marks)
     == @rows.count(row => row.on_new is :marked)
 
-spec fn old_numbers(rows: [Row], key: Str) -> [F64] {
+pub spec fn old_numbers(rows: [Row], key: Str) -> [F64] {
   rows.filter_map(row => if row.key == key and row.on_old is :value(value) {
     some(value)
   } else {
@@ -54,7 +50,7 @@ spec fn old_numbers(rows: [Row], key: Str) -> [F64] {
   })
 }
 
-spec fn new_numbers(rows: [Row], key: Str) -> [F64] {
+pub spec fn new_numbers(rows: [Row], key: Str) -> [F64] {
   rows.filter_map(row => if row.key == key and row.on_new is :value(value) {
     some(value)
   } else {
@@ -93,114 +89,6 @@ pub fn Study.set_aside(edit self, take row: AsideRow) {
   @aside.push(row)
 }
 
-spec fn is_pair_of(pair: Pair, rows: [Row], key: Str) -> Bool {
-  identical(mean_of(old_numbers(rows, key)), some(pair.on_old))
-    and identical(mean_of(new_numbers(rows, key)), some(pair.on_new))
-}
-
-// Returns the materials that are compared, in the file's order.
-pub fn Study.inside(self, asked_range: AskedRange?) -> List<Material> {
-  claim identical(result, @materials.values().filter(each => not lies_outside(each, asked_range)))
-  claim if asked_range is none { identical(result, @materials.values()) }
-
-  @materials.values().filter(material => not material.is_outside(asked_range))
-}
-
-fn Study.rounding(self, asked_range: AskedRange?) -> Rounding {
-  used = @inside(asked_range).filter(material => material.has_pair())
-  number.rounding_of(used.flat_map(material => material.on_old.values + material.on_new.values))
-}
-
-fn Study.rounding_step(self, asked_range: AskedRange?) -> F64 { @rounding(asked_range).step }
-
-// The pairs are sorted, so that nothing that's worked out from them depends on the order of rows.
-// Pairs with equal means may still differ in step, which only the cusum reads, and it sorts again.
-pub fn Study.pairs(self, asked_range: AskedRange? = none) -> List<Pair> {
-  // There's one pair for each material inside the range that has a number from both analyzers.
-  claim result.size == @inside(asked_range).count(material => material.has_pair())
-
-  // It's the mean of the numbers in that material's rows, with old as old and new as new.
-  claim every pair in result {
-    any key, material in @materials {
-      is_pair_of(pair, @rows, key) and not lies_outside(material, asked_range)
-    }
-  }
-
-  claim every key, material in @materials {
-    if not lies_outside(material, asked_range)
-        and old_numbers(@rows, key).size > 0
-        and new_numbers(@rows, key).size > 0 {
-      any pair in result { is_pair_of(pair, @rows, key) }
-    }
-  }
-
-  // The harm: a pair from beyond the range that was asked for.
-  claim if asked_range is some(range) {
-    every pair in result { not falls_outside(pair.on_old, range) }
-  }
-
-  // No material's pair stands in for another's.
-  claim is_permutation(
-    result,
-    @inside(asked_range).filter_map(material => material.pair(@rounding_step(asked_range))),
-  )
-
-  claim every at in 1..result.size {
-    (result[at - 1].on_old, result[at - 1].on_new) <= (result[at].on_old, result[at].on_new)
-  }
-
-  rounding_step = @rounding_step(asked_range)
-  inside = @inside(asked_range)
-  prove every each in inside {
-    any _, material in @materials {
-      identical(each, material) and not lies_outside(material, asked_range)
-    }
-  }
-
-  prove every _, material in @materials {
-    if not lies_outside(material, asked_range) {
-      any each in inside { identical(each, material) }
-    }
-  }
-
-  pairs = inside.filter_map(material => material.pair(rounding_step))
-  prove every pair in pairs {
-    any key, material in @materials {
-      is_pair_of(pair, @rows, key) and not lies_outside(material, asked_range)
-    }
-  }
-
-  in_order(pairs)
-}
-
-// These have no step, since no check reads them.
-fn Study.outside_pairs(self, asked_range: AskedRange?) -> List<Pair> {
-  // The range hides no pair from the levels near it.
-  claim every key, material in @materials {
-    if lies_outside(material, asked_range)
-        and old_numbers(@rows, key).size > 0
-        and new_numbers(@rows, key).size > 0 {
-      any pair in result { is_pair_of(pair, @rows, key) }
-    }
-  }
-
-  claim result.size
-    == @materials.values().count(each => each.is_outside(asked_range) and each.has_pair())
-
-  @materials.values()
-    .filter(material => material.is_outside(asked_range))
-    .filter_map(material => material.pair(0.0))
-}
-
-fn in_order(pairs: [Pair]) -> List<Pair> {
-  claim is_permutation(result, pairs)
-  claim every at in 1..result.size {
-    (result[at - 1].on_old, result[at - 1].on_new) <= (result[at].on_old, result[at].on_new)
-  }
-
-  pairs.sorted_by(pair => (pair.on_old, pair.on_new))
-}
-
 // Returns the study that the file would give with no reasons in it. Its rows are in another order,
 // which changes no number.
 pub fn Study.with_nothing_set_aside(self) -> Study {
@@ -215,56 +103,6 @@ pub fn Study.with_nothing_set_aside(self) -> Study {
 
 spec fn as_added(row: AsideRow) -> Row {
   Row { key: key_of(row.name), on_old: row.on_old, on_new: row.on_new }
-}
-
-// What a comparison needs from a study.
-pub data Summary {
-  pairs: List<Pair>,
-  rounding: Rounding,
-  marked_places: List<F64>,  // These are the places of the materials with a mark.
-  aside_count: AsideCount? = none,
-  outside_pairs: List<Pair> = [],  // These are never fitted, but may contradict a level near them.
-  all_marked_places: List<F64> = [],  // These include the places outside the range.
-}
-
-spec fn is_marked(rows: [Row], key: Str) -> Bool {
-  rows.count(row => row.key == key and row.on_old is :marked) > 0
-    or rows.count(row => row.key == key and row.on_new is :marked) > 0
-}
-
-fn Study.marked_places(self, asked_range: AskedRange?) -> List<F64> {
-  // A marked material inside the range has its place listed, whether or not it makes a pair. No
-  // other place is listed.
-  claim identical(
-    result,
-    @materials.keys()
-      .filter_map(
-        key => if is_marked(@rows, key) and not lies_outside(@materials[key], asked_range) {
-          mean_of(old_numbers(@rows, key)) else mean_of(new_numbers(@rows, key))
-        } else {
-          none
-        }
-      ),
-  )
-
-  @materials.keys().filter_map(key => @materials[key].marked_place(asked_range))
-}
-
-pub fn Study.summary(self, asked_range: AskedRange?) -> Summary {
-  claim identical(result.pairs, @pairs(asked_range))
-  claim result.aside_count == allowance.aside_count(self, asked_range)
-  claim identical(result.outside_pairs, @outside_pairs(asked_range))
-  claim identical(result.marked_places, @marked_places(asked_range))
-  claim identical(result.all_marked_places, @marked_places(none))
-
-  Summary {
-    pairs: @pairs(asked_range),
-    rounding: @rounding(asked_range),
-    marked_places: @marked_places(asked_range),
-    aside_count: allowance.aside_count(self, asked_range),
-    outside_pairs: @outside_pairs(asked_range),
-    all_marked_places: @marked_places(none),
-  }
 }
 
 // How many readings of each analyzer were beyond its range.

@@ -1,4 +1,6 @@
 import random
+import ./helpers { pairs_in }
+import ./pair { Pair }
 
 test "repeats of a material make one pair of means, however its name is typed" {
   var study = Study {}
@@ -6,7 +8,7 @@ test "repeats of a material make one pair of means, however its name is typed" {
   study.add("Pool B", :value(0.0), :value(-4.0))
   study.add("pool a ", :value(0.2), :blank)
   study.add("POOL A", :blank, :value(2.0))
-  expect study.pairs() == [
+  expect pairs_in(study) == [
     Pair { on_old: 0.0, on_new: -4.0, step: 0.1 },
     Pair { on_old: 0.15, on_new: 1.5, step: 0.05 },
   ]
@@ -17,7 +19,7 @@ test "a reading beyond range is counted, and the material's other readings are k
   study.add("a", :value(490.0), :marked)
   study.add("a", :value(480.0), :value(495.0))
   study.add("b", :value(600.0), :marked)
-  expect study.pairs() == [Pair { on_old: 485.0, on_new: 495.0, step: 2.5 }]
+  expect pairs_in(study) == [Pair { on_old: 485.0, on_new: 495.0, step: 2.5 }]
   expect study.materials.values().map(material => material.on_new.marks) == [1, 1]
 }
 
@@ -26,7 +28,7 @@ test "equal means tie, though one comes from larger readings" {
   for value in [2.0, 1.0, 1.0] { study.add("a", :value(value), :value(0.0)) }
   for value in [11.0, -7.0, 0.0] { study.add("b", :value(value), :value(1.0)) }
 
-  pairs = study.pairs()
+  pairs = pairs_in(study)
   expect pairs[0].on_old == pairs[1].on_old
 }
 
@@ -37,7 +39,7 @@ test "a pair's step is the readings' rounding, made finer only by its own repeat
   study.add("twice", :value(141.0), :marked)
   for _ in 0..3 { study.add("copied", :value(145.0), :value(145.0)) }
   study.add("unpaired", :value(0.25), :blank)
-  expect study.pairs().map(pair => pair.step) == [1.0, 0.5, 1.0]
+  expect pairs_in(study).map(pair => pair.step) == [1.0, 0.5, 1.0]
 }
 
 pub type Name = a | b | c
@@ -68,7 +70,7 @@ test "the pairs and the counts match a plain model" (rows: List<(Name, Cell, Cel
     expected.push((on_old, on_new))
   }
 
-  pairs = study.pairs()
+  pairs = pairs_in(study)
   expect pairs.size == expected.size
   for at, (on_old, on_new) in expected.sorted() {
     expect pairs[at].on_old.is_near(on_old, 1e-10) and pairs[at].on_new.is_near(on_new, 1e-10)
@@ -97,7 +99,7 @@ table Awkward  | value: F64 {
 fn bits_of_pairs(rows: [(Name, Awkward, Awkward)]) -> List<(u64, u64)> {
   var study = Study {}
   for (name, x, y) in rows { study.add(name.name, :value(x.value), :value(y.value)) }
-  study.pairs().map(pair => (pair.on_old.bits(), pair.on_new.bits()))
+  pairs_in(study).map(pair => (pair.on_old.bits(), pair.on_new.bits()))
 }
 
 test "the order of the rows doesn't change a bit of the pairs" (
@@ -142,6 +144,6 @@ test "names are one material exactly when they have the same words" (
     study.add(name + spacing(edit rng, at_least: 0), :value(F64(Int(label))), :value(0.0))
   }
 
-  expect study.pairs().map(pair => pair.on_old)
+  expect pairs_in(study).map(pair => pair.on_old)
     == Label.all.filter(label => labels.has(label)).map(label => F64(Int(label)))
 }
