@@ -52,8 +52,8 @@ spec fn both_fit(finding: Finding) -> Bool {
 }
 
 spec fn is_borne_out(level: Level, summary: Summary) -> Bool {
-  tested_range_of(summary.pairs) is some(tested_range)
-    and nearby.has_pair_near(level, summary.pairs, tested_range)
+  tested_range_of(summary.inside.pairs) is some(tested_range)
+    and nearby.has_pair_near(level, summary.inside.pairs, tested_range)
     and not nearby.has_mark_near(level, summary)
     and not nearby.is_contradicted(level, summary)
 }
@@ -96,7 +96,7 @@ fn fitted_bias(fitted: Fit, level: Level) -> Estimate {
 // rounded.
 spec fn judged_bias(fitted: Fit, level: Level, summary: Summary, lines: Analysis) -> Estimate {
   bias = fitted_bias(fitted, level)
-  scale = max(scale_of(summary.pairs, lines.passing_bablok.line), level.value.abs())
+  scale = max(scale_of(summary.inside.pairs, lines.passing_bablok.line), level.value.abs())
   if not bias.has_no_width(scale, summary.rounding.false_width()) { return level.round(bias) }
   low = bias.interval.low - summary.rounding.step / 2.0
   high = bias.interval.high + summary.rounding.step / 2.0
@@ -138,13 +138,13 @@ pub fn compare(summary: Summary, levels: [Level], ratio: ErrorRatio) -> Comparis
 
   // The lines are the ones that these pairs give, and every tested level has their biases.
   claim if result.analysis is some(lines) {
-    identical(passing_bablok.fit(summary.pairs), some(lines.passing_bablok))
-      and identical(deming.fit(summary.pairs, ratio, lines.weighting), some(lines.deming))
+    identical(passing_bablok.fit(summary.inside.pairs), some(lines.passing_bablok))
+      and identical(deming.fit(summary.inside.pairs, ratio, lines.weighting), some(lines.deming))
   }
 
   claim every finding in result.findings {
     (finding.biases is not none)
-      == (is_tested(finding.level, summary.pairs) and result.analysis is not none)
+      == (is_tested(finding.level, summary.inside.pairs) and result.analysis is not none)
   }
 
   claim every finding in result.findings {
@@ -166,7 +166,7 @@ pub fn compare(summary: Summary, levels: [Level], ratio: ErrorRatio) -> Comparis
 
   // A level gets a verdict exactly when it was tested.
   claim every finding in result.findings {
-    (finding.verdict is not none) == is_tested(finding.level, summary.pairs)
+    (finding.verdict is not none) == is_tested(finding.level, summary.inside.pairs)
   }
 
   claim (result.conclusion is :interchangeable)
@@ -179,8 +179,8 @@ pub fn compare(summary: Summary, levels: [Level], ratio: ErrorRatio) -> Comparis
   }
 
   // Verdicts are withheld only for want of a line, or for what the checks find in these pairs.
-  claim if passing_bablok.fit(summary.pairs) is not none
-      and deming.fit(summary.pairs, ratio, :ordinary) is not none {
+  claim if passing_bablok.fit(summary.inside.pairs) is not none
+      and deming.fit(summary.inside.pairs, ratio, :ordinary) is not none {
     result.analysis is not none
   }
 
@@ -190,20 +190,26 @@ pub fn compare(summary: Summary, levels: [Level], ratio: ErrorRatio) -> Comparis
       and not is_significant(lines.cusum)
       and not is_significant(lines.quadratic_term))
 
-  claim if result.analysis is some(lines) { has_checks_of(summary.pairs, lines) }
+  claim if result.analysis is some(lines) { has_checks_of(summary.inside.pairs, lines) }
 
   // Deming's line is weighted exactly when scatter grows and weights can be used.
   claim if result.analysis is some(lines) {
     (lines.weighting is :weighted)
       == (is_significant(lines.growing_scatter)
-        and deming.fit(summary.pairs, ratio, :weighted) is not none)
+        and deming.fit(summary.inside.pairs, ratio, :weighted) is not none)
   }
 
-  analysis = analyze(summary.pairs, ratio)
+  analysis = analyze(summary.inside.pairs, ratio)
   doubt = doubt_about(analysis)
   findings = levels.map(level => find(level, summary, analysis, doubt))
   conclusion = verdict.conclude(findings.map(finding => finding.verdict))
-  Comparison { tested_range: tested_range_of(summary.pairs), analysis, doubt, findings, conclusion }
+  Comparison {
+    tested_range: tested_range_of(summary.inside.pairs),
+    analysis,
+    doubt,
+    findings,
+    conclusion,
+  }
 }
 
 fn analyze(pairs: [Pair], ratio: ErrorRatio) -> Analysis? {
@@ -255,14 +261,15 @@ fn tested_range_of(pairs: [Pair]) -> Interval? {
 }
 
 fn find(level: Level, summary: Summary, analysis: Analysis?, doubt: Doubt?) -> Finding {
-  claim (result.biases is not none) == (is_tested(level, summary.pairs) and analysis is not none)
+  claim (result.biases is not none)
+    == (is_tested(level, summary.inside.pairs) and analysis is not none)
   claim if result.verdict == :agrees and analysis is some(fitted) {
     fits_unrounded(fitted_bias(fitted.passing_bablok, level), level)
       and fits_unrounded(fitted_bias(fitted.deming, level), level)
   }
 
   untested = Finding { level, biases: none, verdict: none }
-  tested_range = tested_range_of(summary.pairs) else return untested
+  tested_range = tested_range_of(summary.inside.pairs) else return untested
   if not tested_range.has(level.value) { return untested }
   lines = analysis else return Finding { level, biases: none, verdict: :inconclusive }
 

@@ -3,7 +3,7 @@ import random
 import ./number { Rounding }
 import ./pair { Pair }
 import ./study { Study }
-import ./summary { Summary, summarize }
+import ./summary { Evidence, Summary, summarize }
 
 // Each row ends with its own line feed.
 pub fn file_of(rows: [Text]) -> Text { "material,old,new\n" + rows.join("") }
@@ -15,12 +15,13 @@ pub fn pairs_of(points: [(F64, F64)]) -> List<Pair> {
   points.map(((on_old, on_new)) => Pair { on_old, on_new })
 }
 
-pub fn pairs_in(study: Study) -> List<Pair> { summarize(study, none).pairs }
+pub fn pairs_in(study: Study) -> List<Pair> { summarize(study, none).inside.pairs }
 
 // A study of just these pairs, which have no repeats.
 pub fn summary_of(pairs: [Pair]) -> Summary {
   step = pairs.first()?.step else 0.0
-  Summary { pairs, rounding: Rounding { step, last_digit: step }, marked_places: [] }
+  evidence = Evidence { pairs, marked_places: [] }
+  Summary { inside: evidence, whole_file: evidence, rounding: Rounding { step, last_digit: step } }
 }
 
 // How simulated analyzers behave. Each one's standard deviation is `noise`, plus `relative_noise`

@@ -3,7 +3,7 @@ import ./interval { Interval }
 import ./level { Level }
 import ./number
 import ./pair { Pair }
-import ./summary { Summary }
+import ./summary { Evidence, Summary }
 import ./verdict { Objection }
 
 // Amounts that match to 11 digits of the numbers that they came from tie.
@@ -28,18 +28,17 @@ pub spec fn has_pair_near(level: Level, pairs: [Pair], tested_range: Interval) -
 
 // A narrower range can't hide a mark that's near the level in the whole file.
 pub spec fn has_mark_near(level: Level, summary: Summary) -> Bool {
-  has_mark_among(level, summary.marked_places, summary.pairs)
-    or has_mark_among(level, summary.all_marked_places, summary.pairs + summary.outside_pairs)
+  has_mark_among(level, summary.inside) or has_mark_among(level, summary.whole_file)
 }
 
-spec fn has_mark_among(level: Level, places: [F64], pairs: [Pair]) -> Bool {
-  any place in places { is_among_nearest(place, level, pairs) }
+spec fn has_mark_among(level: Level, evidence: Evidence) -> Bool {
+  any place in evidence.marked_places { is_among_nearest(place, level, evidence.pairs) }
 }
 
 // A narrower range can't hide what the file's nearest pairs show.
 pub spec fn is_contradicted(level: Level, summary: Summary) -> Bool {
-  is_contradicted_by(level, summary.pairs)
-    or is_contradicted_by(level, summary.pairs + summary.outside_pairs)
+  is_contradicted_by(level, summary.inside.pairs)
+    or is_contradicted_by(level, summary.whole_file.pairs)
 }
 
 spec fn is_contradicted_by(level: Level, pairs: [Pair]) -> Bool {
@@ -55,29 +54,23 @@ spec fn is_contradicted_by(level: Level, pairs: [Pair]) -> Bool {
 
 // Returns the first reason that applies.
 pub fn objection(level: Level, summary: Summary, tested_range: Interval) -> Objection? {
-  require summary.pairs.size >= 2
+  require summary.inside.pairs.size >= 2, summary.whole_file.pairs.size >= 2
 
   claim match result {
-    some(:no_pair_near) => not has_pair_near(level, summary.pairs, tested_range)
+    some(:no_pair_near) => not has_pair_near(level, summary.inside.pairs, tested_range)
     some(:mark_nearby) =>
-      has_pair_near(level, summary.pairs, tested_range) and has_mark_near(level, summary)
+      has_pair_near(level, summary.inside.pairs, tested_range) and has_mark_near(level, summary)
     some(:too_many_set_aside) => false
-    else => has_pair_near(level, summary.pairs, tested_range)
+    else => has_pair_near(level, summary.inside.pairs, tested_range)
       and not has_mark_near(level, summary)
       and (result is some(:nearest_pairs_differ)) == is_contradicted(level, summary)
   }
 
-  pairs = summary.pairs
+  Summary { inside, whole_file, .. } = summary
   tenth = (tested_range.high - tested_range.low) / 10.0
-  if pairs.all(pair => is_farther(pair.on_old, level, tenth)) { return :no_pair_near }
-
-  all_pairs = pairs + summary.outside_pairs
-  if is_mark_near(level, summary.marked_places, pairs)
-      or is_mark_near(level, summary.all_marked_places, all_pairs) {
-    return :mark_nearby
-  }
-
-  if nearest_differ(level, pairs) or nearest_differ(level, all_pairs) {
+  if inside.pairs.all(pair => is_farther(pair.on_old, level, tenth)) { return :no_pair_near }
+  if is_mark_near(level, inside) or is_mark_near(level, whole_file) { return :mark_nearby }
+  if nearest_differ(level, inside.pairs) or nearest_differ(level, whole_file.pairs) {
     return :nearest_pairs_differ
   }
 
@@ -94,13 +87,13 @@ fn reach_of_nearest(level: Level, pairs: [Pair]) -> F64 {
   second_shortest(pairs.map(pair => (pair.on_old - level.value).abs()))
 }
 
-fn is_mark_near(level: Level, places: [F64], pairs: [Pair]) -> Bool {
-  require pairs.size >= 2
+fn is_mark_near(level: Level, evidence: Evidence) -> Bool {
+  require evidence.pairs.size >= 2
 
-  claim result == has_mark_among(level, places, pairs)
+  claim result == has_mark_among(level, evidence)
 
-  reach = reach_of_nearest(level, pairs)
-  places.any(place => not is_farther(place, level, reach))
+  reach = reach_of_nearest(level, evidence.pairs)
+  evidence.marked_places.any(place => not is_farther(place, level, reach))
 }
 
 fn nearest_differ(level: Level, pairs: [Pair]) -> Bool {

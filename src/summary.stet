@@ -1,3 +1,4 @@
+// What a comparison needs from a study.
 import ./allowance { AsideCount }
 import ./asked_range { AskedRange }
 import ./number { Rounding }
@@ -5,31 +6,34 @@ import ./pair { Pair }
 import ./selection { marked_places_inside, pairs_inside, pairs_outside, rounding_inside }
 import ./study { Study }
 
-// What a comparison needs from a study.
+// What some materials show: their pairs, and the places of those that have a mark.
+pub data Evidence { pairs: List<Pair>, marked_places: List<F64> }
+
 pub data Summary {
-  pairs: List<Pair>,
+  inside: Evidence,      // The lines are fitted to the pairs inside the range asked for.
+  whole_file: Evidence,  // This includes what's inside, and can only keep a level from agreeing.
   rounding: Rounding,
-  marked_places: List<F64>,  // These are the places of the materials with a mark.
   aside_count: AsideCount? = none,
-  outside_pairs: List<Pair> = [],  // These are never fitted, but may contradict a level near them.
-  all_marked_places: List<F64> = [],  // These include the places outside the range.
 }
 
 pub fn summarize(study: Study, asked_range: AskedRange?) -> Summary {
+  claim identical(result.inside.pairs, pairs_inside(study, asked_range, result.rounding.step))
+  claim identical(result.inside.marked_places, marked_places_inside(study, asked_range))
+  claim identical(result.whole_file.pairs, result.inside.pairs + pairs_outside(study, asked_range))
+  claim identical(result.whole_file.marked_places, marked_places_inside(study, none))
   claim identical(result.rounding, rounding_inside(study, asked_range))
-  claim identical(result.pairs, pairs_inside(study, asked_range, result.rounding.step))
   claim result.aside_count == allowance.aside_count(study, asked_range)
-  claim identical(result.outside_pairs, pairs_outside(study, asked_range))
-  claim identical(result.marked_places, marked_places_inside(study, asked_range))
-  claim identical(result.all_marked_places, marked_places_inside(study, none))
 
   rounding = rounding_inside(study, asked_range)
-  Summary {
+  inside = Evidence {
     pairs: pairs_inside(study, asked_range, rounding.step),
-    rounding,
     marked_places: marked_places_inside(study, asked_range),
-    aside_count: allowance.aside_count(study, asked_range),
-    outside_pairs: pairs_outside(study, asked_range),
-    all_marked_places: marked_places_inside(study, none),
   }
+
+  whole_file = Evidence {
+    pairs: inside.pairs + pairs_outside(study, asked_range),
+    marked_places: marked_places_inside(study, none),
+  }
+
+  Summary { inside, whole_file, rounding, aside_count: allowance.aside_count(study, asked_range) }
 }
