@@ -3,6 +3,7 @@ import ./line { Line }
 import ./material { Material }
 import ./number { Rounding }
 import ./pair { Pair, largest_magnitude }
+import ./statistics { median }
 
 const fewest_pairs = 10
 const medians_allowed = 6.0
@@ -40,9 +41,4 @@ fn distance_from(line: Line, pair: Pair) -> F64 {
 
 fn share_of(amount: F64, pair: Pair) -> F64 {
   if pair.magnitude() == 0.0 { 0.0 } else { amount / pair.magnitude() }
-}
-
-fn median(values: [F64]) -> F64 {
-  ordered = values.sorted()
-  (ordered[(ordered.size - 1) / 2] + ordered[ordered.size / 2]) / 2.0
 }

@@ -4,6 +4,7 @@ import ./fit { Fit }
 import ./line { Line }
 import ./number
 import ./pair { Pair }
+import ./statistics { median }
 
 // The slope between two pairs, which are named by their positions. It's infinite if it's vertical.
 data Slope { value: F64, first: u32, second: u32 }
@@ -61,8 +62,7 @@ fn line_through(pairs: [Pair], slopes: [Slope], copies: [Int]) -> Line? {
     offsets.grow_by(copies[at], pair.on_new - slope * pair.on_old)
   }
 
-  offsets.sort()
-  Line { intercept: (offsets[(offsets.size - 1) / 2] + offsets[offsets.size / 2]) / 2.0, slope }
+  Line { intercept: median(offsets), slope }
 }
 
 fn median_slope(slopes: [Slope], copies: [Int]) -> F64? {

@@ -1,5 +1,12 @@
-// The distributions that the intervals and the checks need.
+// The median, and the distributions that the intervals and the checks need.
 import math { pi }
+
+pub fn median(take values: List<F64>) -> F64 {
+  require values.size > 0
+
+  values.sort()
+  (values[(values.size - 1) / 2] + values[values.size / 2]) / 2.0
+}
 
 // Returns the chance that Student's t is above `t` (Abramowitz and Stegun, 26.7.3 and 26.7.4).
 pub fn student_tail(t: F64, freedom: Int) -> F64 {

@@ -1,3 +1,7 @@
+expect median([7.0]) == 7.0
+expect median([9.0, 1.0, 2.0]) == 2.0
+expect median([9.0, 1.0, 3.0, 2.0]) == 2.5
+
 test "Student's t matches the printed tables" {
   (freedom, t) =
     each((1, 12.7062), (2, 4.3027), (3, 3.1824), (10, 2.2281), (39, 2.0227), (1000, 1.9623))
