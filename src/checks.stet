@@ -90,7 +90,7 @@ fn concentrations(pairs: [Pair]) -> List<F64> {
 fn residuals(pairs: [Pair], line: Line) -> List<F64> {
   scales = residual_scales(pairs, line)
   List.filled_by(pairs.size, at => {
-    residual = pairs[at].on_new - line.slope * pairs[at].on_old - line.intercept
+    residual = line.residual(pairs[at])
     if number.is_noise(residual, scales[at]) { 0.0 } else { residual }
   })
 }

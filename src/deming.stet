@@ -63,8 +63,7 @@ fn blend(pair: Pair, ratio: ErrorRatio) -> F64 {
 
 // The point on the line that most likely gave this pair.
 fn nearest_on(line: Line, pair: Pair, ratio: ErrorRatio) -> Pair {
-  residual = pair.on_new - line.intercept - line.slope * pair.on_old
-  share = residual / (1.0 + ratio * line.slope * line.slope)
+  share = line.residual_intercept_first(pair) / (1.0 + ratio * line.slope * line.slope)
   Pair { on_old: pair.on_old + ratio * line.slope * share, on_new: pair.on_new - share }
 }
 

@@ -35,9 +35,7 @@ pub fn find(materials: [Material], line: Line, rounding: Rounding) -> List<Named
   })
 }
 
-fn distance_from(line: Line, pair: Pair) -> F64 {
-  (pair.on_new - pair.on_old - line.bias_at(pair.on_old)).abs()
-}
+fn distance_from(line: Line, pair: Pair) -> F64 { line.residual_from_bias(pair).abs() }
 
 fn share_of(amount: F64, pair: Pair) -> F64 {
   if pair.magnitude() == 0.0 { 0.0 } else { amount / pair.magnitude() }
