@@ -1,8 +1,9 @@
 // Checks of what the lines take for granted.
 import ./deming { Weighting }
 import ./line { Line }
+import ./noise
 import ./number
-import ./pair { Pair, usual_magnitude }
+import ./pair { Pair }
 import ./parabola
 import ./statistics
 
@@ -23,8 +24,8 @@ pub fn relation(pairs: [Pair]) -> Check {
 
 // Do the pairs lie farther from the line at higher concentrations?
 pub fn growing_scatter(pairs: [Pair], line: Line) -> Check {
-  distances = residuals(pairs, line).map(residual => residual.abs())
-  var scales = residual_scales(pairs, line)
+  distances = noise.clean_residuals(pairs, line).map(residual => residual.abs())
+  var scales = noise.residual_scales(pairs, line)
   for at, distance in distances {
     if distance == 0.0 { scales[at] = 0.0 }  // A pair on the line ties with none that's off it.
   }
@@ -43,9 +44,9 @@ pub fn cusum(pairs: [Pair], line: Line) -> Check {
 
   // Rounded readings fall in rows beside a straight line, which would look like long runs. So a
   // pair that's less than one and a half rounding steps away counts as on the line.
-  scales = residual_scales(pairs, line)
+  scales = noise.residual_scales(pairs, line)
   var steps = List<(F64, F64)>()
-  for at, residual in residuals(pairs, line) {
+  for at, residual in noise.clean_residuals(pairs, line) {
     beyond = residual.abs() - 1.5 * pairs[at].step
     if beyond > 0.0 or number.is_noise(beyond, scales[at]) { steps.push((places[at], residual)) }
   }
@@ -71,11 +72,7 @@ pub fn cusum(pairs: [Pair], line: Line) -> Check {
 pub fn quadratic_term(pairs: [Pair], line: Line, weighting: Weighting) -> Check {
   xs = concentrations(pairs)
   scales = xs.map(x => if weighting is :weighted { 1.0 / x } else { 1.0 })
-  Check { p_value: parabola.chance_of_bend(xs, residuals(pairs, line), scales) }
-}
-
-pub fn are_all_on_line(pairs: [Pair], line: Line) -> Bool {
-  residuals(pairs, line).all(residual => residual == 0.0)
+  Check { p_value: parabola.chance_of_bend(xs, noise.clean_residuals(pairs, line), scales) }
 }
 
 // This uses both readings, since one analyzer's reading shares its error with the residual.
@@ -84,19 +81,4 @@ fn concentrations(pairs: [Pair]) -> List<F64> {
     pairs.map(pair => (pair.on_old + pair.on_new) / 2.0),
     pairs.map(pair => pair.magnitude()),
   )
-}
-
-// A pair on the line gets exactly 0, since the checks would make much of the error of floats.
-fn residuals(pairs: [Pair], line: Line) -> List<F64> {
-  scales = residual_scales(pairs, line)
-  List.filled_by(pairs.size, at => {
-    residual = line.residual(pairs[at])
-    if number.is_noise(residual, scales[at]) { 0.0 } else { residual }
-  })
-}
-
-// Each residual has the error of the line and of its own terms, but not of any other pair.
-fn residual_scales(pairs: [Pair], line: Line) -> List<F64> {
-  of_line = max(usual_magnitude(pairs), line.intercept.abs())
-  pairs.map(pair => max(of_line, max(pair.on_new.abs(), (line.slope * pair.on_old).abs())))
 }

@@ -4,10 +4,10 @@ import ./deming { ErrorRatio, Weighting }
 import ./fit { Fit }
 import ./interval { Estimate, Interval }
 import ./level { Level }
-import ./line { Line }
 import ./nearby
+import ./noise
 import ./number { Rounding }
-import ./pair { Pair, largest_magnitude, usual_magnitude }
+import ./pair { Pair }
 import ./passing_bablok
 import ./summary { Summary }
 import ./verdict { Conclusion, Objection, Verdict }
@@ -20,7 +20,7 @@ pub data Analysis {
   growing_scatter: Check,
   cusum: Check,
   quadratic_term: Check,
-  scale: F64,  // The lines have the error that floats make in numbers this large.
+  noise_scale: F64,  // The lines have the error that floats make in numbers this large.
 }
 
 // A reason not to trust the intervals. With any of these, no level agrees or differs.
@@ -96,7 +96,8 @@ fn fitted_bias(fitted: Fit, level: Level) -> Estimate {
 // rounded.
 spec fn judged_bias(fitted: Fit, level: Level, summary: Summary, lines: Analysis) -> Estimate {
   bias = fitted_bias(fitted, level)
-  scale = max(scale_of(summary.inside.pairs, lines.passing_bablok.line), level.value.abs())
+  scale =
+    max(noise.interval_scale(summary.inside.pairs, lines.passing_bablok.line), level.value.abs())
   if not bias.has_no_width(scale, summary.rounding.false_width()) { return level.round(bias) }
   low = bias.interval.low - summary.rounding.step / 2.0
   high = bias.interval.high + summary.rounding.step / 2.0
@@ -224,19 +225,9 @@ fn analyze(pairs: [Pair], ratio: ErrorRatio) -> Analysis? {
     growing_scatter,
     cusum: checks.cusum(pairs, robust.line),
     quadratic_term: checks.quadratic_term(pairs, robust.line, weighting),
-    scale: scale_of(pairs, robust.line),
+    noise_scale: noise.interval_scale(pairs, robust.line),
   }
 }
-
-// The largest pair sets the error of floats in the lines, but a stray mustn't make a real width
-// pass for that error. If every pair is on the line, there's no stray.
-fn scale_of(pairs: [Pair], robust: Line) -> F64 {
-  largest = largest_magnitude(pairs)
-  if checks.are_all_on_line(pairs, robust) { return largest }
-  min(largest, stray_factor * usual_magnitude(pairs))
-}
-
-const stray_factor = 1000.0  // This leaves a width 8 digits of the usual pair to show in.
 
 // Where weights can't be used, the ordinary line is less precise, but its jackknife still holds.
 fn fit_deming(pairs: [Pair], ratio: ErrorRatio, growing_scatter: Check) -> (Weighting, Fit)? {
@@ -274,7 +265,7 @@ fn find(level: Level, summary: Summary, analysis: Analysis?, doubt: Doubt?) -> F
   lines = analysis else return Finding { level, biases: none, verdict: :inconclusive }
 
   (robust, least_squares) = (bias_at(level, lines.passing_bablok), bias_at(level, lines.deming))
-  scale = max(lines.scale, level.value.abs())
+  scale = max(lines.noise_scale, level.value.abs())
   false_width = summary.rounding.false_width()
   biases = Biases {
     passing_bablok: as_printed(robust, level, scale, summary.rounding),

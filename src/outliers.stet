@@ -1,8 +1,9 @@
 // Names the pairs that lie far from the line. Nothing else depends on which they are.
 import ./line { Line }
 import ./material { Material }
+import ./noise
 import ./number { Rounding }
-import ./pair { Pair, largest_magnitude }
+import ./pair { Pair }
 import ./statistics { median }
 
 const fewest_pairs = 10
@@ -21,18 +22,21 @@ pub fn find(materials: [Material], line: Line, rounding: Rounding) -> List<Named
   pairs = named.map(each => each.pair)
   usual_distance = median(pairs.map(pair => distance_from(line, pair)))
   usual_share = median(pairs.map(pair => share_of(distance_from(line, pair), pair)))
+  closest_half = pairs.filter(pair => distance_from(line, pair) <= usual_distance)
 
-  // The pairs closest to the line set the error of floats in it. Going by all the pairs would let
-  // one absurd reading, such as a scanned barcode, hide the other outliers.
-  line_scale = largest_magnitude(pairs.filter(pair => distance_from(line, pair) <= usual_distance))
-  named.filter(each => {
-    distance = distance_from(line, each.pair)
-    share = share_of(distance, each.pair)
-    scale = max(line_scale, each.pair.magnitude())
-    number.exceeds(distance, medians_allowed * usual_distance, scale)
-      and number.exceeds(share, medians_allowed * usual_share, share_of(scale, each.pair))
-      and number.exceeds(distance, steps_allowed * rounding.step, scale)
-  })
+  var found = List<NamedPair>()
+  for at, scale in noise.outlier_scales(pairs, closest_half) {
+    pair = pairs[at]
+    distance = distance_from(line, pair)
+    share = share_of(distance, pair)
+    if number.exceeds(distance, medians_allowed * usual_distance, scale)
+        and number.exceeds(share, medians_allowed * usual_share, share_of(scale, pair))
+        and number.exceeds(distance, steps_allowed * rounding.step, scale) {
+      found.push(named[at])
+    }
+  }
+
+  found
 }
 
 fn distance_from(line: Line, pair: Pair) -> F64 { line.residual_from_bias(pair).abs() }

@@ -125,7 +125,7 @@ fn fitted_lines(analysis: Analysis, tested_range: Interval, ratio: ErrorRatio) -
   slopes = fits.map(fitted => fitted.estimate(line => line.slope))
 
   coarsest = number.places_for(max(tested_range.low.abs(), tested_range.high.abs()), 6)
-  intercept_places = places_to_show(intercepts, analysis.scale, at_least: coarsest)
+  intercept_places = places_to_show(intercepts, analysis.noise_scale, at_least: coarsest)
   slope_places = places_to_show(slopes, 1.0, at_least: 4)
   var rows: List<List<Text>> = [["Method", "Intercept", "95% interval", "Slope", "95% interval"]]
   for at, method in methods {
