@@ -34,10 +34,13 @@ pub fn growing_scatter(pairs: [Pair], line: Line) -> Check {
   Check { p_value: statistics.chance_of_rise(concentrations(pairs), tied) }
 }
 
+// A pair that the cusum counts, by how far along the line it is and how far above it.
+data Departure { position: F64, residual: F64 }
+
 // Passing and Bablok's test of linearity. Walking along the line, do the pairs stay on one side of
 // it for too long? It sees a curve of any shape, but hardly ever with fewer than 30 pairs.
 pub fn cusum(pairs: [Pair], line: Line) -> Check {
-  places = number.with_ties(
+  positions = number.with_ties(
     pairs.map(pair => pair.on_old + line.slope * pair.on_new),
     pairs.map(pair => max(pair.on_old.abs(), (line.slope * pair.on_new).abs())),
   )
@@ -45,23 +48,25 @@ pub fn cusum(pairs: [Pair], line: Line) -> Check {
   // Rounded readings fall in rows beside a straight line, which would look like long runs. So a
   // pair that's less than one and a half rounding steps away counts as on the line.
   scales = noise.residual_scales(pairs, line)
-  var steps = List<(F64, F64)>()
+  var departures = List<Departure>()
   for at, residual in noise.clean_residuals(pairs, line) {
     beyond = residual.abs() - 1.5 * pairs[at].step
-    if beyond > 0.0 or number.is_noise(beyond, scales[at]) { steps.push((places[at], residual)) }
+    if beyond > 0.0 or number.is_noise(beyond, scales[at]) {
+      departures.push(Departure { position: positions[at], residual })
+    }
   }
 
-  above = F64(steps.count(step => step.1 > 0.0))
-  below = F64(steps.count(step => step.1 < 0.0))
+  above = F64(departures.count(each => each.residual > 0.0))
+  below = F64(departures.count(each => each.residual < 0.0))
   if above == 0.0 or below == 0.0 { return Check { p_value: 1.0 } }
 
-  steps.sort()
+  departures.sort_by(each => each.position)
   var sum = 0.0, farthest = 0.0
 
   // Pairs at the same place have no order, so they're taken together.
-  for together in steps.chunks_by(step => step.0) {
-    sum += F64(together.count(step => step.1 > 0.0)) * (below / above).sqrt()
-    sum -= F64(together.count(step => step.1 < 0.0)) * (above / below).sqrt()
+  for together in departures.chunks_by(each => each.position) {
+    sum += F64(together.count(each => each.residual > 0.0)) * (below / above).sqrt()
+    sum -= F64(together.count(each => each.residual < 0.0)) * (above / below).sqrt()
     farthest = max(farthest, sum.abs())
   }
 
@@ -71,8 +76,8 @@ pub fn cusum(pairs: [Pair], line: Line) -> Check {
 // Does a parabola fit the residuals better than a line? This sees a bend in a small study too.
 pub fn quadratic_term(pairs: [Pair], line: Line, weighting: Weighting) -> Check {
   xs = concentrations(pairs)
-  scales = xs.map(x => if weighting is :weighted { 1.0 / x } else { 1.0 })
-  Check { p_value: parabola.chance_of_bend(xs, noise.clean_residuals(pairs, line), scales) }
+  weights = xs.map(x => if weighting is :weighted { 1.0 / x } else { 1.0 })
+  Check { p_value: parabola.chance_of_bend(xs, noise.clean_residuals(pairs, line), weights) }
 }
 
 // This uses both readings, since one analyzer's reading shares its error with the residual.

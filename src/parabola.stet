@@ -4,17 +4,17 @@ import ./number
 import ./statistics
 
 // Returns the chance that points along a straight line would bend this much, either way. Each
-// point's error is multiplied by its scale. The standard error (HC3) holds even if that leaves the
+// point's error is multiplied by its weight. The standard error (HC3) holds even if that leaves the
 // scatter uneven. Returns none if the parabola can't be fitted without some one point.
-pub fn chance_of_bend(xs: [F64], ys: [F64], scales: [F64]) -> F64? {
-  require xs.size == ys.size == scales.size
+pub fn chance_of_bend(xs: [F64], ys: [F64], weights: [F64]) -> F64? {
+  require xs.size == ys.size == weights.size
 
   if xs.size < 4 { return none }
-  flat = try unit_part(copy scales, [])
+  flat = try unit_part(copy weights, [])
   sloped = try unit_part(times(flat, xs), [flat])
   bent = try unit_part(times(sloped, xs), [flat, sloped])
-  scaled = times(ys, scales)
-  errors = without(scaled, [flat, sloped, bent])
+  weighted = times(ys, weights)
+  errors = without(weighted, [flat, sloped, bent])
 
   var variance = 0.0
   for at, error in errors {
@@ -23,7 +23,7 @@ pub fn chance_of_bend(xs: [F64], ys: [F64], scales: [F64]) -> F64? {
     variance += (bent[at] * error / slack).powi(2)
   }
 
-  bend = math.dot(bent, scaled)
+  bend = math.dot(bent, weighted)
   if bend == 0.0 { return 1.0 }
   2.0 * statistics.student_tail(bend.abs() / variance.sqrt(), xs.size - 3)
 }
