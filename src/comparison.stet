@@ -1,34 +1,15 @@
-// Compares the analyzers: fits both lines, and judges each level.
+// Compares the analyzers: judges each level by its biases, and draws the conclusion.
+import ./analysis { Analysis, Doubt, analyze, doubt_about }
+import ./biases { Biases, biases_at, fits, fits_unrounded, fitted_bias, judged_bias }
 import ./checks { Check }
-import ./deming { ErrorRatio, Weighting }
-import ./fit { Fit }
-import ./interval { Estimate, Interval }
+import ./deming { ErrorRatio }
+import ./interval { Interval }
 import ./level { Level }
 import ./nearby
-import ./noise
-import ./number { Rounding }
 import ./pair { Pair }
 import ./passing_bablok
 import ./summary { Summary }
 import ./verdict { Conclusion, Objection, Verdict }
-
-pub data Analysis {
-  passing_bablok: Fit,
-  deming: Fit,
-  weighting: Weighting,
-  relation: Check,
-  growing_scatter: Check,
-  cusum: Check,
-  quadratic_term: Check,
-  noise_scale: F64,  // The lines have the error that floats make in numbers this large.
-}
-
-// A reason not to trust the intervals. With any of these, no level agrees or differs.
-pub type Doubt = no_line | unrelated | curved
-
-// The estimates as they're printed and judged. `is_widened` says whether either had no width as it
-// was fitted.
-pub data Biases { passing_bablok: Estimate, deming: Estimate, is_widened: Bool }
 
 // A level outside the tested range has neither biases nor a verdict.
 pub data Finding { level: Level, biases: Biases?, verdict: Verdict?, objection: Objection? = none }
@@ -39,10 +20,6 @@ pub data Comparison {
   doubt: Doubt?,
   findings: List<Finding>,
   conclusion: Conclusion,
-}
-
-spec fn fits(bias: Estimate, level: Level) -> Bool {
-  -level.allowed <= bias.interval.low <= bias.interval.high <= level.allowed
 }
 
 spec fn both_fit(finding: Finding) -> Bool {
@@ -70,11 +47,6 @@ spec fn are_beyond(biases: Biases, level: Level) -> Bool {
 
 spec fn is_significant(check: Check) -> Bool { check.p_value is some(p) and p < 0.05 }
 
-spec fn fits_unrounded(bias: Estimate, level: Level) -> Bool {
-  leeway = level.allowed * 1e-7
-  -level.allowed <= bias.interval.low + leeway and bias.interval.high - leeway <= level.allowed
-}
-
 spec fn is_tested(level: Level, pairs: [Pair]) -> Bool {
   pairs.any(pair => pair.on_old <= level.value) and pairs.any(pair => pair.on_old >= level.value)
 }
@@ -85,23 +57,6 @@ spec fn has_checks_of(pairs: [Pair], lines: Analysis) -> Bool {
     and identical(lines.growing_scatter, checks.growing_scatter(pairs, line))
     and identical(lines.cusum, checks.cusum(pairs, line))
     and identical(lines.quadratic_term, checks.quadratic_term(pairs, line, lines.weighting))
-}
-
-// The bias that a fit gives at a level, before any rounding.
-fn fitted_bias(fitted: Fit, level: Level) -> Estimate {
-  fitted.estimate(line => line.intercept + (line.slope - 1.0) * level.value)
-}
-
-// A fitted bias, with half of the readings' rounding added at each end if it has no width, and then
-// rounded.
-spec fn judged_bias(fitted: Fit, level: Level, summary: Summary, lines: Analysis) -> Estimate {
-  bias = fitted_bias(fitted, level)
-  scale =
-    max(noise.interval_scale(summary.inside.pairs, lines.passing_bablok.line), level.value.abs())
-  if not bias.has_no_width(scale, summary.rounding.false_width()) { return level.round(bias) }
-  low = bias.interval.low - summary.rounding.step / 2.0
-  high = bias.interval.high + summary.rounding.step / 2.0
-  level.round(Estimate { value: bias.value, interval: Interval { low, high } })
 }
 
 pub fn compare(summary: Summary, levels: [Level], ratio: ErrorRatio) -> Comparison uses nothing {
@@ -213,38 +168,6 @@ pub fn compare(summary: Summary, levels: [Level], ratio: ErrorRatio) -> Comparis
   }
 }
 
-fn analyze(pairs: [Pair], ratio: ErrorRatio) -> Analysis? {
-  robust = try passing_bablok.fit(pairs)
-  growing_scatter = checks.growing_scatter(pairs, robust.line)
-  (weighting, deming_fit) = try fit_deming(pairs, ratio, growing_scatter)
-  Analysis {
-    passing_bablok: robust,
-    deming: deming_fit,
-    weighting,
-    relation: checks.relation(pairs),
-    growing_scatter,
-    cusum: checks.cusum(pairs, robust.line),
-    quadratic_term: checks.quadratic_term(pairs, robust.line, weighting),
-    noise_scale: noise.interval_scale(pairs, robust.line),
-  }
-}
-
-// Where weights can't be used, the ordinary line is less precise, but its jackknife still holds.
-fn fit_deming(pairs: [Pair], ratio: ErrorRatio, growing_scatter: Check) -> (Weighting, Fit)? {
-  if growing_scatter.is_found() and deming.fit(pairs, ratio, :weighted) is some(weighted) {
-    return (:weighted, weighted)
-  }
-
-  (:ordinary, try deming.fit(pairs, ratio, :ordinary))
-}
-
-fn doubt_about(analysis: Analysis?) -> Doubt? {
-  checked = analysis else return :no_line
-  if not checked.relation.is_found() { return :unrelated }
-  if checked.cusum.is_found() or checked.quadratic_term.is_found() { return :curved }
-  none
-}
-
 // Decision levels were set with the old analyzer, so the range is in its readings.
 fn tested_range_of(pairs: [Pair]) -> Interval? {
   readings = pairs.map(pair => pair.on_old)
@@ -264,16 +187,7 @@ fn find(level: Level, summary: Summary, analysis: Analysis?, doubt: Doubt?) -> F
   if not tested_range.has(level.value) { return untested }
   lines = analysis else return Finding { level, biases: none, verdict: :inconclusive }
 
-  (robust, least_squares) = (bias_at(level, lines.passing_bablok), bias_at(level, lines.deming))
-  scale = max(lines.noise_scale, level.value.abs())
-  false_width = summary.rounding.false_width()
-  biases = Biases {
-    passing_bablok: as_printed(robust, level, scale, summary.rounding),
-    deming: as_printed(least_squares, level, scale, summary.rounding),
-    is_widened: robust.has_no_width(scale, false_width)
-      or least_squares.has_no_width(scale, false_width),
-  }
-
+  biases = biases_at(level, lines, summary.rounding)
   if doubt is not none { return Finding { level, biases, verdict: :inconclusive } }
   intervals = [biases.passing_bablok.interval, biases.deming.interval]
   judged = verdict.judge(intervals, level.allowed)
@@ -288,19 +202,4 @@ fn objection_to(level: Level, summary: Summary, tested_range: Interval) -> Objec
   if nearby.objection(level, summary, tested_range) is some(objection) { return objection }
   count = try summary.aside_count
   if count.materials > count.allowed { :too_many_set_aside } else { none }
-}
-
-fn bias_at(level: Level, fitted: Fit) -> Estimate {
-  fitted.estimate(line => line.bias_at(level.value))
-}
-
-// An interval with no width gets half of the readings' rounding at each end. Repeats don't reveal a
-// bias that small, since they may all be rounded the same way.
-fn as_printed(bias: Estimate, level: Level, scale: F64, rounding: Rounding) -> Estimate {
-  claim if fits(result, level) { fits_unrounded(bias, level) }
-
-  if not bias.has_no_width(scale, rounding.false_width()) { return level.round(bias) }
-  wider = bias.widened(rounding.step / 2.0)
-  prove if fits_unrounded(wider, level) { fits_unrounded(bias, level) }
-  level.round(wider)
 }

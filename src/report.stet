@@ -3,10 +3,11 @@ import printf
 import unicode
 import unicode/wrapping
 import ./allowance { AsideCount }
+import ./analysis { Analysis, Doubt }
 import ./asked_range { AskedRange }
 import ./assessment { Assessment }
 import ./checks { Check }
-import ./comparison { Analysis, Comparison, Doubt }
+import ./comparison { Comparison }
 import ./deming { ErrorRatio }
 import ./interval { Estimate, Interval }
 import ./level { Level }
