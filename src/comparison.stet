@@ -22,10 +22,30 @@ pub data Comparison {
   conclusion: Conclusion,
 }
 
+spec fn is_significant(check: Check) -> Bool { check.p_value is some(p) and p < 0.05 }
+
+spec fn has_checks_of(pairs: [Pair], lines: Analysis) -> Bool {
+  line = lines.passing_bablok.line
+  identical(lines.relation, checks.relation(pairs))
+    and identical(lines.growing_scatter, checks.growing_scatter(pairs, line))
+    and identical(lines.cusum, checks.cusum(pairs, line))
+    and identical(lines.quadratic_term, checks.quadratic_term(pairs, line, lines.weighting))
+}
+
+spec fn is_tested(level: Level, pairs: [Pair]) -> Bool {
+  pairs.any(pair => pair.on_old <= level.value) and pairs.any(pair => pair.on_old >= level.value)
+}
+
 spec fn both_fit(finding: Finding) -> Bool {
   finding.biases is some(biases)
     and fits(biases.passing_bablok, finding.level)
     and fits(biases.deming, finding.level)
+}
+
+spec fn are_beyond(biases: Biases, level: Level) -> Bool {
+  (first, second) = (biases.passing_bablok.interval, biases.deming.interval)
+  (first.low > level.allowed and second.low > level.allowed)
+    or (first.high < -level.allowed and second.high < -level.allowed)
 }
 
 spec fn is_borne_out(level: Level, summary: Summary) -> Bool {
@@ -39,32 +59,57 @@ spec fn has_too_many_aside(summary: Summary) -> Bool {
   summary.aside_count is some(count) and count.materials > count.allowed
 }
 
-spec fn are_beyond(biases: Biases, level: Level) -> Bool {
-  (first, second) = (biases.passing_bablok.interval, biases.deming.interval)
-  (first.low > level.allowed and second.low > level.allowed)
-    or (first.high < -level.allowed and second.high < -level.allowed)
-}
-
-spec fn is_significant(check: Check) -> Bool { check.p_value is some(p) and p < 0.05 }
-
-spec fn is_tested(level: Level, pairs: [Pair]) -> Bool {
-  pairs.any(pair => pair.on_old <= level.value) and pairs.any(pair => pair.on_old >= level.value)
-}
-
-spec fn has_checks_of(pairs: [Pair], lines: Analysis) -> Bool {
-  line = lines.passing_bablok.line
-  identical(lines.relation, checks.relation(pairs))
-    and identical(lines.growing_scatter, checks.growing_scatter(pairs, line))
-    and identical(lines.cusum, checks.cusum(pairs, line))
-    and identical(lines.quadratic_term, checks.quadratic_term(pairs, line, lines.weighting))
-}
-
 pub fn compare(summary: Summary, levels: [Level], ratio: ErrorRatio) -> Comparison uses nothing {
+  // The lines are the ones that the pairs give, and are there whenever they can be fitted. Deming's
+  // is weighted exactly when scatter grows and weights can be used.
+  claim if result.analysis is some(lines) {
+    identical(passing_bablok.fit(summary.inside.pairs), some(lines.passing_bablok))
+      and identical(deming.fit(summary.inside.pairs, ratio, lines.weighting), some(lines.deming))
+  }
+
+  claim if passing_bablok.fit(summary.inside.pairs) is not none
+      and deming.fit(summary.inside.pairs, ratio, :ordinary) is not none {
+    result.analysis is not none
+  }
+
+  claim if result.analysis is some(lines) {
+    (lines.weighting is :weighted)
+      == (is_significant(lines.growing_scatter)
+        and deming.fit(summary.inside.pairs, ratio, :weighted) is not none)
+  }
+
+  // Verdicts are withheld only for want of a line, or for what the checks find in those pairs.
+  claim if result.analysis is some(lines) { has_checks_of(summary.inside.pairs, lines) }
+  claim (result.doubt is none)
+    == (result.analysis is some(lines)
+      and is_significant(lines.relation)
+      and not is_significant(lines.cusum)
+      and not is_significant(lines.quadratic_term))
+
   // Every level that was named gets a finding, in order.
   claim result.findings.size == levels.size
   claim every at, finding in result.findings { identical(finding.level, levels[at]) }
 
-  // Exactly when a level agrees, and exactly when it differs.
+  // Every tested level has the lines' biases.
+  claim every finding in result.findings {
+    (finding.biases is not none)
+      == (is_tested(finding.level, summary.inside.pairs) and result.analysis is not none)
+  }
+
+  claim every finding in result.findings {
+    if finding.biases is some(biases) and result.analysis is some(lines) {
+      identical(
+        biases.passing_bablok,
+        judged_bias(lines.passing_bablok, finding.level, summary, lines),
+      ) and identical(biases.deming, judged_bias(lines.deming, finding.level, summary, lines))
+    }
+  }
+
+  // A level gets a verdict exactly when it was tested, and these say exactly which.
+  claim every finding in result.findings {
+    (finding.verdict is not none) == is_tested(finding.level, summary.inside.pairs)
+  }
+
   claim every finding in result.findings {
     (finding.verdict == :agrees)
       == (result.doubt is none
@@ -80,38 +125,6 @@ pub fn compare(summary: Summary, levels: [Level], ratio: ErrorRatio) -> Comparis
         and are_beyond(biases, finding.level))
   }
 
-  // A level has an objection exactly when nothing else keeps it from agreeing.
-  claim every finding in result.findings {
-    (finding.objection is not none)
-      == (result.doubt is none and both_fit(finding) and finding.verdict == :inconclusive)
-  }
-
-  // What was set aside is the reason only if the nearby materials give none.
-  claim every finding in result.findings {
-    (finding.objection == :too_many_set_aside)
-      == (finding.objection is not none and is_borne_out(finding.level, summary))
-  }
-
-  // The lines are the ones that these pairs give, and every tested level has their biases.
-  claim if result.analysis is some(lines) {
-    identical(passing_bablok.fit(summary.inside.pairs), some(lines.passing_bablok))
-      and identical(deming.fit(summary.inside.pairs, ratio, lines.weighting), some(lines.deming))
-  }
-
-  claim every finding in result.findings {
-    (finding.biases is not none)
-      == (is_tested(finding.level, summary.inside.pairs) and result.analysis is not none)
-  }
-
-  claim every finding in result.findings {
-    if finding.biases is some(biases) and result.analysis is some(lines) {
-      identical(
-        biases.passing_bablok,
-        judged_bias(lines.passing_bablok, finding.level, summary, lines),
-      ) and identical(biases.deming, judged_bias(lines.deming, finding.level, summary, lines))
-    }
-  }
-
   // The harm: agreement that only rounding brought about.
   claim every finding in result.findings {
     if finding.verdict == :agrees and result.analysis is some(lines) {
@@ -120,52 +133,31 @@ pub fn compare(summary: Summary, levels: [Level], ratio: ErrorRatio) -> Comparis
     }
   }
 
-  // A level gets a verdict exactly when it was tested.
+  // A level has an objection exactly when nothing else keeps it from agreeing. What was set aside
+  // is the reason only if the nearby materials give none.
   claim every finding in result.findings {
-    (finding.verdict is not none) == is_tested(finding.level, summary.inside.pairs)
+    (finding.objection is not none)
+      == (result.doubt is none and both_fit(finding) and finding.verdict == :inconclusive)
   }
 
+  claim every finding in result.findings {
+    (finding.objection == :too_many_set_aside)
+      == (finding.objection is not none and is_borne_out(finding.level, summary))
+  }
+
+  // The conclusion follows from the verdicts.
   claim (result.conclusion is :interchangeable)
     == (levels.size > 0 and every finding in result.findings { finding.verdict == :agrees })
   claim (result.conclusion is :not_interchangeable)
     == any finding in result.findings { finding.verdict == :differs }
   claim if result.doubt is not none { result.conclusion is :undecided }
-  claim if result.analysis is some(checked) {
-    if checked.cusum.is_found() or checked.quadratic_term.is_found() { result.doubt is not none }
-  }
-
-  // Verdicts are withheld only for want of a line, or for what the checks find in these pairs.
-  claim if passing_bablok.fit(summary.inside.pairs) is not none
-      and deming.fit(summary.inside.pairs, ratio, :ordinary) is not none {
-    result.analysis is not none
-  }
-
-  claim (result.doubt is none)
-    == (result.analysis is some(lines)
-      and is_significant(lines.relation)
-      and not is_significant(lines.cusum)
-      and not is_significant(lines.quadratic_term))
-
-  claim if result.analysis is some(lines) { has_checks_of(summary.inside.pairs, lines) }
-
-  // Deming's line is weighted exactly when scatter grows and weights can be used.
-  claim if result.analysis is some(lines) {
-    (lines.weighting is :weighted)
-      == (is_significant(lines.growing_scatter)
-        and deming.fit(summary.inside.pairs, ratio, :weighted) is not none)
-  }
 
   analysis = analyze(summary.inside.pairs, ratio)
   doubt = doubt_about(analysis)
   findings = levels.map(level => find(level, summary, analysis, doubt))
   conclusion = verdict.conclude(findings.map(finding => finding.verdict))
-  Comparison {
-    tested_range: tested_range_of(summary.inside.pairs),
-    analysis,
-    doubt,
-    findings,
-    conclusion,
-  }
+  tested_range = tested_range_of(summary.inside.pairs)
+  Comparison { tested_range, analysis, doubt, findings, conclusion }
 }
 
 // Decision levels were set with the old analyzer, so the range is in its readings.
