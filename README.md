@@ -1,15 +1,23 @@
 # Lab Analyzer Agreement
 
-Compares an old and a new laboratory analyzer on the same test materials, and judges whether they're
-interchangeable. It fits Passing-Bablok and Deming lines, checks for curvature and for scatter that
-grows with concentration, and gives the bias at each decision level with a 95% interval and a verdict.
+When a laboratory replaces an analyzer, it has to know whether the numbers will shift. This command
+takes the readings of the same test materials on the old analyzer and the new one, and judges whether
+the two are interchangeable.
+
+It fits Passing-Bablok and Deming lines, which don't assume that either analyzer is right, and checks
+for curvature and for scatter that grows with concentration. At each decision level that you name, it
+gives the bias, which is how much higher the new analyzer reads, with a 95% interval and a verdict.
+
+**Read the [limits](#limits) before you rely on a result.**
 
 ## Running it
+
+From the project's folder, build the command, and run it on some made-up glucose readings:
 
     stet build -o tmp/agreement
     tmp/agreement examples/glucose.csv --level 70:6 --level 126:8% --level 200:2% --level 600:8%
 
-The readings in that file are made up. [The report](examples/glucose.txt) ends like this:
+[The report](examples/glucose.txt) ends like this:
 
     Bias (new minus old)
       Level  Allowed  Method           Bias  95% interval    Verdict
@@ -28,30 +36,83 @@ The readings in that file are made up. [The report](examples/glucose.txt) ends l
 - `--level LEVEL:BIAS` names a decision level and the bias allowed there, in either direction. The
   bias is in the readings' units, or with `%` is a share of the level.
 - `--error-ratio RATIO` is the old analyzer's error variance divided by the new one's, for Deming's
-  line. It's 1 unless you give it. Unequal errors need it: without it, a level near an end of the
-  range can agree though its bias is too large.
+  line. It's 1 unless you give it.
 - `--range LOW:HIGH` compares [only the materials in that range](#comparing-a-narrower-range).
-- The exit code is 0 for interchangeable, 1 for not interchangeable, 3 for undecided and 2 for an error.
+
+The exit code is 0 for interchangeable, 1 for not interchangeable, 3 for undecided and 2 for an error.
 
 ## The file
 
-It's CSV for one analyte, in the same units on both analyzers. Give `-` to read standard input.
+The file is CSV for one analyte, in the same units on both analyzers. Give `-` in place of its name
+to read standard input.
 
     material,old,new
     Pool A,70,72
     Pool A,71,
     Pool B,512,>500
 
-Rows that name the same material are repeats, and are averaged into one pair. **They're averaged
-however unlike they are,** even if that name is "ditto". A name with no letter or digit, in any
-script, such as a ditto mark, stops the run, even if its row is set aside. Empty rows are skipped.
+Rows that name the same material are repeats. They're averaged into one **pair**, which is the
+material's old mean and its new mean. A material's **place** is its old mean, or its new mean if it
+has no old number. With no number, it has no place. The **tested range** runs from the pairs' lowest
+old mean to their highest.
 
-A cell that starts with `<`, `>`, `≤` or `≥` is beyond the analyzer's range, and is excluded and
-counted. A blank cell is no reading. Anything else has to be a number. A reading that starts with `<`
-and ends with `>`, such as `<NA>`, isn't a mark, and stops the run.
+A cell that starts with `<`, `>`, `≤` or `≥` is a **mark**, which means that the reading is beyond the
+analyzer's range. It's excluded and counted. A blank cell is no reading, and empty rows are skipped.
 
-No cell may have a line break in it, in any column or the header, since two ditto marks (`"`) would
-otherwise swallow the rows between them. The run stops, and names the line where that row starts.
+These stop the run, with a message that names the line where the row starts:
+- A reading isn't a number, a mark or blank. One that starts with `<` and ends with `>`, such as
+  `<NA>`, isn't a mark.
+- A name has no letter or digit in any script, as with a ditto mark.
+- A cell has a line break in it, in any column or the header. Two ditto marks (`"`) would otherwise
+  swallow the rows between them.
+
+## The verdicts
+
+| Verdict | When |
+|-|-|
+| agrees | Both lines' intervals fit wholly within the allowed bias, the nearby materials bear that out, and not too many were set aside. |
+| differs | Both intervals lie wholly beyond the allowed bias, on the same side. |
+| inconclusive | Neither of those holds, or the verdicts are withheld. |
+| no verdict | The level is outside the tested range. |
+
+The verdicts are withheld if the lines can't be fitted, if the new readings don't clearly rise with
+the old, or if the relation is curved.
+
+A level that would otherwise agree is inconclusive for the first of these reasons that applies, and
+the conclusion says which:
+1. No pair is within a tenth of the tested range's width of it.
+2. A material with a reading beyond range on either analyzer, paired or not, is at least as close as
+   the second nearest pair.
+3. In more than half of its nearest pairs, new minus old is beyond the amount allowed at the level,
+   on the same side.
+4. More materials have a reading [set aside](#outliers-and-setting-a-row-aside) than agreement allows.
+
+A level's nearest pairs are the two closest to it, and any others as close as the second. Closeness
+goes by place. Exactly a tenth is near enough, and exactly the amount allowed isn't beyond it.
+
+The analyzers are interchangeable if every level agrees, and not interchangeable if any differs.
+Otherwise the result is undecided.
+
+## The methods
+
+- **Passing-Bablok's line** (1983) gets percentile intervals from 1,999 bootstrap resamples, with a
+  fixed seed.
+- **Deming's line** gets jackknife intervals. It's weighted (Linnet, 1990) if scatter grows.
+- **Curvature** is tested by Passing and Bablok's cusum, and by a quadratic term in the residuals.
+- **Growing scatter** is tested by the rank correlation of the residuals' size with concentration.
+  With up to eight pairs its p-value is exact, and so is that of the check that the readings rise.
+
+### The readings' rounding
+
+The readings' **rounding** is the step that single readings move by, such as 1 for sodium in whole
+numbers. The command works it out from the file. It's usually the **last digit**, which is the largest
+amount that divides every reading used. After a change of units it can be coarser. Phosphate that was
+read to 0.1 mg/dL moves by 0.03 in mmol/L, where its last digit is 0.01.
+
+Rounding can hide part of a bias, and leave its interval with no width. Such an interval is widened
+at each end by half of the rounding, however many repeats there are, and the report says so. Sodium
+that reads 2 high in every pair gets +1.50 to +2.50. Where the rounding is coarser than the last
+digit, a fitted interval that's no wider than one last digit counts as having no width.
 
 ## Outliers, and setting a row aside
 
@@ -93,18 +154,7 @@ with that column blank, and ends:
 A pair's distance is its new mean's vertical distance from the Passing-Bablok line, and its share is
 that divided by the larger of its two means, ignoring signs. With ten or more pairs, it's an outlier
 if its distance and its share are each more than six times their median, and its distance is more
-than three times the readings' rounding.
-
-**An outlier can be missed.** None is named among fewer than ten pairs. A bad reading can be diluted
-by its material's repeats, or hidden by wide scatter or by many other bad readings. And a slip on
-both analyzers can leave a pair on the line. So check the readings even if none is named.
-
-**One stray row,** such as 9999,9999 or a row of totals, can hide a bend without being named. A stray
-reading, such as a scanned barcode, stays in the fits. If it's far beyond the others, the quadratic
-term says "can't tell", so only the cusum can find a bend. But however large it is, the cusum, the
-check for scatter, the rounding and whether an interval has width come out as in exact arithmetic,
-on the first 14 digits of each reading. The exception is a study so small that the stray sets
-Passing-Bablok's slope.
+than three times [the readings' rounding](#the-readings-rounding).
 
 ## Comparing a narrower range
 
@@ -128,8 +178,8 @@ The result is now INTERCHANGEABLE, and [the report](examples/curved.txt) begins:
       Tested range: 42 to 237 on the old analyzer
 
 LOW has to be less than HIGH, and either may be negative. A material is outside, with all its
-repeats, if its place is below LOW or above HIGH. Its place is its old mean, or its new mean if it
-has no old number. Exactly LOW or HIGH is inside, and a material with no number isn't outside.
+repeats, if its place is below LOW or above HIGH. Exactly LOW or HIGH is inside, and a material with
+no place isn't outside.
 
 The report and the exit code are those of the file without the materials that are outside. So a level
 of 248 would get no verdict here, since the pairs that remain stop at 237. But a range can't hide
@@ -140,59 +190,51 @@ these:
   are all set aside has no place, so it isn't outside, and can add to it. The result with nothing set
   aside is what the same command would give with that column blank, so there each material is placed
   by all its rows.
-- **What's near a level.** The second and third reasons below are tried on the whole file too. So a
-  marked material outside the range counts if it's at least as close as the whole file's second
-  nearest pair.
+- **What's near a level.** The nearby marks and the nearest pairs are judged twice: inside the range,
+  and in the whole file. Either can keep a level from agreeing. So a marked material outside the
+  range counts if it's at least as close as the whole file's second nearest pair.
 
-## The verdicts
+## Limits
 
-| Verdict | When |
-|-|-|
-| agrees | Both lines' intervals fit wholly within the allowed bias, the nearby materials bear that out, and not too many were set aside. |
-| differs | Both lie wholly beyond it, on the same side. |
-| inconclusive | Neither of those, or the relation is curved, or the readings don't support a line. |
-| no verdict | The level is outside the range of the old analyzer's means in the pairs. |
+### What a verdict shows
+- **A verdict is about the average bias at a level that you named.** It isn't about the error of a
+  single result.
+- **A bend can be missed.** Even with 40 pairs, both checks can miss a slight bend or an S-shape. A
+  level can then agree though its bias is too large, unless its nearest pairs show that. So test
+  several materials near each level.
+- **Unequal errors need `--error-ratio`.** Without it, a level near an end of the tested range can
+  agree though its bias is too large.
+- **With `--range`, setting a row aside can move its material across LOW or HIGH.** That material is
+  then in your result or in the one with nothing set aside, but not in both.
 
-A level that would otherwise agree is inconclusive for the first of these reasons that applies, and
-the conclusion says which:
-1. No pair is within a tenth of the tested range's width of it.
-2. A material with a reading beyond range on either analyzer, paired or not, is at least as close as
-   the second nearest pair.
-3. In more than half of its nearest pairs, new minus old is beyond the amount allowed at the level,
-   on the same side.
-4. More materials have a reading set aside than agreement allows.
+### Mistakes in the readings
+- **Repeats are averaged however unlike they are,** even if the name that they share is "ditto".
+- **An outlier can be missed.** None is named among fewer than ten pairs. A bad reading can be diluted
+  by its material's repeats, or hidden by wide scatter or by many other bad readings. And a slip on
+  both analyzers can leave a pair on the line. So check the readings even if none is named.
+- **One stray row can hide a bend** without being named, as 9999,9999 or a row of totals can.
+- **A stray reading, such as a scanned barcode, stays in the fits.** Both lines decide, so one that
+  widens only Deming's interval can leave a level inconclusive. If it's far beyond the others, the
+  quadratic term says "can't tell", so only the cusum can find a bend.
+- **In a very small study, a stray reading can blur the checks.** With about five pairs, it can set
+  Passing-Bablok's slope, and the checks then tie values that match to 11 digits. Otherwise, however
+  large it is, the cusum, the check for scatter, the rounding and whether an interval has width come
+  out as in exact arithmetic, on the first 14 digits of each reading.
 
-A material's place is its old mean, or its new mean if it has no old number. With no number, it has
-no place. A level's nearest pairs are the two closest to it, and any others as close as the second.
-Exactly a tenth is near enough, and exactly the amount allowed isn't beyond it.
-
-The analyzers are interchangeable if every level agrees, and not interchangeable if any differs.
-That's about the average bias at the levels named, and not about the error of a single result.
-
-## The methods
-
-- **Passing-Bablok** (1983), with percentile intervals from 1,999 bootstrap resamples and a fixed seed.
-  On coarsely rounded readings its intervals can be too narrow, and the verdict then rests on Deming's.
-- **Deming**, with jackknife intervals. It's weighted (Linnet, 1990) if scatter grows.
-- **A bias interval with no width** is widened at each end by half of the readings' rounding, however
-  many repeats there are, and the report says so. Sodium that reads 2 high in every pair gets +1.50
-  to +2.50. There's one rounding for all the readings, so one finer reading shrinks the widening. A
-  single reading in tenths among whole numbers cuts it from 0.5 to 0.05, and a level can then agree
-  on a bias that the rounding hides.
-- **After a change of units,** the readings' rounding can be coarser than their last digit, which is
-  the largest amount that divides every reading used. Phosphate that was read to 0.1 mg/dL moves by
-  0.03 in mmol/L, where its last digit is 0.01. A bias interval that's no wider than one last digit
-  then counts as having no width. With few pairs the original rounding may not be found, so it's
+### Rounded readings
+- **On coarsely rounded readings, Passing-Bablok's intervals can be too narrow.** The verdict then
+  rests on Deming's.
+- **One finer reading shrinks the widening,** since there's one rounding for all the readings. A single
+  reading in tenths among whole numbers cuts it from 0.5 to 0.05, and a level can then agree on a bias
+  that the rounding hides.
+- **After a change of units, the original rounding may not be found** if there are few pairs. So it's
   safer to compare the readings as the analyzers gave them.
-- **Curvature** is tested by Passing and Bablok's cusum, and by a quadratic term in the residuals.
-  Even with 40 pairs, both can miss a slight bend or an S-shape. A level can then agree though its
-  bias is too large, unless its nearest pairs show that, so test several materials near each level.
-- **Growing scatter** is tested by the rank correlation of the residuals' size with concentration.
-  With up to eight pairs its p-value is exact, and so is that of the check that the readings rise.
 
-Time and memory grow with the square of the number of materials. 100 take an instant, 1,000 about
-3 seconds, and 3,000 about 35 seconds and 140 MB. With a row set aside it takes twice as long, since
-the lines are fitted twice.
+### Sizes
+- **A reading counts to 14 significant digits,** and has to be 0 or from 1e-30 to 1e30 in size.
+- **Time and memory grow with the square of the number of materials.** 100 take an instant, 1,000 about
+  3 seconds, and 3,000 about 35 seconds and 140 MB. With a row set aside it takes twice as long, since
+  the lines are fitted twice.
 
 ## What's proved, and what's only tested
 
@@ -200,11 +242,11 @@ The proofs cover the rules that lead from a row's cells to the verdicts. They do
 those cells from the file, the statistics, or the report's wording. They take amounts that match to
 11 digits as equal.
 
-Proved for every input, of a run that finishes:
+These are proved for every input, of a run that finishes:
 - **Verdicts.** A level gets a verdict exactly when it's within the range of the pairs' old means.
   Unless the verdicts are withheld, it agrees exactly when both intervals fit within the allowed bias
-  and none of the four reasons above applies. It differs exactly when both lie beyond that bias on
-  the same side.
+  and none of [the four reasons](#the-verdicts) applies. It differs exactly when both lie beyond that
+  bias on the same side.
 - **Withholding.** Verdicts are withheld exactly when the lines can't be fitted, the new readings
   aren't found to rise with the old, or either check finds curvature. No level then agrees or differs.
 - **Intervals.** A level is judged by the two fitted lines' intervals at that level. One that's found
@@ -235,7 +277,7 @@ Proved for every input, of a run that finishes:
 The compiler also checks that parsing, comparing and reporting use no clock, file or fresh random
 number, so the same file always gets the same report.
 
-Only tested:
+These are only tested:
 - Getting the cells from the file: finding the separator, checking the header, starting at the row
   just under it, and taking each cell from the right column, so that old is old and new is new.
 - Trimming cells, matching names, telling that a name or a reason is blank, picking out its letters
@@ -262,3 +304,18 @@ Only tested:
 - That the report prints what was worked out: the verdicts, reasons, intervals, ranges and totals,
   the rows set aside and the result with nothing set aside.
 - That the order of the rows doesn't change the numbers. The pairs are proved to be sorted.
+
+## Working on the code
+
+`stet prove --thorough` proves the claims, and `stet test --thorough --scripts` runs the tests.
+NOTES.md lists the rules that must always hold, and the finer ones that this page leaves out.
+
+src/main.stet does all the input and output, and a run goes through the other modules in this order:
+1. `readings_file` reads the rows into a `study`, which gathers them by `material`.
+2. `summary` takes the pairs and marks from `selection`, and the count set aside from `allowance`.
+3. `comparison` gets the lines and checks from `analysis`, and judges each level by its `biases` and
+   what's `nearby`.
+4. `assessment` adds the `outliers` and the result with nothing set aside, and `report` words it all.
+
+Each module's tests are beside it, and those of the whole command are in src/end_to_end/, by subject.
+The scripts in test/ run the built program on large files, and against the textbook formulas.
