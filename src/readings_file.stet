@@ -155,7 +155,8 @@ fn add_row(edit gathered: Study, rows: csv.Reader) {
   if rows.row.all(each => unicode.trim(each).is_empty()) { return }
   name = name_in(rows)
   (on_old, on_new) = (reading_in(rows, "old"), reading_in(rows, "new"))
-  reason = reason_in(rows) else {
+  reason = reason_in(rows)
+  if spelling.looks_blank(reason) {
     gathered.add(name, on_old, on_new)
     return
   }
@@ -184,13 +185,11 @@ fn reading_in(rows: csv.Reader, column: Str) -> Reading {
   )
 }
 
-// Returns none if the row is to be kept.
-fn reason_in(rows: csv.Reader) -> Str? {
+fn reason_in(rows: csv.Reader) -> Str {
   from rows
 
   reason = reason_cell(rows)
-  if spelling.looks_blank(reason) { return none }
-  if not spelling.is_placeholder(reason) { return reason }
+  if spelling.looks_blank(reason) or not spelling.is_placeholder(reason) { return reason }
   fail invalid_row(
     rows,
     "\"{reason}\" isn't a reason to set a row aside. "
