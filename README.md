@@ -186,10 +186,9 @@ of 248 would get no verdict here, since the pairs that remain stop at 237. But a
 these:
 - **Marks.** The totals still count every reading that's beyond an analyzer's range.
 - **Rows set aside.** All are listed, and their materials count against what agreement allows, even
-  from outside the range. The materials outside add nothing to that allowance. But one whose numbers
-  are all set aside has no place, so it isn't outside, and can add to it. The result with nothing set
-  aside is what the same command would give with that column blank, so there each material is placed
-  by all its rows.
+  from outside the range. The materials outside add nothing to that allowance. The result with nothing
+  set aside is what the same command would give with that column blank, so there each material is
+  placed by all its rows.
 - **What's near a level.** The nearby marks and the nearest pairs are judged twice: inside the range,
   and in the whole file. Either can keep a level from agreeing. So a marked material outside the
   range counts if it's at least as close as the whole file's second nearest pair.
@@ -206,6 +205,8 @@ these:
   agree though its bias is too large.
 - **With `--range`, setting a row aside can move its material across LOW or HIGH.** That material is
   then in your result or in the one with nothing set aside, but not in both.
+- **A material whose numbers are all set aside has no place,** so it's never outside `--range`, and can
+  add to how many materials agreement allows to be set aside.
 
 ### Mistakes in the readings
 - **Repeats are averaged however unlike they are,** even if the name that they share is "ditto".
